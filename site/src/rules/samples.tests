@@ -1,6 +1,7 @@
-// Faces for the other tests.
+// Faces and cracks for the other tests.
 import random
-import ./face { Face }
+import ./cracks { Crack }
+import ./face { Face, Tick }
 import ./roman { Number }
 
 pub fn ordinary_face() -> Face { Face([12, 1, 2, 3, 4, 5, 6, 7, 8, 9, 10, 11]) }
@@ -9,4 +10,17 @@ pub fn random_face(seed: Int) -> Face {
   var rng = random.new(seed)
   numbers = List.filled_by(89, i => Number(i + 1)).filter(face.fits)
   Face(rng.sample(numbers, 12))
+}
+
+pub fn crack(from: Tick, to: Tick) -> Crack { Crack { from, to } }
+
+// Up to four cracks between the face's gaps. They needn't make a legal break.
+pub fn random_cracks(clock: Face, seed: Int) -> List<Crack> {
+  var rng = random.new(seed), drawn = List<Crack>()
+  for _ in 0..rng.below(5) {
+    ends = rng.sample(clock.gaps, 2).map(gap => gap.tick).sorted()
+    drawn.push(crack(ends[0], ends[1]))
+  }
+
+  drawn
 }

@@ -1,0 +1,38 @@
+// A crack runs from rim to rim. It goes straight in through the ring of numerals at each end, and
+// crosses the empty middle of the face between them, so only its ends can meet a letter.
+import ./face { Letter, Tick }
+
+pub data Crack { from: Tick, to: Tick } where from < to
+
+// Which side of each crack something is on. Each shard has its own.
+pub type Sides = List<Bool>
+
+// The same crack, whichever end it was drawn from. It's none if the ends are at the same place.
+pub fn between(one_end: Tick, other_end: Tick) -> Crack? {
+  if one_end == other_end { return none }
+  Crack { from: min(one_end, other_end), to: max(one_end, other_end) }
+}
+
+pub fn Crack.encloses(self, tick: Int) -> Bool { @from < tick < @to }
+
+pub fn Crack.ends_at(self, tick: Int) -> Bool { @from == tick or @to == tick }
+
+pub fn Crack.cuts(self, letter: Letter) -> Bool { letter.covers(@from) or letter.covers(@to) }
+
+// Two cracks that only share an end don't cross.
+pub fn Crack.crosses(self, other: Crack) -> Bool {
+  @from < other.from < @to < other.to or other.from < @from < other.to < @to
+}
+
+pub fn sides_of(tick: Int, cracks: [Crack]) -> Sides { cracks.map(crack => crack.encloses(tick)) }
+
+// Each crack adds a piece, and another for each earlier crack that it crosses. Three cracks never
+// count as meeting at one point, so if they all cross, there's a chip between them.
+pub fn piece_count(cracks: [Crack]) -> Int {
+  var count = 1
+  for i, crack in cracks {
+    count += 1 + cracks[..i].count(earlier => earlier.crosses(crack))
+  }
+
+  count
+}

@@ -1,0 +1,91 @@
+// What a face's letters add up to, once it has been cracked.
+import ./cracks { Crack, Sides, sides_of }
+import ./face { Letter }
+import ./roman { Symbol }
+
+// Letters of one numeral that are still side by side on one shard, and so are read together.
+pub data Run { hour: Int, sides: Sides, letters: List<Letter> }
+
+pub data Shard { sides: Sides, runs: List<Run> }
+
+pub fn Run.symbols(self) -> List<Symbol> { @letters.map(letter => letter.symbol) }
+
+pub fn Run.value(self) -> Int { roman.value(@symbols()) }
+
+pub fn Shard.total(self) -> Int { @runs.sum(run => run.value()) }
+
+spec fn Shard.holds(self, letter: Letter) -> Bool { @runs.any(run => run.letters.has(letter)) }
+
+// The shards that have letters, in the order of their first ones.
+pub fn break_up(letters: [Letter], cracks: [Crack]) -> List<Shard> {
+  // Every letter belongs to exactly one shard,
+  claim every letter in letters { result.count(shard => shard.holds(letter)) == 1 }
+
+  // which is the one on its side of every crack.
+  claim every shard in result {
+    every letter in letters {
+      shard.holds(letter) == (sides_of(letter.from, cracks) == shard.sides)
+    }
+  }
+
+  // A shard has all the runs on its sides, and no others.
+  claim every shard in result {
+    shard.runs == read_runs(letters, cracks).filter(run => run.sides == shard.sides)
+  }
+
+  runs = read_runs(letters, cracks)
+  all_sides = distinct_sides(runs)
+  shards = all_sides.map(sides => Shard { sides, runs: runs.filter(run => run.sides == sides) })
+  prove every letter in letters { runs.any(run => run.letters.has(letter)) }
+  prove every shard in shards {
+    every letter in letters {
+      shard.holds(letter) == (sides_of(letter.from, cracks) == shard.sides)
+    }
+  }
+
+  shards
+}
+
+fn read_runs(letters: [Letter], cracks: [Crack]) -> List<Run> {
+  // Every letter is read once, in its original order.
+  claim result.flat_map(run => run.letters) == letters
+
+  // A run stays within one numeral and one shard.
+  claim every run in result { is_unbroken(run, cracks) }
+
+  // It goes on for as long as it can.
+  claim every i in 1..result.size {
+    result[i - 1].hour != result[i].hour or result[i - 1].sides != result[i].sides
+  }
+
+  var runs = List<Run>()
+  for at, letter in letters {
+    invariant runs.flat_map(run => run.letters) == letters[..at]
+
+    sides = sides_of(letter.from, cracks)
+    if runs.last() is some(last) and last.hour == letter.hour and last.sides == sides {
+      runs[runs.size - 1].letters.push(letter)
+    } else {
+      runs.push(Run { hour: letter.hour, sides, letters: [letter] })
+    }
+  }
+
+  runs
+}
+
+spec fn is_unbroken(run: Run, cracks: [Crack]) -> Bool {
+  run.letters.size > 0 and every letter in run.letters {
+    letter.hour == run.hour and sides_of(letter.from, cracks) == run.sides
+  }
+}
+
+fn distinct_sides(runs: [Run]) -> List<Sides> {
+  claim every run in runs { result.count(sides => sides == run.sides) == 1 }
+
+  var found = List<Sides>()
+  for run in runs {
+    if not found.has(run.sides) { found.push(run.sides) }
+  }
+
+  found
+}
