@@ -1,0 +1,61 @@
+// Deals dials. A level and a number always give the same one, so that it can be shared.
+import random { Rng }
+import ./dial { Dial }
+import ./face { Face }
+import ./puzzle { Puzzle }
+import ./roman { Number }
+import ./search { Pattern }
+
+// No level has a single crack, since nearly any face with an even total can be halved as it stands.
+pub table Level | title: Str      | cracks: Size | fewest_shards: Int | most_shards: Int | largest: Int {
+  pocket        | "Pocket watch"  | 2            | 3                  | 3                | 15
+  mantel        | "Mantel clock"  | 2            | 4                  | 4                | 20
+  station       | "Station clock" | 3            | 5                  | 6                | 29
+  tower         | "Tower clock"   | 4            | 6                  | 7                | 56
+}
+
+pub const last_serial = 9999
+
+pub type Serial = Int where 1 <= it <= last_serial
+
+pub data Ticket { level: Level, serial: Serial }
+
+// A ticket is written as "mantel-1204".
+pub fn Ticket.code(self) -> Text { "{@level.name}-{@serial}" }
+
+pub fn read_ticket(code: Str) -> Ticket? {
+  (name, serial) = code.cut('-')
+  Ticket { level: try Level.from_name(name), serial: try Serial.of(try (try serial).to_int()) }
+}
+
+pub fn deal(ticket: Ticket) -> Dial {
+  claim result.cracks.is_empty() and result.puzzle.crack_limit == ticket.level.cracks
+
+  // Whole numerals can't be shared out evenly, so the player has to change what one is worth.
+  claim result.puzzle.face.total() % result.puzzle.shard_count != 0
+
+  level = ticket.level
+  var rng = random.stream(ticket.serial, Int(level))
+  shard_count = level.fewest_shards + rng.below(level.most_shards - level.fewest_shards + 1)
+  numbers = List.filled_by(level.largest, i => Number(i + 1)).filter(face.fits)
+  loop {
+    pattern = search.random_pattern(edit rng, level.cracks, shard_count)
+    puzzle = Puzzle { face: Face(rng.sample(numbers, 12)), crack_limit: level.cracks, shard_count }
+    if puzzle.face.total() % shard_count == 0 { continue }
+    if solve(puzzle, pattern) is some(dial) { return dial }
+  }
+}
+
+// Tries each total that splitting the numerals could bring the face up to.
+fn solve(puzzle: Puzzle, pattern: Pattern) -> Dial? {
+  claim if result is some(dial) { dial.puzzle == puzzle and dial.cracks.is_empty() }
+
+  whole = puzzle.face.total()
+  for gain in 2..=puzzle.face.gaps.sum(gap => gap.gain()) by 2 {
+    if (whole + gain) % puzzle.shard_count != 0 { continue }
+    solution = pattern.fit(puzzle.face, (whole + gain) / puzzle.shard_count) else continue
+    return Dial.verified(puzzle, solution)
+  }
+
+  none
+}
