@@ -1,0 +1,13 @@
+// The dial that's being played.
+import router
+import ./rules/dealer { Level, Ticket }
+
+pub var ticket = linked_ticket() else random_ticket(:pocket)
+pub var dial = dealer.deal(@ticket)
+
+// A shared link names its dial, as in "?dial=mantel-1204".
+fn linked_ticket() -> Ticket? { dealer.read_ticket(try router.query("dial")) }
+
+fn random_ticket(level: Level) -> Ticket {
+  Ticket { level, serial: 1 + Random.below(dealer.last_serial) }
+}
