@@ -45,3 +45,43 @@ pub fn line_path(points: [Point]) -> Text {
 }
 
 pub fn closed_path(points: [Point]) -> Text { line_path(points) + "Z" }
+
+pub fn Point.cross(self, other: Point) -> F64 { @x * other.y - @y * other.x }
+
+pub fn Point.distance_to_segment(self, from: Point, to: Point) -> F64 {
+  (along, offset) = (to.minus(from), @minus(from))
+  squared_length = along.x * along.x + along.y * along.y
+  if squared_length == 0.0 { return offset.length() }
+  share = ((offset.x * along.x + offset.y * along.y) / squared_length).clamp(0.0, 1.0)
+  offset.distance_to(along.times(share))
+}
+
+// Whether the point is inside a polygon, by counting the edges to its right.
+pub fn Point.is_inside(self, polygon: [Point]) -> Bool {
+  var is_inside = false
+  for i, from in polygon {
+    to = polygon[(i + 1) % polygon.size]
+    if (from.y > @y) == (to.y > @y) { continue }
+    if @x < from.x + (to.x - from.x) * (@y - from.y) / (to.y - from.y) { is_inside = not is_inside }
+  }
+
+  is_inside
+}
+
+// The polygon has to run clockwise on the screen.
+pub fn area(polygon: [Point]) -> F64 {
+  var doubled = 0.0
+  for i, from in polygon { doubled += from.cross(polygon[(i + 1) % polygon.size]) }
+
+  doubled / 2.0
+}
+
+pub fn centroid(polygon: [Point]) -> Point {
+  var moment = center
+  for i, from in polygon {
+    to = polygon[(i + 1) % polygon.size]
+    moment = moment.plus(from.plus(to).times(from.cross(to)))
+  }
+
+  moment.times(1.0 / (6.0 * area(polygon)))
+}

@@ -2,6 +2,7 @@
 import random
 import ./cracks { Crack }
 import ./face { Face, Tick }
+import ./puzzle { Puzzle }
 import ./roman { Number }
 
 pub fn ordinary_face() -> Face { Face([12, 1, 2, 3, 4, 5, 6, 7, 8, 9, 10, 11]) }
@@ -20,6 +21,21 @@ pub fn random_cracks(clock: Face, seed: Int) -> List<Crack> {
   for _ in 0..rng.below(5) {
     ends = rng.sample(clock.gaps, 2).map(gap => gap.tick).sorted()
     drawn.push(crack(ends[0], ends[1]))
+  }
+
+  drawn
+}
+
+// Up to four cracks that are allowed together. They're drawn from a few gaps, so that they often
+// share an end or pass close to each other.
+pub fn legal_cracks(clock: Face, seed: Int) -> List<Crack> {
+  puzzle = Puzzle { face: clock, crack_limit: 4, shard_count: 2 }
+  var rng = random.new(seed), drawn = List<Crack>()
+  gaps = rng.sample(clock.gaps, 8)
+  for _ in 0..rng.below(7) {
+    ends = rng.sample(gaps, 2).map(gap => gap.tick).sorted()
+    more = drawn + [crack(ends[0], ends[1])]
+    if puzzle.fault(more) is none { drawn = more }
   }
 
   drawn

@@ -1,0 +1,81 @@
+// The line that a crack takes across the middle of the face.
+//
+// It starts as a straight chord of a circle of radius 1, where cracks cross just when the rules say
+// that they do. The chord is roughened, and then the whole circle is warped so that short cracks
+// bow inward. Neither step makes or undoes a crossing.
+import math { pi }
+import random
+import ../rules/cracks { Crack }
+import ../rules/face { ticks_in_turn }
+import ./geometry { Point, face_radius, middle_radius }
+
+const roughness = 0.045
+const bowing = 0.7
+
+// From rim to rim. `all` is every crack in the face.
+pub fn whole_line(crack: Crack, all: [Crack]) -> List<Point> {
+  crossings = all.filter(other => crack.crosses(other)).map(other => crossing(crack, other))
+  stops = [0.0] + crossings.sorted() + [1.0]
+  var points: List<Point> = [geometry.at(F64(crack.from), face_radius)]
+  for i in 1..stops.size { points.append(stretch(crack, stops[i - 1], stops[i], all)) }
+
+  points + [geometry.at(F64(crack.to), face_radius)]
+}
+
+// Part of a crack, where 0 is its start and 1 is its end. The shards on either side of it get the
+// same points, so they fit together.
+pub fn stretch(crack: Crack, from: F64, to: F64, all: [Crack]) -> List<Point> {
+  corners = kinks(crack).filter(kink => from < kink.share < to)
+  middle = corners.map(kink => roughen(crack, kink, all))
+  ([on_chord(crack, from)] + middle + [on_chord(crack, to)]).map(bow)
+}
+
+// How far along `crack` the other one crosses it.
+pub fn crossing(crack: Crack, other: Crack) -> F64 {
+  on_chord(other, 0.0).minus(on_chord(crack, 0.0)).cross(direction(other))
+    / direction(crack).cross(direction(other))
+}
+
+pub fn on_chord(crack: Crack, share: F64) -> Point {
+  geometry.at(F64(crack.from), 1.0).plus(direction(crack).times(share))
+}
+
+fn direction(crack: Crack) -> Point {
+  geometry.at(F64(crack.to), 1.0).minus(geometry.at(F64(crack.from), 1.0))
+}
+
+// `swerve` is from -1 to 1.
+type Kink { share: F64, swerve: F64 }
+
+// A crack always has the same kinks. They crowd toward its ends, which the warp stretches.
+fn kinks(crack: Crack) -> List<Kink> {
+  var rng = random.new(crack.from * ticks_in_turn + crack.to), found = List<Kink>()
+  count = 4 + (direction(crack).length() * 7.0).to_int_clamped(0, 14)
+  for i in 1..count {
+    step = (F64(i) + 0.6 * (rng.float() - 0.5)) / F64(count)
+    found.push(Kink { share: (1.0 - (pi * step).cos()) / 2.0, swerve: 2.0 * rng.float() - 1.0 })
+  }
+
+  found
+}
+
+// A kink goes less than halfway to the circle or to any other crack.
+fn roughen(crack: Crack, kink: Kink, all: [Crack]) -> Point {
+  point = on_chord(crack, kink.share)
+  var room = 1.0 - point.length()
+  for other in all {
+    if other == crack { continue }
+    room = min(room, point.distance_to_segment(on_chord(other, 0.0), on_chord(other, 1.0)))
+  }
+
+  along = direction(crack)
+  sideways = Point { x: -along.y, y: along.x }.times(1.0 / along.length())
+  point.plus(sideways.times(kink.swerve * min(roughness, 0.3 * room)))
+}
+
+// At a `bowing` of 1, this would turn chords into arcs that meet the circle at right angles, as
+// the Klein disk turns into the Poincaré disk.
+fn bow(point: Point) -> Point {
+  depth = max(0.0, 1.0 - point.length().powi(2)).sqrt()
+  point.times(middle_radius * (1.0 - bowing + bowing / (1.0 + depth)))
+}
