@@ -36,3 +36,13 @@ body { background: none }
 }
 
 .bench { width: min(100%, 100dvh - 2rem) }
+
+/* A shard has the same tint on the dial as in the list beside it. */
+[data-tint="0"] { --tint: #f7ecd0 }
+[data-tint="1"] { --tint: #d3e4ee }
+[data-tint="2"] { --tint: #f5d8cd }
+[data-tint="3"] { --tint: #dbe8cb }
+[data-tint="4"] { --tint: #e3daf0 }
+[data-tint="5"] { --tint: #f6e0a4 }
+[data-tint="6"] { --tint: #c9e8e0 }
+[data-tint="7"] { --tint: #f1d3e3 }

@@ -5,6 +5,11 @@ import ./rules/dealer { Level, Ticket }
 pub var ticket = linked_ticket() else random_ticket(:pocket)
 pub var dial = dealer.deal(@ticket)
 
+pub live target = @dial.target()
+pub live is_solved = @dial.is_solved()
+
+pub fn show_answer() { @dial.show_solution() }
+
 // A shared link names its dial, as in "?dial=mantel-1204".
 fn linked_ticket() -> Ticket? { dealer.read_ticket(try router.query("dial")) }
 

@@ -67,21 +67,3 @@ pub fn Point.is_inside(self, polygon: [Point]) -> Bool {
 
   is_inside
 }
-
-// The polygon has to run clockwise on the screen.
-pub fn area(polygon: [Point]) -> F64 {
-  var doubled = 0.0
-  for i, from in polygon { doubled += from.cross(polygon[(i + 1) % polygon.size]) }
-
-  doubled / 2.0
-}
-
-pub fn centroid(polygon: [Point]) -> Point {
-  var moment = center
-  for i, from in polygon {
-    to = polygon[(i + 1) % polygon.size]
-    moment = moment.plus(from.plus(to).times(from.cross(to)))
-  }
-
-  moment.times(1.0 / (6.0 * area(polygon)))
-}

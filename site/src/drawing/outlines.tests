@@ -3,6 +3,14 @@ import ../rules/samples { legal_cracks, random_face }
 import ../rules/shards
 import ./glyphs
 
+// This is positive for a polygon that runs clockwise.
+fn area(polygon: [Point]) -> F64 {
+  var doubled = 0.0
+  for i, from in polygon { doubled += from.cross(polygon[(i + 1) % polygon.size]) }
+
+  doubled / 2.0
+}
+
 test "each letter is drawn inside its own shard, and inside no other" (seed: Int) {
   set_time_limit(120s)
   clock = random_face(seed)
@@ -23,10 +31,10 @@ test "the shards cover the whole face, once" (seed: Int) {
   clock = random_face(seed)
   drawn = legal_cracks(clock, seed)
   polygons = shards.break_up(clock.letters, drawn).map(shard => outline(shard.sides, drawn))
-  expect polygons.all(polygon => geometry.area(polygon) > 0.0)
+  expect polygons.all(polygon => area(polygon) > 0.0)
 
   // The rim is drawn in straight steps, which shave off a fiftieth of one percent.
-  covered = math.sum(polygons.map(geometry.area))
+  covered = math.sum(polygons.map(area))
   expect (covered / (pi * face_radius * face_radius)).is_near(0.9998, 0.0001)
   for step in 0..40 {
     point = geometry.at(F64(step) * 1375.1, F64(step) * 7.4 + 3.0)

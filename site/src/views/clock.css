@@ -1,3 +1,2 @@
 .clock { display: block; width: 100%; overflow: visible }
-.enamel { fill: #f6eedc }
-.letter { fill: #211a14 }
+.solved { --works: running; --drift-time: 2.2s }

@@ -1,0 +1,77 @@
+// Where a shard's arithmetic is written.
+import ../rules/shards { Shard }
+import ./geometry { Point, middle_radius }
+import ./outlines { Arc }
+
+pub const line_height = 32.0
+pub const total_height = 66.0
+const character_width = 12.5
+const smallest_scale = 0.7
+
+// A shard that's too thin to write on gets a tag, which is tied to its rim.
+pub type Label = written(at: Point, scale: F64, lines: List<Text>) | tag(tick: F64, text: Text)
+
+pub fn place(shard: Shard, outline: [Point], arcs: [Arc]) -> Label {
+  (at, room) = roomiest_spot(outline, arcs)
+  wrappings = [2, 3, 4].map(terms_in_line => wrapped_sum(shard, terms_in_line))
+  lines =
+    wrappings.min_by(lines => radius_needed(lines).ordered_bits()) else panic("there are three")
+  scale = min(1.15, room / radius_needed(lines))
+  if scale >= smallest_scale { return :written(at, scale, lines) }
+
+  widest = arcs.max_by(arc => arc.to - arc.from) else panic("every shard reaches the rim")
+  sum = if shard.runs.size > 1 { "{terms(shard).join(" + ")} = " } else { "" }
+  :tag(widest.middle(), "{sum}{shard.total()}")
+}
+
+pub fn terms(shard: Shard) -> List<Text> { shard.runs.map(run => "{run.value()}") }
+
+pub fn text_width(text: Str) -> F64 { F64(text.size) * character_width }
+
+pub fn height(lines: [Text]) -> F64 { F64(lines.size) * line_height + total_height }
+
+// A single term is its own total, so there's no sum to write.
+fn wrapped_sum(shard: Shard, terms_in_line: Int) -> List<Text> {
+  var lines = List<Text>()
+  if shard.runs.size == 1 { return lines }
+  for chunk in terms(shard).chunks(terms_in_line) {
+    lines.push("{if lines.is_empty() { "" } else { "+ " }}{chunk.join(" + ")}")
+  }
+
+  lines
+}
+
+fn radius_needed(lines: [Text]) -> F64 {
+  var width = total_height
+  for line in lines { width = max(width, text_width(line)) }
+
+  0.47 * width.hypot(height(lines))
+}
+
+// Tries spots on some rays toward the shard's arcs, and gives the best with the room round it.
+fn roomiest_spot(outline: [Point], arcs: [Arc]) -> (Point, F64) {
+  var best = geometry.center, most_room = 0.0
+  for arc in arcs {
+    for ray in 1..6 {
+      tick = F64(arc.from) + F64((arc.to - arc.from) * ray) / 6.0
+      for radius in 0..=270 by 18 {
+        spot = geometry.at(tick, F64(radius))
+        room = room_at(spot, outline, most_room)
+        if room > most_room and spot.is_inside(outline) { (best, most_room) = (spot, room) }
+      }
+    }
+  }
+
+  (best, most_room)
+}
+
+// This gives up as soon as the room is known to be no more than `to_beat`.
+fn room_at(spot: Point, outline: [Point], to_beat: F64) -> F64 {
+  var room = middle_radius + 6.0 - spot.length()
+  for i, from in outline {
+    if room <= to_beat { break }
+    room = min(room, spot.distance_to_segment(from, outline[(i + 1) % outline.size]))
+  }
+
+  room
+}

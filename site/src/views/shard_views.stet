@@ -1,0 +1,95 @@
+// The shards, with their letters and their arithmetic.
+import ../drawing/geometry
+import ../drawing/glyphs
+import ../drawing/labels { Label }
+import ../drawing/pieces { Piece }
+import ../rules/shards { Run }
+
+const values_radius = 326.0
+const tag_radius = 496.0
+
+// `spread` is from 0, when the shards fit together, to 1. All the undersides are drawn first, so
+// that none lies on top of a neighbor.
+pub view Shards(pieces: List<Piece>, spread: F64, target: Int) {
+  for i, piece in pieces key i {
+    <Drifting piece={piece} spread={spread}>
+      <path class="shadow" d={piece.path}/>
+      <path class="underside" d={piece.path}/>
+    </Drifting>
+  }
+  for i, piece in pieces key i {
+    <Drifting piece={piece} spread={spread}>
+      <g class="shard" class.whole={pieces.size == 1} data-tint={i % 8}>
+        <Enamel index={i} path={piece.path}/>
+        for run in piece.shard.runs key run.letters[0].from { <RunView run={run}/> }
+      </g>
+    </Drifting>
+  }
+  for i, piece in pieces key i {
+    label = piece.label else continue
+    total = piece.shard.total()
+    <Drifting piece={piece} spread={spread}>
+      <g class="label" class.on-target={total == target}>
+        <LabelView label={label} total={total}/>
+      </g>
+    </Drifting>
+  }
+}
+
+view Drifting(piece: Piece, spread: F64, children: view()) {
+  drift = piece.drift.times(spread)
+
+  <g class="drifting" style.translate="{drift.x.round()}px {drift.y.round()}px">children()</g>
+}
+
+view Enamel(index: Int, path: Str) {
+  <clipPath id="shard-{index}"><path d={path}/></clipPath>
+  <path class="enamel" d={path}/>
+  <g class="engraving" clip-path="url(#shard-{index})">
+    <circle class="glaze" r="500"/>
+    <circle r="488"/>
+    <circle r="468"/>
+    <circle class="minutes" r="478" pathLength="60"/>
+    <circle class="hours" r="478" pathLength="12"/>
+    <circle class="faint" r={geometry.middle_radius}/>
+  </g>
+  <path class="edge" d={path}/>
+}
+
+view RunView(run: Run) {
+  (first, last) = (run.letters[0], run.letters[run.letters.size - 1])
+  at = geometry.at(F64(first.from + first.to + last.from + last.to) / 4.0, values_radius)
+
+  <g class="run">
+    for letter in run.letters key letter.from {
+      <path class="letter" data-letter={letter.symbol.glyph} d={glyphs.path(letter)}/>
+    }
+    <text class="value" x={at.x.round()} y={at.y.round()}>{run.value()}</text>
+  </g>
+}
+
+view LabelView(label: Label, total: Int) {
+  match label {
+    :written(at, scale, lines) => {
+      top = -labels.height(lines) / 2.0
+      <g transform="translate({at.x.round()} {at.y.round()}) scale({scale.to_fixed(2)})">
+        for i, line in lines key i {
+          <text class="sum" y={top + (F64(i) + 0.5) * labels.line_height}>{line}</text>
+        }
+        <text class="total" y={-top - labels.total_height / 2.0}>{total}</text>
+      </g>
+    }
+    :tag(tick, text) => <Tag tick={tick} text={text}/>
+  }
+}
+
+view Tag(tick: F64, text: Str) {
+  at = geometry.at(tick, tag_radius)
+  angle = geometry.degrees(tick) + if at.y > 0.0 { 180.0 } else { 0.0 }
+  width = labels.text_width(text) * 1.15 + 30.0
+
+  <g class="tag" transform="translate({at.x.round()} {at.y.round()}) rotate({angle.round()})">
+    <rect x={-width / 2.0} y="-24" width={width} height="48" rx="24"/>
+    <text>{text}</text>
+  </g>
+}
