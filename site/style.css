@@ -3,6 +3,8 @@
 @palette { color: #d9a441; gray: warm }
 
 :root {
+  --brass: #e9bd62;
+  --jade: #7fd6a2;
   --font-heading: "Iowan Old Style", "Palatino Linotype", Palatino, Georgia, "Liberation Serif", serif;
 }
 
@@ -12,6 +14,38 @@ html {
 }
 
 body { background: none }
+
+/* On a narrow screen the dial sits between the two halves of the panel. */
+.workshop {
+  display: grid;
+  grid-template: "brief" "bench" "desk" / minmax(0, 1fr);
+  gap: 0.5rem;
+  max-width: 40rem;
+  margin: auto;
+  padding: 0.9rem 1rem 2rem;
+  background: none;
+}
+
+.brief { grid-area: brief }
+.bench { grid-area: bench; margin-inline: -0.75rem }
+.desk { grid-area: desk }
+.brief, .desk { display: grid; grid-template-columns: minmax(0, 1fr); align-content: start; gap: 0.9rem }
+.masthead { display: flex; align-items: center; gap: 0.1rem }
+.masthead h1 { margin: 0 auto 0 0; font-size: clamp(1.25rem, 5.5vw, 1.75rem) }
+
+@media (width >= 40rem) and (aspect-ratio >= 5 / 4) {
+  .workshop {
+    grid-template: "bench brief" auto "bench desk" 1fr / minmax(0, calc(100dvh - 2rem)) clamp(20rem, 34vw, 27rem);
+    justify-content: center;
+    gap: 0.9rem clamp(1rem, 3vw, 4rem);
+    max-width: none;
+    min-height: 100dvh;
+    padding: 1rem 1.5rem;
+  }
+
+  .bench { position: sticky; top: 1rem; display: grid; align-content: center; height: calc(100dvh - 2rem); margin: 0 }
+  .brief { padding-top: max(0rem, 50dvh - 24rem) }
+}
 
 /* Each level has a case of its own. */
 .level-pocket {
@@ -35,7 +69,6 @@ body { background: none }
   --ornament-color: #211f1ccc; --ornament-width: 28; --ornament-dashes: 0.5 9.5;
 }
 
-.bench { width: min(100%, 100dvh - 2rem) }
 
 /* A shard has the same tint on the dial as in the list beside it. */
 [data-tint="0"] { --tint: #f7ecd0 }

@@ -1,10 +1,18 @@
 import ./game
 import ./views/clock { ClockView }
+import ./views/goal { Goal }
+import ./views/ledger { Ledger }
 
 view Page() {
   <main class="dark workshop level-{game.ticket.level.name}">
-    <header class="masthead"><h1>"Crack the Clock Face"</h1></header>
+    <div class="brief">
+      <header class="masthead"><h1>"Crack the Clock Face"</h1></header>
+      <Goal/>
+    </div>
     <div class="bench"><ClockView/></div>
-    <button on.click={game.show_answer()}>"Show the answer"</button>
+    <div class="desk">
+      <button on.click={game.show_answer()}>"Show the answer"</button>
+      <Ledger/>
+    </div>
   </main>
 }

@@ -5,8 +5,11 @@ import ./rules/dealer { Level, Ticket }
 pub var ticket = linked_ticket() else random_ticket(:pocket)
 pub var dial = dealer.deal(@ticket)
 
-pub live target = @dial.target()
 pub live is_solved = @dial.is_solved()
+pub live shown_shards = @dial.shards()
+
+// Any equal total wins, even if it isn't the one that was suggested.
+pub live target = if @is_solved { @dial.shards()[0].total() } else { @dial.target() }
 
 pub fn show_answer() { @dial.show_solution() }
 
