@@ -33,7 +33,7 @@ body { background: none }
 .masthead { display: flex; align-items: center; gap: 0.1rem }
 .masthead h1 { margin: 0 auto 0 0; font-size: clamp(1.25rem, 5.5vw, 1.75rem) }
 
-@media (width >= 40rem) and (aspect-ratio >= 5 / 4) {
+@media (width >= 40rem) and (orientation: landscape) {
   .workshop {
     grid-template: "bench brief" auto "bench desk" 1fr / minmax(0, calc(100dvh - 2rem)) clamp(20rem, 34vw, 27rem);
     justify-content: center;
@@ -51,7 +51,7 @@ body { background: none }
 .level-pocket {
   --case-shine: #fbe7a6; --case-body: #cf9f3e; --case-shade: #6f4c14; --case-trim: #8a6420;
   --ornament-color: #4a300866; --ornament-width: 18; --ornament-dashes: 0.5 0.5;
-  --crown: inline;
+  --crown: inline; --notch: #3d2807;
 }
 
 .level-mantel {

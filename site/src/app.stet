@@ -2,6 +2,7 @@ import ./game
 import ./views/clock { ClockView }
 import ./views/goal { Goal }
 import ./views/ledger { Ledger }
+import ./views/status { Status }
 
 view Page() {
   <main class="dark workshop level-{game.ticket.level.name}">
@@ -11,6 +12,7 @@ view Page() {
     </div>
     <div class="bench"><ClockView/></div>
     <div class="desk">
+      <Status/>
       <button on.click={game.show_answer()}>"Show the answer"</button>
       <Ledger/>
     </div>

@@ -1,17 +1,71 @@
-// The dial that's being played.
+// The dial that's being played, and the crack that's being drawn in it.
 import router
+import ./advice { Slip }
+import ./rules/aim { Aim }
+import ./rules/cracks { Crack }
 import ./rules/dealer { Level, Ticket }
+import ./rules/face { Tick }
 
 pub var ticket = linked_ticket() else random_ticket(:pocket)
 pub var dial = dealer.deal(@ticket)
+pub var aim: Aim? = none
+pub var slip: Slip? = none
+
+// The gap that the player is pointing at.
+pub var cursor: Tick? = none
 
 pub live is_solved = @dial.is_solved()
-pub live shown_shards = @dial.shards()
+
+// While a crack is aimed, the page shows what it would do, if it's allowed.
+pub live is_aim_allowed = @aim is some(aim) and @dial.puzzle.fault(aim.outcome()) is none
+
+pub live shown_cracks: List<Crack> = match @aim {
+  some(aim) => if @is_aim_allowed { aim.outcome() } else { aim.kept }
+  none => @dial.cracks
+}
+
+pub live shown_shards = @dial.puzzle.shards(@shown_cracks)
 
 // Any equal total wins, even if it isn't the one that was suggested.
 pub live target = if @is_solved { @dial.shards()[0].total() } else { @dial.target() }
 
-pub fn show_answer() { @dial.show_solution() }
+pub fn point_at(gap: Tick?) {
+  if gap == @cursor { return }
+  @cursor = gap
+  if edit @aim is some(aim) { aim.tip = gap }
+}
+
+// Starts a crack at the cursor.
+pub fn begin_crack() {
+  if @is_solved { return }
+  drop_aim()
+  if @dial.cracks_left() == 0 {
+    @slip = :refused(:too_many)
+  } else if @cursor is some(anchor) {
+    @aim = Aim { kept: @dial.cracks, anchor, tip: anchor }
+  } else {
+    @slip = :began_in_middle
+  }
+}
+
+pub fn finish_crack() {
+  finished = @aim.take() else return
+  if finished.tip is none {
+    @slip = :ended_in_middle
+  } else if @dial.redraw(finished.outcome()) is some(fault) {
+    @slip = :refused(fault)
+  }
+}
+
+pub fn drop_aim() {
+  @aim = none
+  @slip = none
+}
+
+pub fn show_answer() {
+  drop_aim()
+  @dial.show_solution()
+}
 
 // A shared link names its dial, as in "?dial=mantel-1204".
 fn linked_ticket() -> Ticket? { dealer.read_ticket(try router.query("dial")) }

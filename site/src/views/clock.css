@@ -1,2 +1,13 @@
-.clock { display: block; width: 100%; overflow: visible }
-.solved { --works: running; --drift-time: 2.2s }
+.clock {
+  display: block;
+  width: 100%;
+  overflow: visible;
+  cursor: crosshair;
+  touch-action: none;
+  user-select: none;
+  -webkit-user-select: none;
+  -webkit-tap-highlight-color: transparent;
+}
+
+.aiming { --drift-time: 0.2s }
+.solved { --works: running; --drift-time: 2.2s; cursor: default; touch-action: auto }

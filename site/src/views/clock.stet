@@ -1,21 +1,42 @@
 // The clock, as one drawing.
+import ../drawing/geometry { Point }
 import ../drawing/pieces
 import ../game
+import ../pointer
 import ./clock_case { Case }
+import ./marks { AimMarks, Notches }
 import ./shard_views { Shards }
 
-live shown_pieces = pieces.pieces(game.dial.puzzle, game.dial.cracks)
+const drawing_size = 1240.0
 
-// While there's more to draw, the shards barely part, so that the gaps stay where they were.
-live spread = if game.is_solved { 1.0 } else if game.dial.cracks_left() == 0 { 0.5 } else { 0.2 }
+live shown_pieces = pieces.pieces(game.dial.puzzle, game.shown_cracks)
+
+// The shards close up while a crack is aimed, and barely part while there are more to draw, so that
+// the gaps stay in line with their notches.
+table spread(is_aiming: Bool, is_solved: Bool, cracks_left: Int) -> F64 {
+  true | _    | _ => 0.0
+  _    | true | _ => 1.0
+  _    | _    | 0 => 0.45
+  _    | _    | _ => 0.2
+}
+
+fn point_of(event: PointerEvent) -> Point {
+  Point { x: event.x / event.width - 0.5, y: event.y / event.height - 0.5 }.times(drawing_size)
+}
 
 pub view ClockView() {
   <svg
     class="clock"
+    class.aiming={game.aim is not none}
     class.solved={game.is_solved}
     viewBox="-620 -620 1240 1240"
     role="img"
     aria-label="Clock face"
+    on.pointerdown={if event.button == 0 { pointer.press(event.id, point_of(event)) }}
+    on.pointermove={pointer.move(event.id, point_of(event))}
+    on.pointerup={pointer.release(event.id)}
+    on.pointercancel={pointer.interrupt(event.id)}
+    on.pointerleave={pointer.leave()}
   >
     <radialGradient id="glaze" cx="0.42" cy="0.38" r="0.66">
       <stop offset="0" stop-color="#fff" stop-opacity="0.5"/>
@@ -23,6 +44,12 @@ pub view ClockView() {
       <stop offset="1" stop-color="#7a5a24" stop-opacity="0.2"/>
     </radialGradient>
     <Case/>
-    <Shards pieces={@shown_pieces} spread={@spread} target={game.target}/>
+    if not game.is_solved { <Notches/> }
+    <Shards
+      pieces={@shown_pieces}
+      spread={spread(game.aim is not none, game.is_solved, game.dial.cracks_left())}
+      target={game.target}
+    />
+    if not game.is_solved { <AimMarks/> }
   </svg>
 }

@@ -1,0 +1,49 @@
+// The sentence that tells the player where they stand.
+import ./rules/aim { Aim }
+import ./rules/dial { Dial }
+import ./rules/puzzle { Fault }
+
+// Why the player's last try did nothing.
+pub type Slip = refused(Fault) | began_in_middle | ended_in_middle
+
+pub type Tone = plain | warning | success
+pub data Advice { tone: Tone = :plain, text: Text }
+
+pub fn advise(dial: Dial, aim: Aim?, slip: Slip?) -> Advice {
+  if aim is some(aimed) { return while_aiming(dial, aimed) }
+  if slip is some(made) { return Advice { tone: :warning, text: explain(made) } }
+  if not dial.is_solved() { return Advice { text: next_step(dial) } }
+  shards = dial.shards()
+  Advice {
+    tone: :success,
+    text: "A clean break! All {shards.size} shards make {shards[0].total()}.",
+  }
+}
+
+fn while_aiming(dial: Dial, aim: Aim) -> Advice {
+  if dial.puzzle.fault(aim.outcome()) is some(fault) {
+    return Advice { tone: :warning, text: explain(:refused(fault)) }
+  }
+
+  Advice { text: "Now choose where on the rim the crack ends." }
+}
+
+table explain(slip: Slip) -> Str {
+  :refused(:too_many)       => "You have no cracks left."
+  :refused(:through_letter) => "A crack can't cut through a letter."
+  :refused(:repeated)       => "There's a crack there already."
+  :refused(:blank_shard)    => "That would knock out a blank chip. Every shard needs a letter."
+  :began_in_middle          => "A crack starts at the rim. Begin among the numerals."
+  :ended_in_middle          => "A crack has to reach the rim again. Take it all the way across."
+}
+
+fn next_step(dial: Dial) -> Text {
+  if dial.cracks.is_empty() {
+    return "Drag across the face from rim to rim, or tap two places on the rim."
+  }
+
+  if dial.cracks_left() > 0 { return "Draw another crack. It may cross the others." }
+  (made, wanted) = (dial.shards().size, dial.puzzle.shard_count)
+  if made == wanted { return "The shards aren't equal yet." }
+  "That's {made} shards, and you need {wanted}. Each crossing makes one more."
+}

@@ -1,0 +1,102 @@
+import test_tabs { BrowserTab, css, open_tab }
+import ./playing {
+  cracks_left, draw, open_pocket_watch, point_at, press_at, status, tap_at, totals,
+}
+
+with test_tabs
+
+test "two drags solve a pocket watch" {
+  tab = open_pocket_watch()
+  draw(tab, 742, 3000)
+  expect totals(tab) == "29 56" and cracks_left(tab) == "1 crack left"
+  expect tab.texts(css(".on-target .total")) == ["29"]
+  draw(tab, 2566, 1500)
+  expect status(tab) == "A clean break! All 3 shards make 29."
+  draw(tab, 0, 1800)
+  expect totals(tab) == "29 29 29" and status(tab).starts_with("A clean break!")
+}
+
+test "two taps draw a crack, which turns IX into an I and an X" {
+  tab = open_pocket_watch()
+  tap_at(tab, 134)
+  expect status(tab) == "Now choose where on the rim the crack ends."
+  tap_at(tab, 600)
+  expect tab.texts(css(".ledger .numerals"))[1] == "X + V"
+  expect totals(tab) == "72 15"
+  expect tab.texts(css(".ledger .verdict")) == ["43 over", "14 short"]
+}
+
+test "a crack that's aimed at a letter passes beside it" {
+  tab = open_pocket_watch()
+  draw(tab, 440, 1360)
+  expect tab.texts(css(".ledger .numerals"))[1] == "V + VII + III + X"
+}
+
+test "the totals follow the crack while it's aimed, but it only counts once it's let go" {
+  tab = open_pocket_watch()
+  draw(tab, 742, 3000)
+  press_at(tab, 1500)
+  point_at(tab, 2400)
+  expect totals(tab) == "29 32 24"
+  point_at(tab, 2566)
+  expect totals(tab) == "29 29 29" and cracks_left(tab) == "1 crack left"
+  expect status(tab) == "Now choose where on the rim the crack ends."
+}
+
+test "a crack has to start and end at the rim" {
+  tab = open_pocket_watch()
+  tap_at(tab, 0, radius: 100.0)
+  expect status(tab).starts_with("A crack starts at the rim.")
+  press_at(tab, 300)
+  point_at(tab, 1800)
+  point_at(tab, 1800, radius: 100.0)
+  tab.pointer_up()
+  expect status(tab).starts_with("A crack has to reach the rim again.")
+  expect totals(tab) == "85"
+}
+
+test "tapping one gap twice costs nothing" {
+  tab = open_pocket_watch()
+  tap_at(tab, 300)
+  tap_at(tab, 300)
+  expect cracks_left(tab) == "2 cracks left" and status(tab).starts_with("Drag across")
+}
+
+test "the same crack can't be drawn twice, and nor can one too many" {
+  tab = open_pocket_watch()
+  draw(tab, 0, 1800)
+  draw(tab, 1800, 0)
+  expect status(tab) == "There's a crack there already." and cracks_left(tab) == "1 crack left"
+  draw(tab, 900, 2700)
+  expect status(tab).starts_with("That's 4 shards, and you need 3.")
+  draw(tab, 450, 1350)
+  expect status(tab).starts_with("You have no cracks left.") and totals(tab) == "21 14 27 23"
+}
+
+test "a crack that would leave a blank chip is shown as refused, and isn't drawn" {
+  tab = open_tab("/?dial=station-2")
+  draw(tab, 0, 1800)
+  draw(tab, 600, 2400)
+  press_at(tab, 1200)
+  point_at(tab, 3000)
+  expect tab.count(css(".refused")) == 1
+  tab.pointer_up()
+  expect status(tab).starts_with("That would knock out a blank chip.")
+  expect totals(tab) == "17 50 23 33" and cracks_left(tab) == "1 crack left"
+}
+
+test "a second finger is ignored, and an interrupted touch draws nothing" {
+  tab = open_pocket_watch()
+  clock = css(".clock")
+  tab.finger_down(clock, -110.0, -410.0)
+  tab.finger_move(clock, 110.0, 410.0)
+  tab.finger_down(clock, 410.0, -110.0, finger: 2)
+  tab.finger_up(finger: 2)
+  expect totals(tab) == "35 50" and cracks_left(tab) == "2 cracks left"
+  tab.cancel_touch()
+  expect totals(tab) == "85"
+  tab.finger_down(clock, -110.0, -410.0)
+  tab.finger_move(clock, 110.0, 410.0)
+  tab.finger_up()
+  expect totals(tab) == "35 50" and cracks_left(tab) == "1 crack left"
+}

@@ -1,0 +1,6 @@
+.notch { fill: var(--notch, #f3e6c4) }
+
+.aimed, .score { fill: none; stroke: #d9541e; stroke-width: 5; stroke-linejoin: round }
+.loose, .refused { stroke-dasharray: 12 10 }
+.refused { stroke: #b3122b }
+.blade { fill: #f0733a; stroke: #2a1206; stroke-width: 3; stroke-linejoin: round }

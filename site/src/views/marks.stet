@@ -1,0 +1,43 @@
+// The marks that help to aim a crack.
+import ../drawing/crack_lines
+import ../drawing/geometry { face_radius, middle_radius }
+import ../game
+import ../pointer
+import ../rules/aim { Aim }
+import ../rules/face { Tick }
+
+// A notch in the case shows each place where a crack can start.
+pub view Notches() {
+  for gap in game.dial.puzzle.face.gaps key gap.tick {
+    <path class="notch" d="M0 -506l-8 -20h16z" transform={turned_to(gap.tick)}/>
+  }
+}
+
+pub view AimMarks() {
+  if game.aim is some(aim) {
+    <AimedCrack aim={aim}/>
+    <Chisel tick={aim.anchor}/>
+  }
+  if game.cursor is some(tick) and (game.aim is not none or game.dial.cracks_left() > 0) {
+    <Chisel tick={tick}/>
+  }
+}
+
+view AimedCrack(aim: Aim) {
+  if aim.crack() is some(crack) {
+    line = crack_lines.whole_line(crack, aim.outcome())
+    <path class="aimed" class.refused={not game.is_aim_allowed} d={geometry.line_path(line)}/>
+  } else if aim.tip is none and pointer.position is some(loose_end) {
+    line = [geometry.at(F64(aim.anchor), middle_radius), loose_end]
+    <path class="aimed loose" d={geometry.line_path(line)}/>
+  }
+}
+
+view Chisel(tick: Tick) {
+  <g class="chisel" transform={turned_to(tick)}>
+    <path class="score" d="M0 {-face_radius}V{-middle_radius}"/>
+    <path class="blade" d="M0 -498l-17 -44v-30h34v30z"/>
+  </g>
+}
+
+fn turned_to(tick: Tick) -> Text { "rotate({geometry.degrees(F64(tick))})" }
