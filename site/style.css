@@ -3,6 +3,7 @@
 @palette { color: #d9a441; gray: warm }
 
 :root {
+  --font-size: 0.95rem;
   --brass: #e9bd62;
   --jade: #7fd6a2;
   --font-heading: "Iowan Old Style", "Palatino Linotype", Palatino, Georgia, "Liberation Serif", serif;

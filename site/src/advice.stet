@@ -25,11 +25,15 @@ fn while_aiming(dial: Dial, aim: Aim) -> Advice {
     return Advice { tone: :warning, text: explain(:refused(fault)) }
   }
 
+  if aim.is_moving {
+    return Advice { text: "Move this end along the rim, or to the middle to mend the crack." }
+  }
+
   Advice { text: "Now choose where on the rim the crack ends." }
 }
 
 table explain(slip: Slip) -> Str {
-  :refused(:too_many)       => "You have no cracks left."
+  :refused(:too_many)       => "You have no cracks left. Drag a pin to move one."
   :refused(:through_letter) => "A crack can't cut through a letter."
   :refused(:repeated)       => "There's a crack there already."
   :refused(:blank_shard)    => "That would knock out a blank chip. Every shard needs a letter."
@@ -44,6 +48,9 @@ fn next_step(dial: Dial) -> Text {
 
   if dial.cracks_left() > 0 { return "Draw another crack. It may cross the others." }
   (made, wanted) = (dial.shards().size, dial.puzzle.shard_count)
-  if made == wanted { return "The shards aren't equal yet." }
+  if made == wanted {
+    return "The shards aren't equal yet. Drag a pin to move a crack."
+  }
+
   "That's {made} shards, and you need {wanted}. Each crossing makes one more."
 }

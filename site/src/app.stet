@@ -3,6 +3,7 @@ import ./views/clock { ClockView }
 import ./views/goal { Goal }
 import ./views/ledger { Ledger }
 import ./views/status { Status }
+import ./views/tools { Tools }
 
 view Page() {
   <main class="dark workshop level-{game.ticket.level.name}">
@@ -13,7 +14,7 @@ view Page() {
     <div class="bench"><ClockView/></div>
     <div class="desk">
       <Status/>
-      <button on.click={game.show_answer()}>"Show the answer"</button>
+      <Tools/>
       <Ledger/>
     </div>
   </main>

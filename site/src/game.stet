@@ -1,13 +1,16 @@
 // The dial that's being played, and the crack that's being drawn in it.
 import router
+import extra/undo
 import ./advice { Slip }
-import ./rules/aim { Aim }
+import ./rules/aim as aims { Aim }
 import ./rules/cracks { Crack }
 import ./rules/dealer { Level, Ticket }
+import ./rules/dial { Dial }
 import ./rules/face { Tick }
 
 pub var ticket = linked_ticket() else random_ticket(:pocket)
 pub var dial = dealer.deal(@ticket)
+pub var history = undo.History<Dial>.new()
 pub var aim: Aim? = none
 pub var slip: Slip? = none
 
@@ -48,12 +51,20 @@ pub fn begin_crack() {
   }
 }
 
+pub fn lift_end(end: Tick) {
+  if @is_solved { return }
+  drop_aim()
+  @cursor = end
+  @aim = aims.lift(@dial.cracks, end)
+}
+
+// An end that's let go in the middle of the face mends its crack.
 pub fn finish_crack() {
   finished = @aim.take() else return
-  if finished.tip is none {
+  if finished.tip is none and not finished.is_moving {
     @slip = :ended_in_middle
-  } else if @dial.redraw(finished.outcome()) is some(fault) {
-    @slip = :refused(fault)
+  } else {
+    redraw(finished.outcome())
   }
 }
 
@@ -62,9 +73,32 @@ pub fn drop_aim() {
   @slip = none
 }
 
+pub fn mend() { redraw([]) }
+
 pub fn show_answer() {
   drop_aim()
+  @history.record(@dial)
   @dial.show_solution()
+}
+
+pub fn undo_step() {
+  drop_aim()
+  @history.undo(edit @dial)
+}
+
+pub fn redo_step() {
+  drop_aim()
+  @history.redo(edit @dial)
+}
+
+fn redraw(drawn: [Crack]) {
+  drop_aim()
+  if cracks.are_same(drawn, @dial.cracks) { return }
+  before = copy @dial
+  match @dial.redraw(drawn) {
+    some(fault) => @slip = :refused(fault)
+    none => @history.record(before)
+  }
 }
 
 // A shared link names its dial, as in "?dial=mantel-1204".

@@ -17,16 +17,26 @@ pub var position: Point? = none
 pub fn press(id: Int, point: Point) {
   if is_other_pointer(id) { return }
   @grip = Grip { id, start: point, is_first_tap: game.aim is none }
-  move(id, point)
-  if game.aim is none { game.begin_crack() }
+  follow(point)
+  if game.aim is not none { return }
+  match pointing.end_at(game.dial.cracks, point, game.dial.cracks_left() > 0) {
+    some(end) => game.lift_end(end)
+    none => game.begin_crack()
+  }
 }
 
 pub fn move(id: Int, point: Point) {
   if is_other_pointer(id) { return }
-  if edit @grip is some(grip) and grip.start.distance_to(point) > tap_slack {
+  if edit @grip is some(grip) and grip.is_first_tap {
+    // A finger that wobbles in a tap doesn't move the crack.
+    if grip.start.distance_to(point) <= tap_slack { return }
     grip.is_first_tap = false
   }
 
+  follow(point)
+}
+
+fn follow(point: Point) {
   @position = point
   game.point_at(pointing.gap_at(game.dial.puzzle.face, point))
 }

@@ -100,3 +100,50 @@ test "a second finger is ignored, and an interrupted touch draws nothing" {
   tab.finger_up()
   expect totals(tab) == "35 50" and cracks_left(tab) == "1 crack left"
 }
+
+test "dragging a pin moves that end of its crack" {
+  tab = open_pocket_watch()
+  draw(tab, 900, 3000)
+  expect totals(tab) == "31 54"
+  press_at(tab, 900, radius: 548.0)
+  point_at(tab, 742)
+  tab.pointer_up()
+  expect totals(tab) == "29 56" and cracks_left(tab) == "1 crack left"
+}
+
+test "a press on the face beside a pin starts another crack from the same gap" {
+  tab = open_pocket_watch()
+  draw(tab, 900, 3000)
+  draw(tab, 900, 1800)
+  expect totals(tab) == "31 14 40"
+}
+
+test "with no cracks left, a press near an end picks it up" {
+  tab = open_pocket_watch()
+  draw(tab, 742, 3000)
+  draw(tab, 1500, 2400)
+  expect status(tab).starts_with("The shards aren't equal yet.")
+  draw(tab, 2480, 2566)
+  expect totals(tab) == "29 29 29"
+}
+
+test "an end that's dropped in the middle mends its crack" {
+  tab = open_pocket_watch()
+  draw(tab, 900, 3000)
+  press_at(tab, 900, radius: 548.0)
+  point_at(tab, 900, radius: 50.0)
+  tab.pointer_up()
+  expect totals(tab) == "85" and cracks_left(tab) == "2 cracks left"
+}
+
+test "a move that's refused, or that goes nowhere, leaves the crack and adds no step to undo" {
+  tab = open_pocket_watch()
+  draw(tab, 900, 3000)
+  draw(tab, 900, 1800)
+  draw(tab, 1800, 3000)
+  expect status(tab) == "There's a crack there already." and totals(tab) == "31 14 40"
+  tap_at(tab, 3000)
+  tap_at(tab, 3000)
+  tab.click("Undo")
+  expect totals(tab) == "31 54"
+}

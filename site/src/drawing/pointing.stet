@@ -1,15 +1,37 @@
 // What a point in the drawing is pointing at.
+import ../rules/cracks { Crack }
 import ../rules/face { Face, Tick, ticks_in_turn }
-import ./geometry { Point }
+import ./geometry { Point, face_radius }
 
 // Nearer to the center than this, a small move would sweep past many gaps.
 const rim_begins = 240.0
+
+// How many ticks a press may be from a crack's end, and still pick it up.
+const pin_reach = 50
+const wide_reach = 150
 
 // The nearest gap, unless the point is in the middle of the face. So a crack that's aimed at a
 // letter slips to one side of it.
 pub fn gap_at(clock: Face, point: Point) -> Tick? {
   if point.length() < rim_begins { return none }
   clock.gaps.map(gap => gap.tick).min_by(tick => ticks_away(point, tick))
+}
+
+// The end of a crack that a press here picks up. While a press on the face could start another
+// crack, it has to be on the end's pin, which stands in the case.
+pub fn end_at(drawn: [Crack], point: Point, has_cracks_left: Bool) -> Tick? {
+  (least_radius, reach) = if has_cracks_left {
+    (face_radius, pin_reach)
+  } else {
+    (rim_begins, wide_reach)
+  }
+
+  nearest = try cracks.ends(drawn).min_by(tick => ticks_away(point, tick))
+  if point.length() >= least_radius and ticks_away(point, nearest) <= reach {
+    nearest
+  } else {
+    none
+  }
 }
 
 fn ticks_away(point: Point, tick: Tick) -> Int {

@@ -36,3 +36,18 @@ pub fn piece_count(cracks: [Crack]) -> Int {
 
   count
 }
+
+// Each place where a crack ends, once.
+pub fn ends(cracks: [Crack]) -> List<Tick> {
+  var found = List<Tick>()
+  for tick in cracks.flat_map(crack => [crack.from, crack.to]) {
+    if not found.has(tick) { found.push(tick) }
+  }
+
+  found
+}
+
+// Whether two lists have the same cracks, in any order.
+pub fn are_same(one: [Crack], other: [Crack]) -> Bool {
+  one.sorted_by(crack => (crack.from, crack.to)) == other.sorted_by(crack => (crack.from, crack.to))
+}

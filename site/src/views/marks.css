@@ -4,3 +4,8 @@
 .loose, .refused { stroke-dasharray: 12 10 }
 .refused { stroke: #b3122b }
 .blade { fill: #f0733a; stroke: #2a1206; stroke-width: 3; stroke-linejoin: round }
+
+.pin { cursor: grab }
+.pin path { stroke: #fff4dc; stroke-width: 5 }
+.pin circle { fill: #d9541e; stroke: #fff4dc; stroke-width: 5 }
+.pin:hover circle { fill: #ff8a50 }

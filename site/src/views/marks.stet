@@ -4,6 +4,7 @@ import ../drawing/geometry { face_radius, middle_radius }
 import ../game
 import ../pointer
 import ../rules/aim { Aim }
+import ../rules/cracks
 import ../rules/face { Tick }
 
 // A notch in the case shows each place where a crack can start.
@@ -14,6 +15,12 @@ pub view Notches() {
 }
 
 pub view AimMarks() {
+  for end in cracks.ends(game.shown_cracks) key end {
+    <g class="pin" transform={turned_to(end)}>
+      <path d="M0 -506V-540"/>
+      <circle cy="-548" r="20"/>
+    </g>
+  }
   if game.aim is some(aim) {
     <AimedCrack aim={aim}/>
     <Chisel tick={aim.anchor}/>

@@ -1,0 +1,20 @@
+// The buttons under the dial.
+import icons { Icon }
+import ../game
+
+pub view Tools() {
+  <div class="tools">
+    <button disabled={not game.history.can_undo()} on.click={game.undo_step()}>
+      <Icon name={icons.undo_2}/>"Undo"
+    </button>
+    <button disabled={not game.history.can_redo()} on.click={game.redo_step()}>
+      <Icon name={icons.redo_2}/>"Redo"
+    </button>
+    <button disabled={game.dial.cracks.is_empty()} on.click={game.mend()}>
+      <Icon name={icons.bandage}/>"Mend all"
+    </button>
+    <button disabled={game.is_solved} on.click={game.show_answer()}>
+      <Icon name={icons.eye}/>"Answer"
+    </button>
+  </div>
+}
