@@ -1,5 +1,5 @@
-import test_tabs { css, open_tab }
-import ./playing { draw, open_pocket_watch, solve_pocket_watch, tap_at, totals }
+import test_tabs { BrowserTab, css, open_tab }
+import ./playing { draw, open_pocket_watch, solve_pocket_watch, status, tap_at, totals }
 
 with test_tabs
 
@@ -60,4 +60,48 @@ test "a half-drawn crack doesn't bring back one that was undone" {
   tab.click("Undo")
   draw(tab, 0, 1800)
   expect totals(tab) == "35 50"
+}
+
+fn numerals(tab: BrowserTab) -> Text { tab.texts(css(".ledger .numerals")).join(", ") }
+
+test "each visit and each new dial has other numerals" {
+  tab = open_pocket_watch()
+  var seen = Set.of([numerals(tab)])
+  draw(tab, 0, 1800)
+  tap_at(tab, 900)
+  tab.click("New dial")
+  expect tab.is_disabled("Undo") and status(tab).starts_with("Drag across")
+  seen.add(numerals(tab))
+  for _ in 0..2 {
+    tab.reload()
+    seen.add(numerals(tab))
+  }
+
+  expect seen.size == 4
+}
+
+test "a level is remembered, and choosing it again keeps the dial" {
+  tab = open_tab("/")
+  tab.click("Mantel clock")
+  before = numerals(tab)
+  tab.click("Mantel clock")
+  expect numerals(tab) == before
+  tab.reload()
+  expect tab.texts(css(".goal h2")) == ["Make 4 equal shards with 2 cracks"]
+  expect tab.attribute("Mantel clock", "aria-pressed") == "true"
+}
+
+test "a copied link opens the same dial in another browser" {
+  tab = open_tab("/")
+  tab.click("Station clock")
+  tab.click("Copy link")
+  (_, query) = (tab.copied() else "").cut('?')
+  other = open_tab("/?{query else ""}", browser: "friend")
+  expect numerals(other) == numerals(tab)
+  expect other.texts(css(".dial-name")) == tab.texts(css(".dial-name"))
+}
+
+test "a link that names no dial gets a fresh one" {
+  expect open_tab("/?dial=sundial-0").texts(css(".goal h2"))
+    == ["Make 3 equal shards with 2 cracks"]
 }

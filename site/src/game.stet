@@ -2,13 +2,16 @@
 import router
 import extra/undo
 import ./advice { Slip }
+import ./progress
 import ./rules/aim as aims { Aim }
 import ./rules/cracks { Crack }
 import ./rules/dealer { Level, Ticket }
 import ./rules/dial { Dial }
 import ./rules/face { Tick }
 
-pub var ticket = linked_ticket() else random_ticket(:pocket)
+pub var ticket = linked_ticket()
+  else Ticket { level: progress.level, serial: 1 + Random.below(dealer.last_serial) }
+
 pub var dial = dealer.deal(@ticket)
 pub var history = undo.History<Dial>.new()
 pub var aim: Aim? = none
@@ -91,6 +94,28 @@ pub fn redo_step() {
   @history.redo(edit @dial)
 }
 
+pub fn choose_level(level: Level) {
+  progress.keep_level(level)
+  if level != @ticket.level { deal(level) }
+}
+
+pub fn new_dial() { deal(@ticket.level) }
+
+fn deal(level: Level) {
+  drop_aim()
+  @ticket = Ticket {
+    level,
+    serial: dealer.other_serial(@ticket.serial, Random.below(dealer.last_serial - 1)),
+  }
+
+  @dial = dealer.deal(@ticket)
+  @cursor = none
+  @history.clear()
+
+  // Otherwise a reload would go back to the dial that a link named.
+  if router.query("dial") is not none { router.replace("?") }
+}
+
 fn redraw(drawn: [Crack]) {
   drop_aim()
   if cracks.are_same(drawn, @dial.cracks) { return }
@@ -103,7 +128,3 @@ fn redraw(drawn: [Crack]) {
 
 // A shared link names its dial, as in "?dial=mantel-1204".
 fn linked_ticket() -> Ticket? { dealer.read_ticket(try router.query("dial")) }
-
-fn random_ticket(level: Level) -> Ticket {
-  Ticket { level, serial: 1 + Random.below(dealer.last_serial) }
-}

@@ -28,6 +28,14 @@ pub fn read_ticket(code: Str) -> Ticket? {
   Ticket { level: try Level.from_name(name), serial: try Serial.of(try (try serial).to_int()) }
 }
 
+// Turns a random roll into any serial but the current one.
+pub fn other_serial(current: Serial, roll: Int) -> Serial {
+  require 0 <= roll < last_serial - 1
+  claim result != current
+
+  (current + roll) % last_serial + 1
+}
+
 pub fn deal(ticket: Ticket) -> Dial {
   claim result.cracks.is_empty() and result.puzzle.crack_limit == ticket.level.cracks
 

@@ -16,5 +16,8 @@ pub view Tools() {
     <button disabled={game.is_solved} on.click={game.show_answer()}>
       <Icon name={icons.eye}/>"Answer"
     </button>
+    <button class.primary={game.is_solved} on.click={game.new_dial()}>
+      <Icon name={icons.refresh_cw}/>"New dial"
+    </button>
   </div>
 }

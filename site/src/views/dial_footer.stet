@@ -1,0 +1,23 @@
+// The dial's name, and a link to it.
+import browser
+import icons { Icon }
+import widgets/toasts
+import ../game
+
+action copy_link() {
+  skip if running
+
+  link = "{window.location.origin}{window.location.pathname}?dial={game.ticket.code()}"
+  if await Clipboard.write(link) {
+    toasts.show("The link to this dial is copied.", kind: :success)
+  } else {
+    toasts.show("This browser wouldn't copy the link. It's {link}", kind: :warning, duration: 0s)
+  }
+}
+
+pub view DialFooter() {
+  <footer>
+    <span class="dial-name">"{game.ticket.level.title} no. {game.ticket.serial}"</span>
+    <button class="ghost small" on.click={copy_link()}><Icon name={icons.link}/>"Copy link"</button>
+  </footer>
+}
