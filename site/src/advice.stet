@@ -3,27 +3,28 @@ import ./rules/aim { Aim }
 import ./rules/dial { Dial }
 import ./rules/puzzle { Fault }
 
-// Why the player's last try did nothing.
-pub type Slip = refused(Fault) | began_in_middle | ended_in_middle
+// Something to say about the player's last step, such as why it did nothing.
+pub type Remark = refused(Fault) | began_in_middle | ended_in_middle | split_hint | crack_hint
 
 pub type Tone = plain | warning | success
 pub data Advice { tone: Tone = :plain, text: Text }
 
-pub fn advise(dial: Dial, aim: Aim?, slip: Slip?) -> Advice {
+pub fn advise(dial: Dial, aim: Aim?, remark: Remark?, has_seen_answer: Bool) -> Advice {
   if aim is some(aimed) { return while_aiming(dial, aimed) }
-  if slip is some(made) { return Advice { tone: :warning, text: explain(made) } }
+  if remark is some(due) { return word(due) }
   if not dial.is_solved() { return Advice { text: next_step(dial) } }
   shards = dial.shards()
-  Advice {
-    tone: :success,
-    text: "A clean break! All {shards.size} shards make {shards[0].total()}.",
-  }
+  opening = if has_seen_answer { "That's one way." } else { "A clean break!" }
+  Advice { tone: :success, text: "{opening} All {shards.size} shards make {shards[0].total()}." }
+}
+
+fn word(remark: Remark) -> Advice {
+  tone: Tone = if remark is :split_hint | :crack_hint { :plain } else { :warning }
+  Advice { tone, text: explain(remark) }
 }
 
 fn while_aiming(dial: Dial, aim: Aim) -> Advice {
-  if dial.puzzle.fault(aim.outcome()) is some(fault) {
-    return Advice { tone: :warning, text: explain(:refused(fault)) }
-  }
+  if dial.puzzle.fault(aim.outcome()) is some(fault) { return word(:refused(fault)) }
 
   if aim.is_moving {
     return Advice { text: "Move this end along the rim, or to the middle to mend the crack." }
@@ -32,13 +33,15 @@ fn while_aiming(dial: Dial, aim: Aim) -> Advice {
   Advice { text: "Now choose where on the rim the crack ends." }
 }
 
-table explain(slip: Slip) -> Str {
+table explain(remark: Remark) -> Str {
   :refused(:too_many)       => "You have no cracks left. Drag a pin to move one."
   :refused(:through_letter) => "A crack can't cut through a letter."
   :refused(:repeated)       => "There's a crack there already."
   :refused(:blank_shard)    => "That would knock out a blank chip. Every shard needs a letter."
   :began_in_middle          => "A crack starts at the rim. Begin among the numerals."
   :ended_in_middle          => "A crack has to reach the rim again. Take it all the way across."
+  :split_hint               => "Run a crack through each gap that has a blue star."
+  :crack_hint               => "The dotted line is one of the cracks. Trace it."
 }
 
 fn next_step(dial: Dial) -> Text {

@@ -105,3 +105,44 @@ test "a link that names no dial gets a fresh one" {
   expect open_tab("/?dial=sundial-0").texts(css(".goal h2"))
     == ["Make 3 equal shards with 2 cracks"]
 }
+
+test "hints show the split and then a crack, and leave the last crack to the player" {
+  tab = open_pocket_watch()
+  expect tab.count(css(".split")) == 0
+  tab.click("Hint")
+
+  // The gap in IV is at tick 2566.
+  expect tab.attribute(css(".split"), "transform") == "rotate(241.6)"
+  expect tab.count(css(".traced")) == 0
+  tab.click("Hint")
+  expect tab.is_disabled("Hint")
+
+  // This is where tick 1500 meets the rim.
+  expect (tab.attribute(css(".traced"), "d") else "").starts_with("M353.6 353.6")
+  draw(tab, 1500, 2566)
+  expect tab.count(css(".traced")) == 0
+  tab.click("New dial")
+  expect tab.count(css(".split")) == 0 and tab.is_enabled("Hint")
+}
+
+fn solved_count(tab: BrowserTab) -> Text { tab.texts(css(".solved-count")).join("") }
+
+test "a solved dial is counted once, under its own level" {
+  tab = open_pocket_watch()
+  solve_pocket_watch(tab)
+  tab.click("Mend all")
+  solve_pocket_watch(tab)
+  tab.reload()
+  expect solved_count(tab) == "1 solved at this level"
+  tab.click("Mantel clock")
+  expect solved_count(tab) == "0 solved at this level"
+}
+
+test "a dial isn't counted once its answer has been seen" {
+  tab = open_pocket_watch()
+  tab.click("Answer")
+  expect status(tab) == "That's one way. All 3 shards make 29."
+  tab.click("Undo")
+  solve_pocket_watch(tab)
+  expect totals(tab) == "29 29 29" and solved_count(tab) == "0 solved at this level"
+}

@@ -1,13 +1,14 @@
 // The dial that's being played, and the crack that's being drawn in it.
 import router
 import extra/undo
-import ./advice { Slip }
+import ./advice { Remark }
 import ./progress
 import ./rules/aim as aims { Aim }
 import ./rules/cracks { Crack }
 import ./rules/dealer { Level, Ticket }
 import ./rules/dial { Dial }
 import ./rules/face { Tick }
+import ./rules/hints
 
 pub var ticket = linked_ticket()
   else Ticket { level: progress.level, serial: 1 + Random.below(dealer.last_serial) }
@@ -15,12 +16,15 @@ pub var ticket = linked_ticket()
 pub var dial = dealer.deal(@ticket)
 pub var history = undo.History<Dial>.new()
 pub var aim: Aim? = none
-pub var slip: Slip? = none
+pub var hints_taken = 0
+pub var has_seen_answer = false
+pub var remark: Remark? = none
 
 // The gap that the player is pointing at.
 pub var cursor: Tick? = none
 
 pub live is_solved = @dial.is_solved()
+pub live can_hint = not @is_solved and @hints_taken < hints.count(@dial)
 
 // While a crack is aimed, the page shows what it would do, if it's allowed.
 pub live is_aim_allowed = @aim is some(aim) and @dial.puzzle.fault(aim.outcome()) is none
@@ -46,11 +50,11 @@ pub fn begin_crack() {
   if @is_solved { return }
   drop_aim()
   if @dial.cracks_left() == 0 {
-    @slip = :refused(:too_many)
+    @remark = :refused(:too_many)
   } else if @cursor is some(anchor) {
     @aim = Aim { kept: @dial.cracks, anchor, tip: anchor }
   } else {
-    @slip = :began_in_middle
+    @remark = :began_in_middle
   }
 }
 
@@ -65,7 +69,7 @@ pub fn lift_end(end: Tick) {
 pub fn finish_crack() {
   finished = @aim.take() else return
   if finished.tip is none and not finished.is_moving {
-    @slip = :ended_in_middle
+    @remark = :ended_in_middle
   } else {
     redraw(finished.outcome())
   }
@@ -73,13 +77,21 @@ pub fn finish_crack() {
 
 pub fn drop_aim() {
   @aim = none
-  @slip = none
+  @remark = none
 }
 
 pub fn mend() { redraw([]) }
 
+pub fn take_hint() {
+  if not @can_hint { return }
+  drop_aim()
+  @hints_taken += 1
+  @remark = if @hints_taken == 1 { :split_hint } else { :crack_hint }
+}
+
 pub fn show_answer() {
   drop_aim()
+  @has_seen_answer = true
   @history.record(@dial)
   @dial.show_solution()
 }
@@ -111,6 +123,8 @@ fn deal(level: Level) {
   @dial = dealer.deal(@ticket)
   @cursor = none
   @history.clear()
+  @hints_taken = 0
+  @has_seen_answer = false
 
   // Otherwise a reload would go back to the dial that a link named.
   if router.query("dial") is not none { router.replace("?") }
@@ -120,10 +134,13 @@ fn redraw(drawn: [Crack]) {
   drop_aim()
   if cracks.are_same(drawn, @dial.cracks) { return }
   before = copy @dial
-  match @dial.redraw(drawn) {
-    some(fault) => @slip = :refused(fault)
-    none => @history.record(before)
+  if @dial.redraw(drawn) is some(fault) {
+    @remark = :refused(fault)
+    return
   }
+
+  @history.record(before)
+  if @is_solved and not @has_seen_answer { progress.keep_solved(@ticket) }
 }
 
 // A shared link names its dial, as in "?dial=mantel-1204".

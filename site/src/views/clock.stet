@@ -4,7 +4,7 @@ import ../drawing/pieces
 import ../game
 import ../pointer
 import ./clock_case { Case }
-import ./marks { AimMarks, Notches }
+import ./marks { AimMarks, HintMarks, Notches }
 import ./shard_views { Shards }
 
 const drawing_size = 1240.0
@@ -50,6 +50,9 @@ pub view ClockView() {
       spread={spread(game.aim is not none, game.is_solved, game.dial.cracks_left())}
       target={game.target}
     />
-    if not game.is_solved { <AimMarks/> }
+    if not game.is_solved {
+      <HintMarks/>
+      <AimMarks/>
+    }
   </svg>
 }

@@ -1,7 +1,11 @@
 footer {
   display: flex;
   align-items: center;
-  justify-content: space-between;
+  flex-wrap: wrap;
+  gap: 0 0.4rem;
   color: var(--muted-foreground);
   font-size: 0.85rem;
 }
+
+.solved-count::before { content: "· " }
+button { margin-left: auto }

@@ -3,6 +3,7 @@ import browser
 import icons { Icon }
 import widgets/toasts
 import ../game
+import ../progress
 
 action copy_link() {
   skip if running
@@ -18,6 +19,9 @@ action copy_link() {
 pub view DialFooter() {
   <footer>
     <span class="dial-name">"{game.ticket.level.title} no. {game.ticket.serial}"</span>
+    <span class="solved-count">
+      "{progress.solved_count(game.ticket.level)} solved at this level"
+    </span>
     <button class="ghost small" on.click={copy_link()}><Icon name={icons.link}/>"Copy link"</button>
   </footer>
 }

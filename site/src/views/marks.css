@@ -9,3 +9,6 @@
 .pin path { stroke: #fff4dc; stroke-width: 5 }
 .pin circle { fill: #d9541e; stroke: #fff4dc; stroke-width: 5 }
 .pin:hover circle { fill: #ff8a50 }
+
+.traced { fill: none; stroke: #1668c9; stroke-width: 7; stroke-linecap: round; stroke-dasharray: 0 15 }
+.star { fill: #1f7ae6; stroke: #fff; stroke-width: 3; stroke-linejoin: round }

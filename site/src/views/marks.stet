@@ -6,11 +6,23 @@ import ../pointer
 import ../rules/aim { Aim }
 import ../rules/cracks
 import ../rules/face { Tick }
+import ../rules/hints
 
 // A notch in the case shows each place where a crack can start.
 pub view Notches() {
   for gap in game.dial.puzzle.face.gaps key gap.tick {
     <path class="notch" d="M0 -506l-8 -20h16z" transform={turned_to(gap.tick)}/>
+  }
+}
+
+pub view HintMarks() {
+  for crack in hints.traced(game.dial, game.hints_taken) key crack.from {
+    <path class="traced" d={geometry.line_path(crack_lines.whole_line(crack, [crack]))}/>
+  }
+  for gap in hints.splits(game.dial, game.hints_taken) key gap.tick {
+    <g class="split" transform={turned_to(gap.tick)}>
+      <path class="star" d="M0 -516l9 24 24 9 -24 9 -9 24 -9 -24 -24 -9 24 -9z"/>
+    </g>
   }
 }
 

@@ -13,6 +13,9 @@ pub view Tools() {
     <button disabled={game.dial.cracks.is_empty()} on.click={game.mend()}>
       <Icon name={icons.bandage}/>"Mend all"
     </button>
+    <button disabled={not game.can_hint} on.click={game.take_hint()}>
+      <Icon name={icons.lightbulb}/>"Hint"
+    </button>
     <button disabled={game.is_solved} on.click={game.show_answer()}>
       <Icon name={icons.eye}/>"Answer"
     </button>
