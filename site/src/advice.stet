@@ -1,7 +1,9 @@
 // The sentence that tells the player where they stand.
 import ./rules/aim { Aim }
 import ./rules/dial { Dial }
+import ./rules/face { Face, Gap }
 import ./rules/puzzle { Fault }
+import ./rules/roman
 
 // Something to say about the player's last step, such as why it did nothing.
 pub type Remark = refused(Fault) | began_in_middle | ended_in_middle | split_hint | crack_hint
@@ -56,4 +58,18 @@ fn next_step(dial: Dial) -> Text {
   }
 
   "That's {made} shards, and you need {wanted}. Each crossing makes one more."
+}
+
+// Names a gap for someone who can't see the dial.
+pub fn describe(clock: Face, gap: Gap) -> Text {
+  (before, after) = (gap.before.hour, gap.after.hour)
+  numeral = clock.numeral(after)
+  if not gap.is_in_numeral() {
+    return "Between {roman.written(clock.numeral(before))} and {roman.written(numeral)}"
+  }
+
+  passed = clock.letters.count(letter => letter.hour == after and letter.to < gap.tick)
+  at = if face.is_turned(after) { numeral.size - passed } else { passed }
+  (left, right) = (roman.written(numeral[..at]), roman.written(numeral[at..]))
+  "Splitting {left}{right} into {left} and {right}"
 }

@@ -1,30 +1,57 @@
+import icons { Icon }
 import site
+import widgets/shortcuts
 import widgets/toasts
 import ./game
+import ./keyboard { Shortcut }
 import ./views/clock { ClockView }
 import ./views/dial_footer { DialFooter }
 import ./views/goal { Goal }
+import ./views/help { Help }
 import ./views/ledger { Ledger }
 import ./views/level_picker { LevelPicker }
-import ./views/status { Status }
+import ./views/status { Status, Whereabouts }
 import ./views/tools { Tools }
 
 const config = site.Config { base: "./" }
 
+var listener = shortcuts.Listener()
+var shows_help = false
+
+fn run(shortcut: Shortcut) {
+  match shortcut {
+    :cancel => game.drop_aim()
+    :undo => game.undo_step()
+    :redo => game.redo_step()
+    :hint => game.take_hint()
+    :new_dial => game.new_dial()
+    :help => @shows_help = true
+  }
+}
+
 view Page() {
-  <main class="dark workshop level-{game.ticket.level.name}">
+  <main
+    class="dark workshop level-{game.ticket.level.name}"
+    on.keydown={if @listener.press(event, keyboard.commands) is some(shortcut) { run(shortcut) }}
+  >
     <div class="brief">
-      <header class="masthead"><h1>"Crack the Clock Face"</h1></header>
+      <header class="masthead">
+        <h1>"Crack the Clock Face"</h1>
+        <button class="ghost icon" aria-label="How to play" on.click={@shows_help = true}>
+          <Icon name={icons.circle_help}/>
+        </button>
+      </header>
       <LevelPicker/>
       <Goal/>
     </div>
-    <div class="bench"><ClockView/></div>
+    <div class="bench"><ClockView/><Whereabouts/></div>
     <div class="desk">
       <Status/>
       <Tools/>
       <Ledger/>
       <DialFooter/>
     </div>
+    if @shows_help { <Help on.close={@shows_help = false}/> }
     <toasts.ToastList/>
   </main>
 }

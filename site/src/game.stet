@@ -82,6 +82,10 @@ pub fn drop_aim() {
 
 pub fn mend() { redraw([]) }
 
+pub fn mend_at(end: Tick) {
+  if aims.lift(@dial.cracks, end) is some(lifted) { redraw(lifted.kept) }
+}
+
 pub fn take_hint() {
   if not @can_hint { return }
   drop_aim()

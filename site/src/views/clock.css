@@ -2,6 +2,7 @@
   display: block;
   width: 100%;
   overflow: visible;
+  border-radius: 2rem;
   cursor: crosshair;
   touch-action: none;
   user-select: none;
@@ -11,3 +12,4 @@
 
 .aiming { --drift-time: 0.2s }
 .solved { --works: running; --drift-time: 2.2s; cursor: default; touch-action: auto }
+.clock:focus:not(:focus-visible) { outline: none }

@@ -2,6 +2,7 @@
 import ../drawing/geometry { Point }
 import ../drawing/pieces
 import ../game
+import ../keyboard
 import ../pointer
 import ./clock_case { Case }
 import ./marks { AimMarks, HintMarks, Notches }
@@ -30,8 +31,10 @@ pub view ClockView() {
     class.aiming={game.aim is not none}
     class.solved={game.is_solved}
     viewBox="-620 -620 1240 1240"
-    role="img"
-    aria-label="Clock face"
+    role="application"
+    tabindex="0"
+    aria-label="Clock face. The arrow keys choose a gap, and Enter starts or ends a crack."
+    on.keydown={keyboard.press_on_dial(event)}
     on.pointerdown={if event.button == 0 { pointer.press(event.id, point_of(event)) }}
     on.pointermove={pointer.move(event.id, point_of(event))}
     on.pointerup={pointer.release(event.id)}

@@ -12,3 +12,7 @@
 
 .traced { fill: none; stroke: #1668c9; stroke-width: 7; stroke-linecap: round; stroke-dasharray: 0 15 }
 .star { fill: #1f7ae6; stroke: #fff; stroke-width: 3; stroke-linejoin: round }
+
+/* With no cracks left, only the keyboard needs a cursor, to choose an end to move. */
+.spent { display: none }
+:global(.clock:focus-visible) .spent { display: inline }

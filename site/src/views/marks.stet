@@ -37,8 +37,8 @@ pub view AimMarks() {
     <AimedCrack aim={aim}/>
     <Chisel tick={aim.anchor}/>
   }
-  if game.cursor is some(tick) and (game.aim is not none or game.dial.cracks_left() > 0) {
-    <Chisel tick={tick}/>
+  if game.cursor is some(tick) {
+    <g class.spent={game.aim is none and game.dial.cracks_left() == 0}><Chisel tick={tick}/></g>
   }
 }
 

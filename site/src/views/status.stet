@@ -6,3 +6,14 @@ pub view Status() {
 
   <p class="advice" role="status" data-tone={said.tone.name}>{said.text}</p>
 }
+
+// This tells a screen reader which gap the arrow keys have reached.
+pub view Whereabouts() {
+  clock = game.dial.puzzle.face
+
+  <p class="sr-only whereabouts" aria-live="polite">
+    if clock.gaps.first_where(gap => gap.tick == game.cursor) is some(gap) {
+      {advice.describe(clock, gap)}
+    }
+  </p>
+}

@@ -1,0 +1,47 @@
+// Playing with the keyboard: the keys on the dial, and the shortcuts for the buttons.
+import widgets/shortcuts { Command }
+import ./game
+import ./rules/cracks
+
+pub type Shortcut = cancel | undo | redo | hint | new_dial | help
+
+pub const commands: List<Command<Shortcut>> = [
+  Command { id: :cancel, label: "Drop the crack you're drawing", keys: "escape" },
+  Command { id: :undo, label: "Undo", keys: "mod+z" },
+  Command { id: :redo, label: "Redo", keys: "mod+shift+z" },
+  Command { id: :hint, label: "Hint", keys: "h" },
+  Command { id: :new_dial, label: "New dial", keys: "n" },
+  Command { id: :help, label: "How to play", keys: "?" },
+]
+
+pub fn press_on_dial(event: KeyEvent) {
+  if event.ctrl or event.alt or event.meta { return }
+  match event.key {
+    "ArrowRight" | "ArrowDown" => step(1)
+    "ArrowLeft" | "ArrowUp" => step(-1)
+    "Enter" | " " => if not event.repeat { strike() }
+    "Delete" | "Backspace" => if game.cursor is some(end) { game.mend_at(end) }
+    else => return
+  }
+
+  event.prevent_default()
+}
+
+fn step(direction: Int) {
+  gaps = game.dial.puzzle.face.gaps
+  index = gaps.find_where(gap => gap.tick == game.cursor).map(at => at + direction) else 0
+  game.point_at(gaps[index.floor_mod(gaps.size)].tick)
+}
+
+fn strike() {
+  if game.cursor is none { step(0) }
+  if game.aim is not none {
+    game.finish_crack()
+  } else if game.dial.cracks_left() == 0
+      and game.cursor is some(end)
+      and cracks.ends(game.dial.cracks).has(end) {
+    game.lift_end(end)
+  } else {
+    game.begin_crack()
+  }
+}

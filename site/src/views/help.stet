@@ -1,0 +1,44 @@
+import widgets/dialog
+import widgets/shortcuts
+import ../keyboard
+
+pub view Help(on.close) {
+  <dialog.Dialog class="help" aria-label="How to play" on.close={on.close()}>
+    <h2 tabindex="-1" autofocus>"How to play"</h2>
+    <p>
+      "An old puzzle asks how a clock face could break into pieces with equal sums. Make the number "
+      "of shards that a dial asks for, all with the same total. Every dial has an answer."
+    </p>
+    <div class="examples">
+      <Example left="I" right="X" before="9" after="1 + 10"/>
+      <Example left="XI" right="V" before="14" after="11 + 5"/>
+      <Example left="X" right="IV" before="14" after="10 + 4"/>
+    </div>
+    <ul>
+      <li>
+        "Drag from rim to rim, or tap both ends. A crack passes between letters, never through one."
+      </li>
+      <li>
+        "Letters that stay side by side are read together. The red figure is what they're worth."
+      </li>
+      <li>"Cracks may cross or share an end, but every shard needs a letter."</li>
+      <li>"Drag a crack's pin to move that end. Drop it in the middle to mend the crack."</li>
+    </ul>
+    <details>
+      <summary>"With a keyboard"</summary>
+      <p>
+        "Tab to the dial. The arrow keys go from gap to gap, Enter starts or ends a crack, and Delete "
+        "mends one."
+      </p>
+      <shortcuts.Sheet commands={keyboard.commands}/>
+    </details>
+    <footer><button class="primary" on.click={on.close()}>"Get cracking"</button></footer>
+  </dialog.Dialog>
+}
+
+view Example(left: Str, right: Str, before: Str, after: Str) {
+  <figure>
+    <div class="halves"><span>{left}</span><span>{right}</span></div>
+    <figcaption>"{before} becomes " <b>{after}</b></figcaption>
+  </figure>
+}
