@@ -1,4 +1,4 @@
-import test_tabs { BrowserTab, css, open_tab }
+import test_tabs { BrowserTab, css, open_blank_tab, open_tab, wait }
 import ./playing { draw, open_pocket_watch, solve_pocket_watch, status, tap_at, totals }
 
 with test_tabs
@@ -145,4 +145,17 @@ test "a dial isn't counted once its answer has been seen" {
   tab.click("Undo")
   solve_pocket_watch(tab)
   expect totals(tab) == "29 29 29" and solved_count(tab) == "0 solved at this level"
+}
+
+test "the hands tell the local time, until the face is cracked" {
+  // A test's clock starts at 09:00 UTC, which is 14:30 in India.
+  tab = open_blank_tab()
+  tab.set_time_zone("Asia/Kolkata")
+  tab.visit("/")
+  wait(1m)
+  expect tab.attribute(css(".hour-hand"), "transform") == "rotate(75.5)"
+  expect (tab.attribute(css(".minute-hand"), "transform") else "").starts_with("rotate(186.")
+  expect tab.count(css(".fallen")) == 0
+  tab.click("Answer")
+  expect tab.count(css(".fallen")) == 1
 }

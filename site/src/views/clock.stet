@@ -5,6 +5,7 @@ import ../game
 import ../keyboard
 import ../pointer
 import ./clock_case { Case }
+import ./hands { Hands }
 import ./marks { AimMarks, HintMarks, Notches }
 import ./shard_views { Shards }
 
@@ -53,6 +54,7 @@ pub view ClockView() {
       spread={spread(game.aim is not none, game.is_solved, game.dial.cracks_left())}
       target={game.target}
     />
+    <Hands is_broken={game.aim is not none or not game.dial.cracks.is_empty()}/>
     if not game.is_solved {
       <HintMarks/>
       <AimMarks/>
