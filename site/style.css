@@ -31,8 +31,6 @@ body { background: none }
 .bench { grid-area: bench; margin-inline: -0.75rem }
 .desk { grid-area: desk }
 .brief, .desk { display: grid; grid-template-columns: minmax(0, 1fr); align-content: start; gap: 0.9rem }
-.masthead { display: flex; align-items: center; gap: 0.1rem }
-.masthead h1 { margin: 0 auto 0 0; font-size: clamp(1.25rem, 5.5vw, 1.75rem) }
 
 @media (width >= 40rem) and (orientation: landscape) {
   .workshop {

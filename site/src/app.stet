@@ -1,4 +1,3 @@
-import icons { Icon }
 import site
 import widgets/shortcuts
 import widgets/toasts
@@ -10,6 +9,7 @@ import ./views/goal { Goal }
 import ./views/help { Help }
 import ./views/ledger { Ledger }
 import ./views/level_picker { LevelPicker }
+import ./views/masthead { Masthead }
 import ./views/status { Status, Whereabouts }
 import ./views/tools { Tools }
 
@@ -35,12 +35,7 @@ view Page() {
     on.keydown={if @listener.press(event, keyboard.commands) is some(shortcut) { run(shortcut) }}
   >
     <div class="brief">
-      <header class="masthead">
-        <h1>"Crack the Clock Face"</h1>
-        <button class="ghost icon" aria-label="How to play" on.click={@shows_help = true}>
-          <Icon name={icons.circle_help}/>
-        </button>
-      </header>
+      <Masthead on.help={@shows_help = true}/>
       <LevelPicker/>
       <Goal/>
     </div>

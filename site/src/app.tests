@@ -159,3 +159,15 @@ test "the hands tell the local time, until the face is cracked" {
   tab.click("Answer")
   expect tab.count(css(".fallen")) == 1
 }
+
+test "muting is remembered, and the game goes on either way" {
+  tab = open_pocket_watch()
+  draw(tab, 742, 3000)
+  tab.click("Mute")
+  draw(tab, 1500, 2566)
+  expect totals(tab) == "29 29 29"
+  tab.reload()
+  expect tab.attribute("Mute", "aria-pressed") == "true"
+  tab.click("Mute")
+  expect tab.attribute("Mute", "aria-pressed") == "false"
+}

@@ -9,6 +9,7 @@ import ./rules/dealer { Level, Ticket }
 import ./rules/dial { Dial }
 import ./rules/face { Tick }
 import ./rules/hints
+import ./sound
 
 pub var ticket = linked_ticket()
   else Ticket { level: progress.level, serial: 1 + Random.below(dealer.last_serial) }
@@ -98,6 +99,7 @@ pub fn show_answer() {
   @has_seen_answer = true
   @history.record(@dial)
   @dial.show_solution()
+  sound.snap()
 }
 
 pub fn undo_step() {
@@ -144,7 +146,13 @@ fn redraw(drawn: [Crack]) {
   }
 
   @history.record(before)
-  if @is_solved and not @has_seen_answer { progress.keep_solved(@ticket) }
+  if drawn.any(crack => not before.cracks.has(crack)) { sound.snap() }
+  if @is_solved { celebrate() }
+}
+
+fn celebrate() {
+  sound.strike(@dial.puzzle.shard_count, @ticket.level)
+  if not @has_seen_answer { progress.keep_solved(@ticket) }
 }
 
 // A shared link names its dial, as in "?dial=mantel-1204".

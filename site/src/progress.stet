@@ -3,14 +3,17 @@ import json { Json }
 import storage
 import ./rules/dealer { Level, Ticket }
 
-data Progress { level: Level = :pocket, solved: List<Ticket> = [] }
+data Progress { level: Level = :pocket, solved: List<Ticket> = [], is_muted: Bool = false }
 Progress is Json
 
 live saved = storage.slot("progress", Progress {})
 
 pub live level = @saved.value.level
+pub live is_muted = @saved.value.is_muted
 
 pub fn keep_level(chosen: Level) { @saved.change(it => it.level = chosen) }
+
+pub fn keep_muted(is_on: Bool) { @saved.change(it => it.is_muted = is_on) }
 
 pub fn keep_solved(ticket: Ticket) {
   @saved.change(it => if not it.solved.has(ticket) { it.solved.push(ticket) })
