@@ -32,6 +32,9 @@ body { background: none }
 .desk { grid-area: desk }
 .brief, .desk { display: grid; grid-template-columns: minmax(0, 1fr); align-content: start; gap: 0.9rem }
 
+.trick { padding: 0.9rem 0.5rem 0.5rem; border: 1px solid #ffffff1c; border-radius: var(--radius) }
+.trick > p { margin: 0 0 0.9rem; text-align: center }
+
 @media (width >= 40rem) and (orientation: landscape) {
   .workshop {
     grid-template: "bench brief" auto "bench desk" 1fr / minmax(0, calc(100dvh - 2rem)) clamp(20rem, 34vw, 27rem);

@@ -5,6 +5,7 @@ import ./game
 import ./keyboard { Shortcut }
 import ./views/clock { ClockView }
 import ./views/dial_footer { DialFooter }
+import ./views/examples { Examples }
 import ./views/goal { Goal }
 import ./views/help { Help }
 import ./views/ledger { Ledger }
@@ -45,6 +46,12 @@ view Page() {
       <Tools/>
       <Ledger/>
       <DialFooter/>
+      if game.dial.cracks.is_empty() and game.aim is none {
+        <aside class="trick">
+          <p>"A crack may pass between the letters of a numeral."</p>
+          <Examples/>
+        </aside>
+      }
     </div>
     if @shows_help { <Help on.close={@shows_help = false}/> }
     <toasts.ToastList/>

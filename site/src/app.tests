@@ -171,3 +171,17 @@ test "muting is remembered, and the game goes on either way" {
   tab.click("Mute")
   expect tab.attribute("Mute", "aria-pressed") == "false"
 }
+
+test "the page fits a phone" {
+  tab = open_tab("/?dial=tower-1")
+  tab.resize(320, 640)
+  expect not tab.overflows_horizontally(css("html"))
+  tab.click("Answer")
+  wait(3s)
+  expect not tab.overflows_horizontally(css("html"))
+}
+
+test "random steps don't break the page" {
+  set_time_limit(120s)
+  open_pocket_watch().run_random_steps(60)
+}

@@ -48,7 +48,6 @@ pub view ClockView() {
       <stop offset="1" stop-color="#7a5a24" stop-opacity="0.2"/>
     </radialGradient>
     <Case/>
-    if not game.is_solved { <Notches/> }
     <Shards
       pieces={@shown_pieces}
       spread={spread(game.aim is not none, game.is_solved, game.dial.cracks_left())}
@@ -56,6 +55,7 @@ pub view ClockView() {
     />
     <Hands is_broken={game.aim is not none or not game.dial.cracks.is_empty()}/>
     if not game.is_solved {
+      <Notches/>
       <HintMarks/>
       <AimMarks/>
     }

@@ -1,6 +1,7 @@
 import widgets/dialog
 import widgets/shortcuts
 import ../keyboard
+import ./examples { Examples }
 
 pub view Help(on.close) {
   <dialog.Dialog class="help" aria-label="How to play" on.close={on.close()}>
@@ -9,11 +10,7 @@ pub view Help(on.close) {
       "An old puzzle asks how a clock face could break into pieces with equal sums. Make the number "
       "of shards that a dial asks for, all with the same total. Every dial has an answer."
     </p>
-    <div class="examples">
-      <Example left="I" right="X" before="9" after="1 + 10"/>
-      <Example left="XI" right="V" before="14" after="11 + 5"/>
-      <Example left="X" right="IV" before="14" after="10 + 4"/>
-    </div>
+    <Examples/>
     <ul>
       <li>
         "Drag from rim to rim, or tap both ends. A crack passes between letters, never through one."
@@ -34,11 +31,4 @@ pub view Help(on.close) {
     </details>
     <footer><button class="primary" on.click={on.close()}>"Get cracking"</button></footer>
   </dialog.Dialog>
-}
-
-view Example(left: Str, right: Str, before: Str, after: Str) {
-  <figure>
-    <div class="halves"><span>{left}</span><span>{right}</span></div>
-    <figcaption>"{before} becomes " <b>{after}</b></figcaption>
-  </figure>
 }

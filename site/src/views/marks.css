@@ -1,4 +1,4 @@
-.notch { fill: var(--notch, #f3e6c4) }
+.notch { fill: var(--notch, #f3e6c4); stroke: #0009; stroke-width: 1.5 }
 
 .aimed, .score { fill: none; stroke: #d9541e; stroke-width: 5; stroke-linejoin: round }
 .loose, .refused { stroke-dasharray: 12 10 }

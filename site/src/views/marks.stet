@@ -21,7 +21,7 @@ pub view HintMarks() {
   }
   for gap in hints.splits(game.dial, game.hints_taken) key gap.tick {
     <g class="split" transform={turned_to(gap.tick)}>
-      <path class="star" d="M0 -516l9 24 24 9 -24 9 -9 24 -9 -24 -24 -9 24 -9z"/>
+      <path class="star" d="M0 -538l9 24 24 9 -24 9 -9 24 -9 -24 -24 -9 24 -9z"/>
     </g>
   }
 }

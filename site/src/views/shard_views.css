@@ -35,6 +35,11 @@ text {
 .tag text { fill: #f8f1e0; font-size: 30px; font-weight: 700 }
 .on-target .tag rect { fill: #11693a }
 
+@media (width < 30rem) {
+  .value { font-size: 37px }
+  .sum { font-weight: 600 }
+}
+
 @media (prefers-reduced-motion: reduce) {
   .drifting { transition: none }
 }

@@ -11,7 +11,7 @@ pub view Tools() {
       <Icon name={icons.redo_2}/>"Redo"
     </button>
     <button disabled={game.dial.cracks.is_empty()} on.click={game.mend()}>
-      <Icon name={icons.bandage}/>"Mend all"
+      <Icon name={icons.eraser}/>"Mend all"
     </button>
     <button disabled={not game.can_hint} on.click={game.take_hint()}>
       <Icon name={icons.lightbulb}/>"Hint"
