@@ -6,36 +6,36 @@ with test_tabs
 test "a link opens its own dial" {
   tab = open_pocket_watch()
 
-  // IX V VII III X I XI XII IV XIII VIII II
-  expect ["I", "V", "X"].map(letter => tab.count(css("[data-letter={letter}]"))) == [19, 4, 5]
+  // IX V VI I XII II XIII XIV IV XV III X
+  expect ["I", "V", "X"].map(letter => tab.count(css("[data-letter={letter}]"))) == [15, 5, 6]
 }
 
 test "the answer breaks the dial into shards that each show their sum" {
   tab = open_pocket_watch()
-  expect tab.texts(css(".value")).join(" ") == "9 5 7 3 10 1 11 12 4 13 8 2"
+  expect tab.texts(css(".value")).join(" ") == "9 5 6 1 12 2 13 14 4 15 3 10"
   tab.click("Answer")
-  expect tab.texts(css(".total")) == ["29", "29", "29"]
+  expect tab.texts(css(".total")) == ["32", "32", "32"]
   expect tab.texts(css(".label text")).join(" ")
-    == "9 + 5 + 5 + 8 + 2 29 2 + 3 + 10 + 1 + 13 29 1 + 11 + 12 + 5 29"
+    == "9 + 5 + 5 + 3 + 10 32 6 + 1 + 11 + 4 + 10 32 12 + 2 + 13 + 5 32"
 }
 
 test "the goal says what to make, and how much has to come from splitting" {
   tab = open_pocket_watch()
   expect tab.texts(css(".goal h2")) == ["Make 3 equal shards with 2 cracks"]
   expect tab.texts(css(".goal p")) == [
-    "Aim for 29 each. That's 87 in all, but the numerals make 85, so find 2 more by splitting them.",
+    "Aim for 32 each. That's 96 in all, but the numerals make 94, so find 2 more by splitting them.",
   ]
 }
 
 test "the list has each shard's numerals, and says how far it is from the target" {
   tab = open_pocket_watch()
   expect tab.texts(css(".ledger header span")) == ["1 of 3 shards", "2 cracks left"]
-  expect tab.texts(css(".ledger .verdict")) == ["56 over"]
+  expect tab.texts(css(".ledger .verdict")) == ["62 over"]
   tab.click("Answer")
   expect tab.texts(css(".ledger header span"))
     == ["3 of 3 shards · 2 gained by splitting", "0 cracks left"]
   expect tab.texts(css(".ledger .numerals"))
-    == ["IX + V + V + VIII + II", "II + III + X + I + XIII", "I + XI + XII + V"]
+    == ["IX + V + V + III + X", "VI + I + XI + IV + X", "XII + II + XIII + V"]
   expect tab.texts(css(".ledger .verdict")) == ["exact", "exact", "exact"]
 }
 
@@ -44,22 +44,22 @@ test "Undo and Redo step through the cracks, and Mend is a step too" {
   expect tab.is_disabled("Undo") and tab.is_disabled("Redo") and tab.is_disabled("Mend all")
   solve_pocket_watch(tab)
   tab.click("Undo")
-  expect totals(tab) == "29 56"
+  expect totals(tab) == "32 62"
   tab.click("Mend all")
-  expect totals(tab) == "85" and tab.is_disabled("Redo")
+  expect totals(tab) == "94" and tab.is_disabled("Redo")
   tab.click("Undo")
-  expect totals(tab) == "29 56"
+  expect totals(tab) == "32 62"
   tab.click("Redo")
-  expect totals(tab) == "85"
+  expect totals(tab) == "94"
 }
 
 test "a half-drawn crack doesn't bring back one that was undone" {
   tab = open_pocket_watch()
-  draw(tab, 742, 3000)
+  draw(tab, 600, 2850)
   tap_at(tab, 0)
   tab.click("Undo")
   draw(tab, 0, 1800)
-  expect totals(tab) == "35 50"
+  expect totals(tab) == "35 59"
 }
 
 fn numerals(tab: BrowserTab) -> Text { tab.texts(css(".ledger .numerals")).join(", ") }
@@ -111,15 +111,15 @@ test "hints show the split and then a crack, and leave the last crack to the pla
   expect tab.count(css(".split")) == 0
   tab.click("Hint")
 
-  // The gap in IV is at tick 2566.
-  expect tab.attribute(css(".split"), "transform") == "rotate(241.6)"
+  // The gap in XIV is at tick 2226.
+  expect tab.attribute(css(".split"), "transform") == "rotate(207.6)"
   expect tab.count(css(".traced")) == 0
   tab.click("Hint")
   expect tab.is_disabled("Hint")
 
-  // This is where tick 1500 meets the rim.
-  expect (tab.attribute(css(".traced"), "d") else "").starts_with("M353.6 353.6")
-  draw(tab, 1500, 2566)
+  // This is where tick 600 meets the rim.
+  expect (tab.attribute(css(".traced"), "d") else "").starts_with("M353.6 -353.6")
+  draw(tab, 600, 2850)
   expect tab.count(css(".traced")) == 0
   tab.click("New dial")
   expect tab.count(css(".split")) == 0 and tab.is_enabled("Hint")
@@ -141,10 +141,10 @@ test "a solved dial is counted once, under its own level" {
 test "a dial isn't counted once its answer has been seen" {
   tab = open_pocket_watch()
   tab.click("Answer")
-  expect status(tab) == "That's one way. All 3 shards make 29."
+  expect status(tab) == "That's one way. All 3 shards make 32."
   tab.click("Undo")
   solve_pocket_watch(tab)
-  expect totals(tab) == "29 29 29" and solved_count(tab) == "0 solved at this level"
+  expect totals(tab) == "32 32 32" and solved_count(tab) == "0 solved at this level"
 }
 
 test "the hands tell the local time, until the face is cracked" {
@@ -162,10 +162,10 @@ test "the hands tell the local time, until the face is cracked" {
 
 test "muting is remembered, and the game goes on either way" {
   tab = open_pocket_watch()
-  draw(tab, 742, 3000)
+  draw(tab, 600, 2850)
   tab.click("Mute")
-  draw(tab, 1500, 2566)
-  expect totals(tab) == "29 29 29"
+  draw(tab, 1200, 2226)
+  expect totals(tab) == "32 32 32"
   tab.reload()
   expect tab.attribute("Mute", "aria-pressed") == "true"
   tab.click("Mute")

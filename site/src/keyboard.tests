@@ -18,40 +18,40 @@ fn strike_at(tab: BrowserTab, place: Str) {
 test "the arrow keys go round the gaps, both ways" {
   tab = open_pocket_watch()
   tab.press_in(css(".clock"), "right")
-  expect whereabouts(tab) == "Between II and IX"
+  expect whereabouts(tab) == "Between X and IX"
   tab.press("right")
   expect whereabouts(tab) == "Splitting IX into I and X"
   for _ in 0..2 { tab.press("left") }
-  expect whereabouts(tab) == "Splitting II into I and I"
+  expect whereabouts(tab) == "Between III and X"
 }
 
 test "a dial can be solved with keys alone, even after a wrong crack" {
   tab = open_pocket_watch()
-  strike_at(tab, "Splitting VII into V and II")
-  strike_at(tab, "Between XIII and VIII")
-  strike_at(tab, "Between X and I")
-  strike_at(tab, "Splitting XII into XI and I")
-  expect cracks_left(tab) == "0 cracks left" and totals(tab) == "29 43 13"
+  strike_at(tab, "Between V and VI")
+  strike_at(tab, "Splitting XV into X and V")
+  strike_at(tab, "Between I and XII")
+  strike_at(tab, "Between XIII and XIV")
+  expect cracks_left(tab) == "0 cracks left" and totals(tab) == "32 35 27"
   tab.press("enter")
-  strike_at(tab, "Splitting IV into I and V")
-  expect status(tab) == "A clean break! All 3 shards make 29."
+  strike_at(tab, "Splitting XIV into XI and V")
+  expect status(tab) == "A clean break! All 3 shards make 32."
 }
 
 test "Escape drops a crack, Delete mends one, and the shortcuts undo and redo that" {
   tab = open_pocket_watch()
-  strike_at(tab, "Between II and IX")
+  strike_at(tab, "Between X and IX")
   tab.press("right")
-  expect totals(tab) == "1 86"
+  expect totals(tab) == "1 95"
   tab.press("escape")
-  expect totals(tab) == "85"
+  expect totals(tab) == "94"
   tab.press("enter")
-  strike_at(tab, "Between V and VII")
+  strike_at(tab, "Between V and VI")
   tab.press("delete")
-  expect totals(tab) == "85"
+  expect totals(tab) == "94"
   tab.press("ctrl+z")
-  expect totals(tab) == "72 15"
+  expect totals(tab) == "81 15"
   tab.press("ctrl+shift+z")
-  expect totals(tab) == "85"
+  expect totals(tab) == "94"
 }
 
 test "the hint key stops when the hints run out" {
@@ -66,7 +66,7 @@ test "the help opens and closes, and shortcuts don't reach the dial behind it" {
   tab.press("n")
   tab.click("Get cracking")
   expect tab.count(css("dialog")) == 0
-  expect tab.texts(css(".dial-name")) == ["Pocket watch no. 3"]
+  expect tab.texts(css(".dial-name")) == ["Pocket watch no. 1"]
   tab.press("n")
-  expect tab.texts(css(".dial-name")) != ["Pocket watch no. 3"]
+  expect tab.texts(css(".dial-name")) != ["Pocket watch no. 1"]
 }

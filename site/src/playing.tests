@@ -2,10 +2,10 @@
 import test_tabs { BrowserTab, css, open_tab }
 import ./drawing/geometry
 
-// From twelve o'clock, this dial has IX V VII III X I XI XII IV XIII VIII II. Ticks that are
-// multiples of 300 fall between numerals. It's solved by a crack from 742, in VII, to 3000, and one
-// from 1500 to 2566, in IV.
-pub fn open_pocket_watch() -> BrowserTab { open_tab("/?dial=pocket-3") }
+// From twelve o'clock, this dial has IX V VI I XII II XIII XIV IV XV III X. Ticks that are
+// multiples of 300 fall between numerals. It's solved by a crack from 600 to 2850, in XV, and one
+// from 1200 to 2226, in XIV.
+pub fn open_pocket_watch() -> BrowserTab { open_tab("/?dial=pocket-1") }
 
 pub fn point_at(tab: BrowserTab, tick: Int, radius: F64 = 420.0) {
   point = geometry.at(F64(tick), radius)
@@ -29,8 +29,8 @@ pub fn draw(tab: BrowserTab, from: Int, to: Int) {
 }
 
 pub fn solve_pocket_watch(tab: BrowserTab) {
-  draw(tab, 742, 3000)
-  draw(tab, 1500, 2566)
+  draw(tab, 600, 2850)
+  draw(tab, 1200, 2226)
 }
 
 pub fn totals(tab: BrowserTab) -> Text { tab.texts(css(".ledger .amount")).join(" ") }

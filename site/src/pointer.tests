@@ -7,13 +7,13 @@ with test_tabs
 
 test "two drags solve a pocket watch" {
   tab = open_pocket_watch()
-  draw(tab, 742, 3000)
-  expect totals(tab) == "29 56" and cracks_left(tab) == "1 crack left"
-  expect tab.texts(css(".on-target .total")) == ["29"]
-  draw(tab, 2566, 1500)
-  expect status(tab) == "A clean break! All 3 shards make 29."
+  draw(tab, 600, 2850)
+  expect totals(tab) == "32 62" and cracks_left(tab) == "1 crack left"
+  expect tab.texts(css(".on-target .total")) == ["32"]
+  draw(tab, 2226, 1200)
+  expect status(tab) == "A clean break! All 3 shards make 32."
   draw(tab, 0, 1800)
-  expect totals(tab) == "29 29 29" and status(tab).starts_with("A clean break!")
+  expect totals(tab) == "32 32 32" and status(tab).starts_with("A clean break!")
 }
 
 test "two taps draw a crack, which turns IX into an I and an X" {
@@ -22,24 +22,24 @@ test "two taps draw a crack, which turns IX into an I and an X" {
   expect status(tab) == "Now choose where on the rim the crack ends."
   tap_at(tab, 600)
   expect tab.texts(css(".ledger .numerals"))[1] == "X + V"
-  expect totals(tab) == "72 15"
-  expect tab.texts(css(".ledger .verdict")) == ["43 over", "14 short"]
+  expect totals(tab) == "81 15"
+  expect tab.texts(css(".ledger .verdict")) == ["49 over", "17 short"]
 }
 
 test "a crack that's aimed at a letter passes beside it" {
   tab = open_pocket_watch()
-  draw(tab, 440, 1360)
-  expect tab.texts(css(".ledger .numerals"))[1] == "V + VII + III + X"
+  draw(tab, 440, 1060)
+  expect tab.texts(css(".ledger .numerals"))[1] == "V + VI + I"
 }
 
 test "the totals follow the crack while it's aimed, but it only counts once it's let go" {
   tab = open_pocket_watch()
-  draw(tab, 742, 3000)
-  press_at(tab, 1500)
-  point_at(tab, 2400)
-  expect totals(tab) == "29 32 24"
-  point_at(tab, 2566)
-  expect totals(tab) == "29 29 29" and cracks_left(tab) == "1 crack left"
+  draw(tab, 600, 2850)
+  press_at(tab, 1200)
+  point_at(tab, 2100)
+  expect totals(tab) == "32 35 27"
+  point_at(tab, 2226)
+  expect totals(tab) == "32 32 32" and cracks_left(tab) == "1 crack left"
   expect status(tab) == "Now choose where on the rim the crack ends."
 }
 
@@ -52,7 +52,7 @@ test "a crack has to start and end at the rim" {
   point_at(tab, 1800, radius: 100.0)
   tab.pointer_up()
   expect status(tab).starts_with("A crack has to reach the rim again.")
-  expect totals(tab) == "85"
+  expect totals(tab) == "94"
 }
 
 test "tapping one gap twice costs nothing" {
@@ -70,7 +70,7 @@ test "the same crack can't be drawn twice, and nor can one too many" {
   draw(tab, 900, 2700)
   expect status(tab).starts_with("That's 4 shards, and you need 3.")
   draw(tab, 450, 1350)
-  expect status(tab).starts_with("You have no cracks left.") and totals(tab) == "21 14 27 23"
+  expect status(tab).starts_with("You have no cracks left.") and totals(tab) == "20 15 31 28"
 }
 
 test "a crack that would leave a blank chip is shown as refused, and isn't drawn" {
@@ -82,7 +82,7 @@ test "a crack that would leave a blank chip is shown as refused, and isn't drawn
   expect tab.count(css(".refused")) == 1
   tab.pointer_up()
   expect status(tab).starts_with("That would knock out a blank chip.")
-  expect totals(tab) == "17 50 23 33" and cracks_left(tab) == "1 crack left"
+  expect totals(tab) == "32 64 25 37" and cracks_left(tab) == "1 crack left"
 }
 
 test "a second finger is ignored, and an interrupted touch draws nothing" {
@@ -92,58 +92,58 @@ test "a second finger is ignored, and an interrupted touch draws nothing" {
   tab.finger_move(clock, 110.0, 410.0)
   tab.finger_down(clock, 410.0, -110.0, finger: 2)
   tab.finger_up(finger: 2)
-  expect totals(tab) == "35 50" and cracks_left(tab) == "2 cracks left"
+  expect totals(tab) == "35 59" and cracks_left(tab) == "2 cracks left"
   tab.cancel_touch()
-  expect totals(tab) == "85"
+  expect totals(tab) == "94"
   tab.finger_down(clock, -110.0, -410.0)
   tab.finger_move(clock, 110.0, 410.0)
   tab.finger_up()
-  expect totals(tab) == "35 50" and cracks_left(tab) == "1 crack left"
+  expect totals(tab) == "35 59" and cracks_left(tab) == "1 crack left"
 }
 
 test "dragging a pin moves that end of its crack" {
   tab = open_pocket_watch()
-  draw(tab, 900, 3000)
-  expect totals(tab) == "31 54"
+  draw(tab, 900, 2850)
+  expect totals(tab) == "38 56"
   press_at(tab, 900, radius: 548.0)
-  point_at(tab, 742)
+  point_at(tab, 600)
   tab.pointer_up()
-  expect totals(tab) == "29 56" and cracks_left(tab) == "1 crack left"
+  expect totals(tab) == "32 62" and cracks_left(tab) == "1 crack left"
 }
 
 test "a press on the face beside a pin starts another crack from the same gap" {
   tab = open_pocket_watch()
-  draw(tab, 900, 3000)
+  draw(tab, 900, 2850)
   draw(tab, 900, 1800)
-  expect totals(tab) == "31 14 40"
+  expect totals(tab) == "38 15 41"
 }
 
 test "with no cracks left, a press near an end picks it up" {
   tab = open_pocket_watch()
-  draw(tab, 742, 3000)
-  draw(tab, 1500, 2400)
+  draw(tab, 600, 2850)
+  draw(tab, 1200, 2100)
   expect status(tab).starts_with("The shards aren't equal yet.")
-  draw(tab, 2480, 2566)
-  expect totals(tab) == "29 29 29"
+  draw(tab, 2030, 2226)
+  expect totals(tab) == "32 32 32"
 }
 
 test "an end that's dropped in the middle mends its crack" {
   tab = open_pocket_watch()
-  draw(tab, 900, 3000)
+  draw(tab, 900, 2850)
   press_at(tab, 900, radius: 548.0)
   point_at(tab, 900, radius: 50.0)
   tab.pointer_up()
-  expect totals(tab) == "85" and cracks_left(tab) == "2 cracks left"
+  expect totals(tab) == "94" and cracks_left(tab) == "2 cracks left"
 }
 
 test "a move that's refused, or that goes nowhere, leaves the crack and adds no step to undo" {
   tab = open_pocket_watch()
-  draw(tab, 900, 3000)
+  draw(tab, 900, 2850)
   draw(tab, 900, 1800)
-  draw(tab, 1800, 3000)
-  expect status(tab) == "There's a crack there already." and totals(tab) == "31 14 40"
-  tap_at(tab, 3000)
-  tap_at(tab, 3000)
+  draw(tab, 1800, 2850)
+  expect status(tab) == "There's a crack there already." and totals(tab) == "38 15 41"
+  tap_at(tab, 2850)
+  tap_at(tab, 2850)
   tab.click("Undo")
-  expect totals(tab) == "31 54"
+  expect totals(tab) == "38 56"
 }

@@ -1,10 +1,10 @@
 // Deals dials. A level and a number always give the same one, so that it can be shared.
-import random { Rng }
+import random
+import ./designer
 import ./dial { Dial }
-import ./face { Face }
+import ./face
 import ./puzzle { Puzzle }
 import ./roman { Number }
-import ./search { Pattern }
 
 // No level has a single crack, since nearly any face with an even total can be halved as it stands.
 pub table Level | title: Str      | cracks: Size | fewest_shards: Int | most_shards: Int | largest: Int {
@@ -47,23 +47,9 @@ pub fn deal(ticket: Ticket) -> Dial {
   shard_count = level.fewest_shards + rng.below(level.most_shards - level.fewest_shards + 1)
   numbers = List.filled_by(level.largest, i => Number(i + 1)).filter(face.fits)
   loop {
-    pattern = search.random_pattern(edit rng, level.cracks, shard_count)
-    puzzle = Puzzle { face: Face(rng.sample(numbers, 12)), crack_limit: level.cracks, shard_count }
-    if puzzle.face.total() % shard_count == 0 { continue }
-    if solve(puzzle, pattern) is some(dial) { return dial }
+    design = designer.propose(edit rng, numbers, level.cracks, shard_count) else continue
+    if design.face.total() % shard_count == 0 { continue }
+    puzzle = Puzzle { face: design.face, crack_limit: level.cracks, shard_count }
+    if Dial.verified(puzzle, design.cracks) is some(dial) { return dial }
   }
-}
-
-// Tries each total that splitting the numerals could bring the face up to.
-fn solve(puzzle: Puzzle, pattern: Pattern) -> Dial? {
-  claim if result is some(dial) { dial.puzzle == puzzle and dial.cracks.is_empty() }
-
-  whole = puzzle.face.total()
-  for gain in 2..=puzzle.face.gaps.sum(gap => gap.gain()) by 2 {
-    if (whole + gain) % puzzle.shard_count != 0 { continue }
-    solution = pattern.fit(puzzle.face, (whole + gain) / puzzle.shard_count) else continue
-    return Dial.verified(puzzle, solution)
-  }
-
-  none
 }
