@@ -2,16 +2,20 @@ pub fn numerals(dial: Dial) -> Text {
   List.filled_by(12, hour => roman.written(dial.puzzle.face.numeral(hour))).join(" ")
 }
 
-test "a dial's solution can be drawn a crack at a time, and gains by splitting" (ticket: Ticket) {
-  set_time_limit(120s)
+// Whether the solution can be drawn a crack at a time, and gains something by splitting.
+pub fn can_be_played(ticket: Ticket) -> Bool {
   var dial = deal(ticket)
   for crack in copy dial.solution {
-    expect not dial.is_solved()
-    expect dial.redraw(dial.cracks + [crack]) is none
+    if dial.is_solved() or dial.redraw(dial.cracks + [crack]) is not none { return false }
   }
 
-  expect dial.is_solved() and dial.cracks_left() == 0
-  expect dial.target() * dial.puzzle.shard_count > dial.puzzle.face.total()
+  has_gained = dial.target() * dial.puzzle.shard_count > dial.puzzle.face.total()
+  dial.is_solved() and dial.cracks_left() == 0 and has_gained
+}
+
+test "a dial's solution can be drawn a crack at a time, and gains by splitting" (ticket: Ticket) {
+  set_time_limit(120s)
+  expect can_be_played(ticket)
 }
 
 test "dials have different numerals" {
