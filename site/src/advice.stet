@@ -6,7 +6,13 @@ import ./rules/puzzle { Fault }
 import ./rules/roman
 
 // Something to say about the player's last step, such as why it did nothing.
-pub type Remark = refused(Fault) | began_in_middle | ended_in_middle | split_hint | crack_hint
+pub type Remark =
+  | refused(Fault)
+  | began_in_middle
+  | ended_in_middle
+  | split_hint
+  | crack_hint
+  | crack_confirmed
 
 pub type Tone = plain | warning | success
 pub data Advice { tone: Tone = :plain, text: Text }
@@ -21,7 +27,12 @@ pub fn advise(dial: Dial, aim: Aim?, remark: Remark?, has_seen_answer: Bool) -> 
 }
 
 fn word(remark: Remark) -> Advice {
-  tone: Tone = if remark is :split_hint | :crack_hint { :plain } else { :warning }
+  tone: Tone = if remark is :split_hint | :crack_hint | :crack_confirmed {
+    :plain
+  } else {
+    :warning
+  }
+
   Advice { tone, text: explain(remark) }
 }
 
@@ -44,6 +55,7 @@ table explain(remark: Remark) -> Str {
   :ended_in_middle          => "A crack has to reach the rim again. Take it all the way across."
   :split_hint               => "Run a crack through each gap that has a blue star."
   :crack_hint               => "The dotted line is one of the cracks. Trace it."
+  :crack_confirmed          => "The next hint is a crack that you've already drawn. Keep going."
 }
 
 fn next_step(dial: Dial) -> Text {

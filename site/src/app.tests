@@ -115,7 +115,7 @@ test "hints show the split and then a crack, and leave the last crack to the pla
   expect tab.attribute(css(".split"), "transform") == "rotate(207.6)"
   expect tab.count(css(".traced")) == 0
   tab.click("Hint")
-  expect tab.is_disabled("Hint")
+  expect tab.is_disabled("Hint") and status(tab).starts_with("The dotted line")
 
   // This is where tick 600 meets the rim.
   expect (tab.attribute(css(".traced"), "d") else "").starts_with("M353.6 -353.6")
@@ -123,6 +123,23 @@ test "hints show the split and then a crack, and leave the last crack to the pla
   expect tab.count(css(".traced")) == 0
   tab.click("New dial")
   expect tab.count(css(".split")) == 0 and tab.is_enabled("Hint")
+}
+
+test "a hint says so if its crack is already there" {
+  tab = open_pocket_watch()
+  draw(tab, 600, 2850)
+  for _ in 0..2 { tab.click("Hint") }
+  expect status(tab).starts_with("The next hint is a crack that you've already drawn.")
+}
+
+test "equal shards win, even with a total that wasn't the one suggested" {
+  // This dial has VI XVII III IV II XI XIX VII IX XV XII I, and suggests 27.
+  tab = open_tab("/?dial=mantel-29")
+  expect tab.has_text(css(".goal"), "27 each")
+  draw(tab, 1034, 2566)
+  draw(tab, 1926, 3300)
+  expect status(tab) == "A clean break! All 4 shards make 28."
+  expect tab.texts(css(".ledger .verdict")) == ["exact", "exact", "exact", "exact"]
 }
 
 fn solved_count(tab: BrowserTab) -> Text { tab.texts(css(".solved-count")).join("") }

@@ -90,8 +90,16 @@ pub fn mend_at(end: Tick) {
 pub fn take_hint() {
   if not @can_hint { return }
   drop_aim()
+  traced_before = hints.traced(@dial, @hints_taken)
   @hints_taken += 1
-  @remark = if @hints_taken == 1 { :split_hint } else { :crack_hint }
+  is_news = hints.traced(@dial, @hints_taken) != traced_before
+  @remark = if @hints_taken == 1 {
+    :split_hint
+  } else if is_news {
+    :crack_hint
+  } else {
+    :crack_confirmed
+  }
 }
 
 pub fn show_answer() {
