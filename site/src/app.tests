@@ -1,5 +1,6 @@
 import test_tabs { BrowserTab, css, open_blank_tab, open_tab, wait }
 import ./playing { draw, open_pocket_watch, solve_pocket_watch, status, tap_at, totals }
+import ./rules/dealer
 
 with test_tabs
 
@@ -162,6 +163,16 @@ test "a dial isn't counted once its answer has been seen" {
   tab.click("Undo")
   solve_pocket_watch(tab)
   expect totals(tab) == "32 32 32" and solved_count(tab) == "0 solved at this level"
+}
+
+test "seeing one dial's answer doesn't stop the next from counting" {
+  tab = open_pocket_watch()
+  tab.click("Answer")
+  tab.click("New dial")
+  serial = tab.texts(css(".dial-name"))[0].strip_prefix("Pocket watch no. ") else ""
+  ticket = dealer.read_ticket("pocket-{serial}") else panic("the dial has a name")
+  for crack in dealer.deal(ticket).solution { draw(tab, crack.from, crack.to) }
+  expect solved_count(tab) == "1 solved at this level"
 }
 
 test "the hands tell the local time, until the face is cracked" {

@@ -55,6 +55,14 @@ test "a crack has to start and end at the rim" {
   expect totals(tab) == "94"
 }
 
+test "a tap that wobbles toward the next gap is still a tap" {
+  tab = open_pocket_watch()
+  press_at(tab, 3140)
+  point_at(tab, 3160)
+  tab.pointer_up()
+  expect totals(tab) == "94" and status(tab) == "Now choose where on the rim the crack ends."
+}
+
 test "tapping one gap twice costs nothing" {
   tab = open_pocket_watch()
   tap_at(tab, 300)

@@ -18,7 +18,10 @@ pub view Help(on.close) {
       <li>
         "Letters that stay side by side are read together. The red figure is what they're worth."
       </li>
-      <li>"Cracks may cross or share an end, but every shard needs a letter."</li>
+      <li>
+        "Cracks may cross or share an end, but every shard needs a letter. So three can't all "
+        "cross one another, since that knocks out a chip."
+      </li>
       <li>"Drag a crack's pin to move that end. Drop it in the middle to mend the crack."</li>
     </ul>
     <details>

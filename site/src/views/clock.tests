@@ -1,0 +1,39 @@
+// These read the drawing back. Tick 0 is at -15°, and ten ticks make a degree.
+import test_tabs { BrowserTab, css }
+import ../playing { draw, open_pocket_watch }
+
+with test_tabs
+
+fn read(tab: BrowserTab, selector: Str, name: Str) -> Text {
+  tab.attribute(css(selector), name) else ""
+}
+
+fn count_at(tab: BrowserTab, selector: Str, degrees: Str) -> Int {
+  tab.count(css("{selector}[transform='rotate({degrees})']"))
+}
+
+test "there's a notch for each gap, and a pin for each end of a crack" {
+  tab = open_pocket_watch()
+  expect tab.count(css(".notch")) == 26 and tab.count(css(".pin")) == 0
+
+  // These are before IX, inside it and after it.
+  expect ["-15", "-1.6", "15"].all(degrees => count_at(tab, ".notch", degrees) == 1)
+  draw(tab, 0, 1800)
+  expect tab.count(css(".pin")) == 2
+  expect count_at(tab, ".pin", "-15") == 1 and count_at(tab, ".pin", "165") == 1
+}
+
+test "each shard has its own half of the rim and its own letters, and drifts its own way" {
+  tab = open_pocket_watch()
+  draw(tab, 0, 1800)
+  (right, left) = (".shard[data-tint='0']", ".shard[data-tint='1']")
+
+  // The rim at 75° belongs to the right half, and the rim at 255° to the left.
+  (east, west) = ("L483.0 -129.4L", "L-483.0 129.4L")
+  expect read(tab, "{right} .enamel", "d").contains(east)
+  expect not read(tab, "{right} .enamel", "d").contains(west)
+  expect read(tab, "{left} .enamel", "d").contains(west)
+  expect tab.count(css("{right} .letter")) == 11 and tab.count(css("{left} .letter")) == 15
+  expect read(tab, ".drifting:has({right})", "style").contains("6px -2px")
+  expect read(tab, ".drifting:has({left})", "style").contains("-6px 2px")
+}
