@@ -6,7 +6,7 @@
   --font-size: 0.95rem;
   --brass: #e9bd62;
   --jade: #7fd6a2;
-  --font-heading: "Iowan Old Style", "Palatino Linotype", Palatino, Georgia, "Liberation Serif", serif;
+  --font-heading: "Iowan Old Style", "Palatino Linotype", Palatino, "Liberation Serif", serif;
 }
 
 html {
@@ -30,14 +30,22 @@ body { background: none }
 .brief { grid-area: brief }
 .bench { grid-area: bench; margin-inline: -0.75rem }
 .desk { grid-area: desk }
-.brief, .desk { display: grid; grid-template-columns: minmax(0, 1fr); align-content: start; gap: 0.9rem }
+.brief, .desk {
+  display: grid;
+  grid-template-columns: minmax(0, 1fr);
+  align-content: start;
+  gap: 0.9rem;
+}
 
 .trick { padding: 0.9rem 0.5rem 0.5rem; border: 1px solid #ffffff1c; border-radius: var(--radius) }
 .trick > p { margin: 0 0 0.9rem; text-align: center }
 
 @media (width >= 40rem) and (orientation: landscape) {
   .workshop {
-    grid-template: "bench brief" auto "bench desk" 1fr / minmax(0, calc(100dvh - 2rem)) clamp(20rem, 34vw, 27rem);
+    grid-template:
+      "bench brief" auto
+      "bench desk" 1fr
+      / minmax(0, calc(100dvh - 2rem)) clamp(20rem, 34vw, 27rem);
     justify-content: center;
     gap: 0.9rem clamp(1rem, 3vw, 4rem);
     max-width: none;
@@ -45,7 +53,14 @@ body { background: none }
     padding: 1rem 1.5rem;
   }
 
-  .bench { position: sticky; top: 1rem; display: grid; align-content: center; height: calc(100dvh - 2rem); margin: 0 }
+  .bench {
+    position: sticky;
+    top: 1rem;
+    display: grid;
+    align-content: center;
+    height: calc(100dvh - 2rem);
+    margin: 0;
+  }
   .brief { padding-top: max(0rem, 50dvh - 24rem) }
 }
 

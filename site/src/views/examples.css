@@ -1,9 +1,19 @@
-.examples { display: grid; grid-template-columns: repeat(3, 1fr); gap: 0.5rem; margin-block: 0.5rem }
+.examples {
+  display: grid;
+  grid-template-columns: repeat(3, 1fr);
+  gap: 0.5rem;
+  margin-block: 0.5rem;
+}
 figure { margin: 0; text-align: center }
 figcaption { margin-top: 0.5rem; color: var(--muted-foreground); font-size: 0.85rem }
 figcaption b { color: var(--brass); white-space: nowrap }
 
-.halves { display: flex; justify-content: center; color: #1f1812; font: 700 1.9rem / 1.9 var(--font-heading) }
+.halves {
+  display: flex;
+  justify-content: center;
+  color: #1f1812;
+  font: 700 1.9rem / 1.9 var(--font-heading);
+}
 .halves span { padding-inline: 0.55rem }
 
 .halves :first-child {

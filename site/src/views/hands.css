@@ -5,7 +5,13 @@
   transition: opacity 0.4s, translate 0.4s, rotate 0.4s, visibility 0.4s;
 }
 
-.fallen { visibility: hidden; opacity: 0; translate: 0 160px; rotate: 25deg; transition-timing-function: ease-in }
+.fallen {
+  visibility: hidden;
+  opacity: 0;
+  translate: 0 160px;
+  rotate: 25deg;
+  transition-timing-function: ease-in;
+}
 
 circle { fill: none; stroke: #1d2f55; stroke-width: 8 }
 .second-hand { stroke: #8c2f1e; stroke-width: 3 }

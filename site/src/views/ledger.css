@@ -34,5 +34,11 @@ li {
 }
 
 .numerals { font-size: 1rem; line-height: 1.25 }
-.verdict { display: flex; align-items: center; gap: 0.2rem; color: var(--muted-foreground); font-size: 0.85rem }
+.verdict {
+  display: flex;
+  align-items: center;
+  gap: 0.2rem;
+  color: var(--muted-foreground);
+  font-size: 0.85rem;
+}
 .exact { color: var(--jade) }

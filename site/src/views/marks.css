@@ -10,7 +10,13 @@
 .pin circle { fill: #d9541e; stroke: #fff4dc; stroke-width: 5 }
 .pin:hover circle { fill: #ff8a50 }
 
-.traced { fill: none; stroke: #1668c9; stroke-width: 7; stroke-linecap: round; stroke-dasharray: 0 15 }
+.traced {
+  fill: none;
+  stroke: #1668c9;
+  stroke-width: 7;
+  stroke-linecap: round;
+  stroke-dasharray: 0 15;
+}
 .star { fill: #1f7ae6; stroke: #fff; stroke-width: 3; stroke-linejoin: round }
 
 /* With no cracks left, only the keyboard needs a cursor, to choose an end to move. */
