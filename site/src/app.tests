@@ -102,6 +102,15 @@ test "a copied link opens the same dial in another browser" {
   expect other.texts(css(".dial-name")) == tab.texts(css(".dial-name"))
 }
 
+// The page deals in JavaScript, and rules/dealer.tests in native code. They have to agree.
+test "a tower clock's link opens the numerals and the answer that it always has" {
+  tab = open_tab("/?dial=tower-1204")
+  expect numerals(tab) == "V + XXX + XVI + XI + XV + XXI + XIV + II + XX + VIII + XIX + XVII"
+  expect tab.texts(css(".goal h2")) == ["Make 7 equal shards with 4 cracks"]
+  for (from, to) in [(2400, 2866), (1500, 3174), (900, 3530), (490, 1926)] { draw(tab, from, to) }
+  expect status(tab) == "A clean break! All 7 shards make 26."
+}
+
 test "a link that names no dial gets a fresh one" {
   expect open_tab("/?dial=sundial-0").texts(css(".goal h2"))
     == ["Make 3 equal shards with 2 cracks"]
