@@ -24,7 +24,16 @@ pub fn Crack.crosses(self, other: Crack) -> Bool {
   @from < other.from < @to < other.to or other.from < @from < other.to < @to
 }
 
-pub fn sides_of(tick: Int, cracks: [Crack]) -> Sides { cracks.map(crack => crack.encloses(tick)) }
+pub fn sides_of(tick: Int, cracks: [Crack]) -> Sides {
+  claim result == sides_at(tick, cracks)
+
+  cracks.map(crack => crack.encloses(tick))
+}
+
+// A place on the rim is inside a crack if it's between the crack's ends.
+pub spec fn sides_at(tick: Int, cracks: [Crack]) -> [Bool] {
+  cracks.map(crack => crack.from < tick and tick < crack.to)
+}
 
 // Each crack adds a piece, and another for each earlier crack that it crosses. Three cracks never
 // count as meeting at one point, so if they all cross, there's a chip between them.

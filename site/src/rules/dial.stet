@@ -16,7 +16,9 @@ pub type Dial {
 // This is the only way to make a dial, so whatever proposes one needn't be trusted.
 pub fn Dial.verified(puzzle: Puzzle, solution: [Crack]) -> Dial? {
   claim (result is none) == not (puzzle.has_solution(solution) and puzzle.allows([]))
-  claim if result is some(dial) { dial.puzzle == puzzle and dial.cracks.is_empty() }
+  claim if result is some(dial) {
+    dial.puzzle == puzzle and dial.solution == solution and dial.cracks.is_empty()
+  }
 
   if not puzzle.is_solved_by(solution) or puzzle.fault([]) is not none { return none }
   Dial { puzzle, solution, cracks: [] }
@@ -38,15 +40,24 @@ pub fn Dial.redraw(edit self, cracks: [Crack]) -> Fault? {
 
 pub fn Dial.show_solution(edit self) {
   claim @is_solved()
+  claim identical(self, Dial { ..old self, cracks: old @solution })
 
   @cracks = @solution
 }
 
-pub fn Dial.is_solved(self) -> Bool { @puzzle.is_solved_by(@cracks) }
+pub fn Dial.is_solved(self) -> Bool {
+  claim result == @puzzle.has_solution(@cracks)
+
+  @puzzle.is_solved_by(@cracks)
+}
 
 pub fn Dial.shards(self) -> List<Shard> { @puzzle.shards(@cracks) }
 
 pub fn Dial.cracks_left(self) -> Int { @puzzle.crack_limit - @cracks.size }
 
 // What each shard adds up to in the known solution.
-pub fn Dial.target(self) -> Int { @puzzle.shards(@solution)[0].total() }
+pub fn Dial.target(self) -> Int {
+  claim every letter in @puzzle.face.letters { @puzzle.worth_with(letter, @solution) == result }
+
+  @puzzle.shards(@solution)[0].total()
+}

@@ -1,6 +1,6 @@
 // Which cracks are allowed on a face, and when they've solved it.
-import ./cracks { Crack, piece_count }
-import ./face { Face }
+import ./cracks { Crack, piece_count, sides_at }
+import ./face { Face, Letter }
 import ./shards { Shard }
 
 pub data Puzzle { face: Face, crack_limit: Size, shard_count: Int } where shard_count >= 2
@@ -42,10 +42,16 @@ pub spec fn Puzzle.allows(self, cracks: [Crack]) -> Bool {
 }
 
 pub spec fn Puzzle.has_solution(self, cracks: [Crack]) -> Bool {
-  pieces = @shards(cracks)
-  @allows(cracks) and pieces.size == @shard_count and every one in pieces {
-    every other in pieces { one.total() == other.total() }
+  are_equal = every one in @face.letters {
+    every other in @face.letters { @worth_with(one, cracks) == @worth_with(other, cracks) }
   }
+
+  @allows(cracks) and shards.break_up(@face.letters, cracks).size == @shard_count and are_equal
+}
+
+// What the shard that has this letter is worth.
+pub spec fn Puzzle.worth_with(self, letter: Letter, cracks: [Crack]) -> Int {
+  shards.worth_on(sides_at(letter.from, cracks), @face.letters, cracks)
 }
 
 // No letter is ever left partly on one shard and partly on another.

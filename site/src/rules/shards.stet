@@ -1,7 +1,9 @@
 // What a face's letters add up to, once it has been cracked.
-import ./cracks { Crack, Sides, sides_of }
+import ./cracks { Crack, Sides, sides_at, sides_of }
 import ./face { Letter }
 import ./roman { Symbol }
+
+part proofs/shards
 
 // Letters of one numeral that are still side by side on one shard, and so are read together.
 pub data Run { hour: Int, sides: Sides, letters: List<Letter> }
@@ -10,11 +12,42 @@ pub data Shard { sides: Sides, runs: List<Run> }
 
 pub fn Run.symbols(self) -> List<Symbol> { @letters.map(letter => letter.symbol) }
 
-pub fn Run.value(self) -> Int { roman.value(@symbols()) }
+pub fn Run.value(self) -> Int {
+  claim result == @worth()
 
-pub fn Shard.total(self) -> Int { @runs.sum(run => run.value()) }
+  roman.value(@symbols())
+}
 
-spec fn Shard.holds(self, letter: Letter) -> Bool { @runs.any(run => run.letters.has(letter)) }
+pub fn Shard.total(self) -> Int {
+  claim result == @worth()
+
+  @runs.sum(run => run.value())
+}
+
+pub spec fn Run.worth(self) -> Int { roman.reading(@letters.map(letter => letter.symbol)) }
+
+pub spec fn Shard.worth(self) -> Int { @runs.sum(run => run.worth()) }
+
+// What the letters on some sides of the cracks are worth, said without runs. A pair like IX has its
+// discount only if its letters are neighbors in one numeral, and no crack parts them.
+pub spec fn worth_on(sides: [Bool], letters: [Letter], cracks: [Crack]) -> Int {
+  last = letters.last() else return 0
+  earlier = letters[..letters.size - 1]
+  if sides_at(last.from, cracks) != sides { return worth_on(sides, earlier, cracks) }
+  discount = if earlier.last() is some(before) and are_read_together(before, last, cracks) {
+    roman.discount(before.symbol, last.symbol)
+  } else {
+    0
+  }
+
+  worth_on(sides, earlier, cracks) + last.symbol.worth - discount
+}
+
+spec fn are_read_together(one: Letter, other: Letter, cracks: [Crack]) -> Bool {
+  one.hour == other.hour and sides_at(one.from, cracks) == sides_at(other.from, cracks)
+}
+
+pub spec fn Shard.holds(self, letter: Letter) -> Bool { @runs.any(run => run.letters.has(letter)) }
 
 // The shards that have letters, in the order of their first ones.
 pub fn break_up(letters: [Letter], cracks: [Crack]) -> List<Shard> {
@@ -24,7 +57,7 @@ pub fn break_up(letters: [Letter], cracks: [Crack]) -> List<Shard> {
   // which is the one on its side of every crack.
   claim every shard in result {
     every letter in letters {
-      shard.holds(letter) == (sides_of(letter.from, cracks) == shard.sides)
+      shard.holds(letter) == (sides_at(letter.from, cracks) == shard.sides)
     }
   }
 
@@ -33,14 +66,29 @@ pub fn break_up(letters: [Letter], cracks: [Crack]) -> List<Shard> {
     shard.runs == read_runs(letters, cracks).filter(run => run.sides == shard.sides)
   }
 
+  // No shard is made up or listed twice.
+  claim every shard in result {
+    any letter in letters { shard.holds(letter) }
+  }
+
+  claim result.all_distinct(shard => shard.sides)
+
+  // A shard is worth what the letters on its sides are.
+  claim every shard in result { shard.worth() == worth_on(shard.sides, letters, cracks) }
+
   runs = read_runs(letters, cracks)
   all_sides = distinct_sides(runs)
   shards = all_sides.map(sides => Shard { sides, runs: runs.filter(run => run.sides == sides) })
   prove every letter in letters { runs.any(run => run.letters.has(letter)) }
   prove every shard in shards {
     every letter in letters {
-      shard.holds(letter) == (sides_of(letter.from, cracks) == shard.sides)
+      shard.holds(letter) == (sides_at(letter.from, cracks) == shard.sides)
     }
+  }
+
+  prove every run in runs { letters.has(run.letters[0]) }
+  prove every shard in shards { shard.worth() == worth_on(shard.sides, letters, cracks) } by {
+    runs_add_up(runs, shard.sides, cracks)
   }
 
   shards
@@ -75,12 +123,17 @@ fn read_runs(letters: [Letter], cracks: [Crack]) -> List<Run> {
 
 spec fn is_unbroken(run: Run, cracks: [Crack]) -> Bool {
   run.letters.size > 0 and every letter in run.letters {
-    letter.hour == run.hour and sides_of(letter.from, cracks) == run.sides
+    letter.hour == run.hour and sides_at(letter.from, cracks) == run.sides
   }
 }
 
 fn distinct_sides(runs: [Run]) -> List<Sides> {
   claim every run in runs { result.count(sides => sides == run.sides) == 1 }
+  claim every sides in result {
+    any run in runs { run.sides == sides }
+  }
+
+  claim result.all_distinct(sides => sides)
 
   var found = List<Sides>()
   for run in runs {
