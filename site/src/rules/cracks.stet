@@ -2,6 +2,8 @@
 // crosses the empty middle of the face between them, so only its ends can meet a letter.
 import ./face { Letter, Tick }
 
+part proofs/cracks
+
 pub data Crack { from: Tick, to: Tick } where from < to
 
 // Which side of each crack something is on. Each shard has its own.
@@ -38,13 +40,37 @@ pub spec fn sides_at(tick: Int, cracks: [Crack]) -> [Bool] {
 // Each crack adds a piece, and another for each earlier crack that it crosses. Three cracks never
 // count as meeting at one point, so if they all cross, there's a chip between them.
 pub fn piece_count(cracks: [Crack]) -> Int {
+  claim result == corners(cracks).size
+
   var count = 1
   for i, crack in cracks {
+    invariant count == corners(cracks[..i]).size
+
     count += 1 + cracks[..i].count(earlier => earlier.crosses(crack))
   }
 
   count
 }
+
+// A side of each crack. There may or may not be a piece of the face there.
+pub spec data Place { sides: [Bool] }
+
+// What a piece is, said without counting: sides of which every two have some of the face in common.
+// The outsides of two cracks always do. Where three cracks all cross, this has both of the chips
+// that they could make, according to which way they miss each other.
+pub spec fn is_piece(sides: [Bool], cracks: [Crack]) -> Bool {
+  sides.size == cracks.size and every i, one in cracks {
+    every j, other in cracks {
+      if sides[i] {
+        if sides[j] { one.overlaps(other) } else { not one.is_within(other) }
+      }
+    }
+  }
+}
+
+pub spec fn Crack.overlaps(self, other: Crack) -> Bool { @from < other.to and other.from < @to }
+
+pub spec fn Crack.is_within(self, other: Crack) -> Bool { other.from <= @from and @to <= other.to }
 
 // Each place where a crack ends, once.
 pub fn ends(cracks: [Crack]) -> List<Tick> {

@@ -1,7 +1,9 @@
 // Which cracks are allowed on a face, and when they've solved it.
-import ./cracks { Crack, piece_count, sides_at }
+import ./cracks { Crack, Place, is_piece, piece_count, sides_at }
 import ./face { Face, Letter }
 import ./shards { Shard }
+
+part proofs/puzzle
 
 pub data Puzzle { face: Face, crack_limit: Size, shard_count: Int } where shard_count >= 2
 
@@ -15,9 +17,20 @@ pub fn Puzzle.shards(self, cracks: [Crack]) -> List<Shard> {
 pub fn Puzzle.fault(self, cracks: [Crack]) -> Fault? {
   claim (result is none) == @allows(cracks)
 
+  // The player is told a reason that's true.
+  claim match result {
+    some(:too_many) => cracks.size > @crack_limit
+    some(:through_letter) => not misses_letters(cracks, @face.letters)
+    some(:repeated) => not cracks.all_distinct(crack => crack)
+    some(:blank_shard) => not leaves_no_blank(cracks, @face.letters)
+    none => true
+  }
+
   if cracks.size > @crack_limit { return :too_many }
   if cracks.any(crack => @face.letters.any(letter => crack.cuts(letter))) { return :through_letter }
-  if @shards(cracks).size == piece_count(cracks) { return none }
+  lettered = @shards(cracks)
+  proof count_is_enough(lettered, @face.letters, cracks)
+  if lettered.size == piece_count(cracks) { return none }
 
   // A crack that's drawn twice has a blank sliver inside it, but that's no way to explain it.
   if Set.of(cracks).size < cracks.size { :repeated } else { :blank_shard }
@@ -32,13 +45,26 @@ pub fn Puzzle.is_solved_by(self, cracks: [Crack]) -> Bool {
 }
 
 pub spec fn Puzzle.allows(self, cracks: [Crack]) -> Bool {
-  misses_letters = every crack in cracks {
-    every letter in @face.letters {
+  cracks.size <= @crack_limit
+    and misses_letters(cracks, @face.letters)
+    and leaves_no_blank(cracks, @face.letters)
+}
+
+spec fn misses_letters(cracks: [Crack], letters: [Letter]) -> Bool {
+  every crack in cracks {
+    every letter in letters {
       every tick in letter.from..=letter.to { not crack.ends_at(tick) }
     }
   }
+}
 
-  cracks.size <= @crack_limit and misses_letters and @shards(cracks).size == piece_count(cracks)
+// No crack is drawn twice, and every piece has a letter.
+spec fn leaves_no_blank(cracks: [Crack], letters: [Letter]) -> Bool {
+  cracks.all_distinct(crack => crack) and every place: Place {
+    if is_piece(place.sides, cracks) {
+      any letter in letters { sides_at(letter.from, cracks) == place.sides }
+    }
+  }
 }
 
 pub spec fn Puzzle.has_solution(self, cracks: [Crack]) -> Bool {
@@ -61,5 +87,29 @@ pub proof fn letters_stay_whole(puzzle: Puzzle, drawn: [Crack]) {
     every tick in letter.from..=letter.to {
       every crack in drawn { crack.encloses(tick) == crack.encloses(letter.from) }
     }
+  }
+}
+
+// Three cracks that all cross are never allowed, since they'd leave a chip in the middle.
+pub proof fn no_three_cross(puzzle: Puzzle, drawn: [Crack], a: Crack, b: Crack, c: Crack) {
+  require puzzle.allows(drawn) and drawn.has(a) and drawn.has(b) and drawn.has(c)
+  claim not (a.from < b.from < c.from < a.to < b.to < c.to)
+
+  chip = Place { sides: drawn.map(crack => b.is_within(crack)) }
+  prove is_piece(chip.sides, drawn)
+}
+
+// Mending a crack is never refused, so allowed cracks can be drawn one at a time, in any order.
+pub proof fn mending_is_allowed(puzzle: Puzzle, drawn: [Crack], index: Int) {
+  require puzzle.allows(drawn) and 0 <= index < drawn.size
+  claim puzzle.allows(drawn.without(index))
+
+  kept = drawn.without(index)
+  prove every place: Place {
+    if is_piece(place.sides, kept) {
+      any letter in puzzle.face.letters { sides_at(letter.from, kept) == place.sides }
+    }
+  } by {
+    piece_had_letter(place.sides, drawn, index, puzzle.face.letters)
   }
 }

@@ -1,4 +1,5 @@
-import ./samples { crack, ordinary_face, random_cracks, random_face }
+import math { tau }
+import ./samples { crack, ordinary_face, random_cracks, random_face, small_breaks }
 
 fn ordinary(crack_limit: Size, shard_count: Int) -> Puzzle {
   Puzzle { face: ordinary_face(), crack_limit, shard_count }
@@ -41,5 +42,66 @@ test "taking a crack away is always allowed" (seed: Int) {
   if puzzle.fault(drawn) is not none { return }
   for gone in drawn {
     expect puzzle.fault(drawn.filter(other => other != gone)) is none
+  }
+}
+
+// The rules never work out a point. This model does: it draws the cracks as straight chords of a
+// circle, and knows nothing of which ones cross.
+type Spot { x: F64, y: F64 }
+
+fn on_circle(tick: Int) -> Spot {
+  angle = tau * F64(tick) / F64(face.ticks_in_turn)
+  Spot { x: angle.cos(), y: angle.sin() }
+}
+
+// This is positive on one side of the chord, and negative on the other.
+fn offset(spot: Spot, chord: Crack) -> F64 {
+  (from, to) = (on_circle(chord.from), on_circle(chord.to))
+  (to.x - from.x) * (spot.y - from.y) - (to.y - from.y) * (spot.x - from.x)
+}
+
+fn region_of(spot: Spot, chords: [Crack]) -> List<Bool> {
+  chords.map(chord => offset(spot, chord) > 0.0)
+}
+
+// Walks along each chord, and looks to both sides between one crossing and the next.
+fn regions(chords: [Crack]) -> Set<List<Bool>> {
+  var found = Set.of([region_of(on_circle(1), chords)])
+  for i, chord in chords {
+    (from, to) = (on_circle(chord.from), on_circle(chord.to))
+    var stops: List<F64> = [0.0, 1.0]
+    for other in chords {
+      (first, last) = (offset(from, other), offset(to, other))
+      if first * last < -1e-12 { stops.push(first / (first - last)) }
+    }
+
+    stops.sort()
+    for stop in 1..stops.size {
+      share = (stops[stop - 1] + stops[stop]) / 2.0
+      spot = Spot { x: from.x + (to.x - from.x) * share, y: from.y + (to.y - from.y) * share }
+      var region = region_of(spot, chords)
+      for side in [true, false] {
+        region[i] = side
+        found.add(region)
+      }
+    }
+  }
+
+  found
+}
+
+test "pieces and blank chips are just those that straight chords would make" {
+  set_time_limit(120s)
+  puzzle = ordinary(4, 2)
+  spots = puzzle.face.letters.map(letter => on_circle(letter.from))
+  breaks = small_breaks()
+  expect breaks.size == 1 + 28 + 378 + 3276 + 20475
+  for drawn in breaks {
+    all = regions(drawn)
+    lettered = Set.of(spots.map(spot => region_of(spot, drawn)))
+    expect (drawn, piece_count(drawn)) == (drawn, all.size)
+    expect (drawn, puzzle.shards(drawn).size) == (drawn, lettered.size)
+    expected: Fault? = if lettered.size < all.size { :blank_shard } else { none }
+    expect (drawn, puzzle.fault(drawn)) == (drawn, expected)
   }
 }

@@ -40,3 +40,17 @@ pub fn legal_cracks(clock: Face, seed: Int) -> List<Crack> {
 
   drawn
 }
+
+// Every set of up to four cracks between eight places on an ordinary face. Two of those have no
+// letter between them, and the spacing is uneven, so that no three cracks meet at a point.
+pub fn small_breaks() -> List<List<Crack>> {
+  places: List<Tick> = [0, 600, 610, 1200, 1500, 2100, 2834, 3295]
+  var breaks: List<List<Crack>> = [[]]
+  for i, from in places {
+    for to in places[i + 1..] {
+      breaks.append(breaks.filter(drawn => drawn.size < 4).map(drawn => drawn + [crack(from, to)]))
+    }
+  }
+
+  breaks
+}

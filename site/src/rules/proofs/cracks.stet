@@ -1,0 +1,250 @@
+part of cracks
+
+// Why counting is enough to find a blank chip.
+//
+// Name each piece by its corner: of the cracks that it's inside, the one that starts last and the
+// one that ends first. Those are one crack, or two that cross, or there are none, so there are as
+// many corners as piece_count says. Pieces that reach the rim all have different corners. So if
+// there are as many of those as corners, each corner is taken, and no piece is left over.
+
+// `early` ends first and `late` starts last.
+pub spec data Corner { early_from: Int, early_to: Int, late_from: Int, late_to: Int }
+
+spec fn outside_all() -> Corner {
+  Corner {
+    early_from: -1,
+    early_to: face.ticks_in_turn,
+    late_from: -1,
+    late_to: face.ticks_in_turn,
+  }
+}
+
+spec fn corner_between(one: Crack, other: Crack) -> Corner {
+  Corner {
+    early_from: min(one.from, other.from),
+    early_to: min(one.to, other.to),
+    late_from: max(one.from, other.from),
+    late_to: max(one.to, other.to),
+  }
+}
+
+spec fn Corner.is_early(self, crack: Crack) -> Bool {
+  crack.from == @early_from and crack.to == @early_to
+}
+
+spec fn Corner.is_late(self, crack: Crack) -> Bool {
+  crack.from == @late_from and crack.to == @late_to
+}
+
+spec fn Corner.is_of(self, cracks: [Crack]) -> Bool {
+  is_single = @early_from == @late_from and @early_to == @late_to
+  is_crossing = @early_from < @late_from < @early_to < @late_to
+  has_both = cracks.any(crack => @is_early(crack)) and cracks.any(crack => @is_late(crack))
+  self == outside_all() or (has_both and (is_single or is_crossing))
+}
+
+pub spec fn corners(cracks: [Crack]) -> [Corner] {
+  last = cracks.last() else return [outside_all()]
+  earlier = cracks[..cracks.size - 1]
+  corners(earlier) + [corner_between(last, last)] + crossings(earlier, last)
+}
+
+spec fn crossings(cracks: [Crack], other: Crack) -> [Corner] {
+  cracks.filter(crack => crack.crosses(other)).map(crack => corner_between(crack, other))
+}
+
+proof fn corners_are_listed(cracks: [Crack], corner: Corner) {
+  claim corners(cracks).has(corner) == corner.is_of(cracks)
+
+  last = cracks.last() else return
+  earlier = cracks[..cracks.size - 1]
+  corners_are_listed(earlier, corner)
+  prove crossings(earlier, last).has(corner)
+    == earlier.any(crack => crack.crosses(last) and corner_between(crack, last) == corner)
+}
+
+proof fn corners_are_distinct(cracks: [Crack]) {
+  claim corners(cracks).all_distinct(corner => corner) == cracks.all_distinct(crack => crack)
+
+  last = cracks.last() else return
+  earlier = cracks[..cracks.size - 1]
+  corners_are_distinct(earlier)
+  corners_are_listed(earlier, corner_between(last, last))
+  if earlier.all_distinct(crack => crack) and not earlier.has(last) {
+    prove crossings(earlier, last).all_distinct(corner => corner)
+    prove every corner in crossings(earlier, last) {
+      not corners(earlier).has(corner) and corner != corner_between(last, last)
+    } by {
+      corners_are_listed(earlier, corner)
+    }
+  }
+}
+
+// Ties go to the shorter crack.
+spec fn Corner.is_inside(self, crack: Crack) -> Bool {
+  (crack.from < @late_from or (crack.from == @late_from and crack.to >= @late_to))
+    and (crack.to > @early_to or (crack.to == @early_to and crack.from <= @early_from))
+}
+
+spec fn Corner.names(self, sides: [Bool], cracks: [Crack]) -> Bool {
+  sides.size == cracks.size
+    and (every i, crack in cracks {
+      if sides[i] { @is_inside(crack) }
+    })
+    and (self == outside_all()
+      or ((any i, crack in cracks { sides[i] and @is_early(crack) })
+        and (any i, crack in cracks { sides[i] and @is_late(crack) })))
+}
+
+spec fn corner_of(sides: [Bool], cracks: [Crack]) -> Corner {
+  claim if sides.size == cracks.size { result.names(sides, cracks) }
+
+  if sides.size != cracks.size { return outside_all() }
+  last = cracks.last() else return outside_all()
+  var corner = corner_of(sides[..sides.size - 1], cracks[..cracks.size - 1])
+  if not sides[sides.size - 1] { return corner }
+  if last.from > corner.late_from or (last.from == corner.late_from and last.to < corner.late_to) {
+    corner = Corner { ..corner, late_from: last.from, late_to: last.to }
+  }
+
+  if last.to < corner.early_to or (last.to == corner.early_to and last.from > corner.early_from) {
+    corner = Corner { ..corner, early_from: last.from, early_to: last.to }
+  }
+
+  corner
+}
+
+proof fn pieces_have_corners(sides: [Bool], cracks: [Crack]) {
+  require is_piece(sides, cracks)
+  claim corners(cracks).has(corner_of(sides, cracks))
+
+  corners_are_listed(cracks, corner_of(sides, cracks))
+}
+
+// On the rim, a corner settles the side of every crack.
+proof fn rim_follows_corner(tick: Int, corner: Corner, cracks: [Crack]) {
+  require corner.names(sides_at(tick, cracks), cracks)
+  claim is_piece(sides_at(tick, cracks), cracks)
+  claim sides_at(tick, cracks)
+    == cracks.map(crack => crack.from <= corner.late_from and corner.early_to <= crack.to)
+}
+
+spec fn piece_at(corner: Corner, cracks: [Crack]) -> [Bool] {
+  cracks.map(crack => {
+    (crack.from <= corner.early_from and corner.early_to <= crack.to)
+      or (crack.from <= corner.late_from and corner.late_to <= crack.to)
+  })
+}
+
+proof fn corners_have_pieces(corner: Corner, cracks: [Crack]) {
+  require corner.is_of(cracks)
+  claim is_piece(piece_at(corner, cracks), cracks)
+  claim corner_of(piece_at(corner, cracks), cracks) == corner
+
+  prove corner.names(piece_at(corner, cracks), cracks)
+
+  one_name(corner, corner_of(piece_at(corner, cracks), cracks), piece_at(corner, cracks), cracks)
+}
+
+proof fn one_name(one: Corner, other: Corner, sides: [Bool], cracks: [Crack]) {
+  require one.names(sides, cracks) and other.names(sides, cracks)
+  claim one == other
+}
+
+spec fn rim_corner(tick: Int, cracks: [Crack]) -> Corner {
+  corner_of(sides_at(tick, cracks), cracks)
+}
+
+// A piece that shares its corner with a place on the rim is that place's piece.
+proof fn no_piece_left_over(sides: [Bool], tick: Int, ticks: [Int], cracks: [Crack]) {
+  require is_piece(sides, cracks) and rim_corner(tick, cracks) == corner_of(sides, cracks)
+  require every crack in cracks {
+    any other in ticks { rim_corner(other, cracks) == corner_between(crack, crack) }
+  }
+
+  claim sides == sides_at(tick, cracks)
+
+  corner = corner_of(sides, cracks)
+  rim_follows_corner(tick, corner, cracks)
+  prove every i, crack in cracks { sides[i] == sides_at(tick, cracks)[i] } by {
+    if ticks.first_where(other => rim_corner(other, cracks) == corner_between(crack, crack))
+        is some(other) {
+      rim_follows_corner(other, corner_between(crack, crack), cracks)
+      prove crack.encloses(other)
+      prove every each in cracks {
+        if each.encloses(other) { crack.is_within(each) }
+      }
+    }
+  }
+}
+
+// `ticks` is a place on each piece that has a letter.
+pub proof fn counting_finds_blanks(ticks: [Int], cracks: [Crack]) {
+  require ticks.all_distinct(tick => sides_at(tick, cracks))
+  claim (ticks.size == corners(cracks).size)
+    == (cracks.all_distinct(crack => crack) and reach_every_piece(ticks, cracks))
+
+  all = corners(cracks)
+  corners_are_distinct(cracks)
+  prove every tick in ticks { all.has(rim_corner(tick, cracks)) } by {
+    rim_follows_corner(tick, rim_corner(tick, cracks), cracks)
+    pieces_have_corners(sides_at(tick, cracks), cracks)
+  }
+
+  prove every tick in ticks {
+    sides_at(tick, cracks) == cracks.map(
+      crack => crack.from <= rim_corner(tick, cracks).late_from
+        and rim_corner(tick, cracks).early_to <= crack.to
+    )
+  } by {
+    rim_follows_corner(tick, rim_corner(tick, cracks), cracks)
+  }
+
+  pigeonhole(ticks, tick => rim_corner(tick, cracks), all)
+
+  if ticks.size == all.size { every_corner_is_enough(ticks, cracks) }
+  if cracks.all_distinct(crack => crack) and reach_every_piece(ticks, cracks) {
+    taken = ticks.map(tick => rim_corner(tick, cracks))
+    prove every corner in all { taken.has(corner) } by {
+      corners_are_listed(cracks, corner)
+      corners_have_pieces(corner, cracks)
+      prove is_piece(Place { sides: piece_at(corner, cracks) }.sides, cracks)
+    }
+
+    pigeonhole(all, corner => corner, taken)
+  }
+}
+
+proof fn every_corner_is_enough(ticks: [Int], cracks: [Crack]) {
+  require every corner in corners(cracks) {
+    any tick in ticks { rim_corner(tick, cracks) == corner }
+  }
+
+  claim reach_every_piece(ticks, cracks)
+
+  prove every crack in cracks {
+    any tick in ticks { rim_corner(tick, cracks) == corner_between(crack, crack) }
+  } by {
+    corners_are_listed(cracks, corner_between(crack, crack))
+  }
+
+  prove every place: Place {
+    if is_piece(place.sides, cracks) {
+      any tick in ticks { sides_at(tick, cracks) == place.sides }
+    }
+  } by {
+    pieces_have_corners(place.sides, cracks)
+    if ticks.first_where(tick => rim_corner(tick, cracks) == corner_of(place.sides, cracks))
+        is some(tick) {
+      no_piece_left_over(place.sides, tick, ticks, cracks)
+    }
+  }
+}
+
+pub spec fn reach_every_piece(ticks: [Int], cracks: [Crack]) -> Bool {
+  every place: Place {
+    if is_piece(place.sides, cracks) {
+      any tick in ticks { sides_at(tick, cracks) == place.sides }
+    }
+  }
+}

@@ -1,0 +1,37 @@
+part of puzzle
+
+proof fn count_is_enough(lettered: [Shard], letters: [Letter], drawn: [Crack]) {
+  require lettered.all_distinct(shard => shard.sides)
+  require every shard in lettered {
+    any letter in letters { sides_at(letter.from, drawn) == shard.sides }
+  }
+
+  require every letter in letters {
+    any shard in lettered { sides_at(letter.from, drawn) == shard.sides }
+  }
+
+  claim (lettered.size == cracks.corners(drawn).size) == leaves_no_blank(drawn, letters)
+
+  ticks = lettered.map(shard => tick_on(shard.sides, letters, drawn))
+  prove every i, shard in lettered { sides_at(ticks[i], drawn) == shard.sides }
+  cracks.counting_finds_blanks(ticks, drawn)
+}
+
+spec fn tick_on(sides: [Bool], letters: [Letter], drawn: [Crack]) -> Int {
+  letters.first_where(letter => sides_at(letter.from, drawn) == sides)?.from else 0
+}
+
+// Putting a crack back leaves a part of each piece, and that part has a letter.
+proof fn piece_had_letter(sides: [Bool], drawn: [Crack], index: Int, letters: [Letter]) {
+  require 0 <= index < drawn.size and leaves_no_blank(drawn, letters)
+  require is_piece(sides, drawn.without(index))
+  claim any letter in letters { sides_at(letter.from, drawn.without(index)) == sides }
+
+  kept = drawn.without(index)
+  is_inside = any i, crack in kept { sides[i] and crack.is_within(drawn[index]) }
+  part = Place { sides: sides[..index] + [is_inside] + sides[index..] }
+  prove is_piece(part.sides, drawn)
+  if letters.first_where(letter => sides_at(letter.from, drawn) == part.sides) is some(letter) {
+    prove sides_at(letter.from, kept) == sides
+  }
+}
