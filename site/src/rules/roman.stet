@@ -11,7 +11,7 @@ pub table Symbol | glyph: Str | worth: Int {
 pub type Number = Int where 1 <= it <= 89
 
 pub fn spell(number: Number) -> List<Symbol> {
-  claim result == usual_tens(number / 10) + usual_ones(number % 10)
+  claim result == spelling(number)
   claim reading(result) == number
 
   spell_digit(number / 10, :ten, :fifty, :fifty) + spell_digit(number % 10, :one, :five, :ten)
@@ -72,8 +72,10 @@ pub proof fn parts_are_numerals(number: Number, from: Int, to: Int) {
 
   spec part = spell(number)[from..to]
   claim 1 <= reading(part) <= 89
-  claim part == usual_tens(reading(part) / 10) + usual_ones(reading(part) % 10)
+  claim part == spelling(reading(part))
 }
+
+pub spec fn spelling(number: Int) -> [Symbol] { usual_tens(number / 10) + usual_ones(number % 10) }
 
 spec fn usual_tens(digit: Int) -> [Symbol] {
   match digit {
