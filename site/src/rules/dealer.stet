@@ -3,7 +3,7 @@ import random
 import ./designer
 import ./dial { Dial }
 import ./face
-import ./puzzle { Puzzle }
+import ./puzzle as puzzles { Puzzle }
 import ./roman { Number }
 
 // No level has a single crack, since nearly any face with an even total can be halved as it stands.
@@ -38,9 +38,11 @@ pub fn other_serial(current: Serial, roll: Int) -> Serial {
 
 pub fn deal(ticket: Ticket) -> Dial {
   claim result.cracks.is_empty() and result.puzzle.crack_limit == ticket.level.cracks
+  claim ticket.level.fewest_shards <= result.puzzle.shard_count <= ticket.level.most_shards
 
   // Whole numerals can't be shared out evenly, so the player has to change what one is worth.
   claim result.puzzle.face.total() % result.puzzle.shard_count != 0
+  claim result.puzzle.needs_a_split()
 
   level = ticket.level
   var rng = random.stream(ticket.serial, Int(level))
@@ -50,6 +52,7 @@ pub fn deal(ticket: Ticket) -> Dial {
     design = designer.propose(edit rng, numbers, level.cracks, shard_count) else continue
     if design.face.total() % shard_count == 0 { continue }
     puzzle = Puzzle { face: design.face, crack_limit: level.cracks, shard_count }
+    proof puzzles.uneven_faces_need_a_split(puzzle)
     if Dial.verified(puzzle, design.cracks) is some(dial) { return dial }
   }
 }

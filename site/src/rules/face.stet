@@ -4,6 +4,8 @@
 // between two ticks, so whether a crack touches it is a question about integers.
 import ./roman { Number, Symbol }
 
+part proofs/face
+
 pub const ticks_in_turn = 3600
 pub const ticks_in_hour = 300
 const letter_spacing = 18

@@ -80,6 +80,37 @@ pub spec fn Puzzle.worth_with(self, letter: Letter, cracks: [Crack]) -> Int {
   shards.worth_on(sides_at(letter.from, cracks), @face.letters, cracks)
 }
 
+// Every way to solve it, and not just the known one, parts a pair like IX.
+pub spec fn Puzzle.needs_a_split(self) -> Bool {
+  every drawn: List<Crack> {
+    if @has_solution(drawn) {
+      any gap in @face.gaps { gap.discount() > 0 and shards.is_split(gap, drawn) }
+    }
+  }
+}
+
+// In a solution, each shard has an equal share of the whole numerals and of what splitting gained.
+pub proof fn shares_are_even(puzzle: Puzzle, drawn: [Crack], letter: Letter) {
+  require puzzle.has_solution(drawn) and puzzle.face.letters.has(letter)
+  claim puzzle.worth_with(letter, drawn) * puzzle.shard_count
+    == face.whole_worth(puzzle.face.letters) + shards.gained(puzzle.face, drawn)
+
+  pieces = shards.break_up(puzzle.face.letters, drawn)
+  shards.shards_add_up(puzzle.face, drawn, pieces)
+  prove every shard in pieces { shard.worth() == puzzle.worth_with(letter, drawn) }
+}
+
+pub proof fn uneven_faces_need_a_split(puzzle: Puzzle) {
+  require face.whole_worth(puzzle.face.letters) % puzzle.shard_count != 0
+  claim puzzle.needs_a_split()
+
+  prove every drawn: List<Crack> {
+    if puzzle.has_solution(drawn) { shards.gained(puzzle.face, drawn) != 0 }
+  } by {
+    shares_are_even(puzzle, drawn, puzzle.face.letters[0])
+  }
+}
+
 // No letter is ever left partly on one shard and partly on another.
 pub proof fn letters_stay_whole(puzzle: Puzzle, drawn: [Crack]) {
   require puzzle.allows(drawn)

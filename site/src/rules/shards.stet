@@ -1,6 +1,6 @@
 // What a face's letters add up to, once it has been cracked.
 import ./cracks { Crack, Sides, sides_at, sides_of }
-import ./face { Letter }
+import ./face { Face, Gap, Joint, Letter }
 import ./roman { Symbol }
 
 part proofs/shards
@@ -41,6 +41,26 @@ pub spec fn worth_on(sides: [Bool], letters: [Letter], cracks: [Crack]) -> Int {
   }
 
   worth_on(sides, earlier, cracks) + last.symbol.worth - discount
+}
+
+// Whether the letters on the two sides of a gap end up on different shards.
+pub spec fn is_split(gap: Gap, cracks: [Crack]) -> Bool {
+  sides_at(gap.before.from, cracks) != sides_at(gap.after.from, cracks)
+}
+
+// What the cracks add to a face's total, by splitting pairs like IX.
+pub spec fn gained(clock: Face, cracks: [Crack]) -> Int {
+  clock.gaps.sum(gap => if is_split(gap, cracks) { gap.discount() } else { 0 })
+}
+
+// Nothing is lost or made up: the shards are worth the whole numerals, and what splitting gained.
+pub proof fn shards_add_up(clock: Face, cracks: [Crack], pieces: [Shard]) {
+  require pieces == break_up(clock.letters, cracks)
+  claim pieces.sum(shard => shard.worth())
+    == face.whole_worth(clock.letters) + gained(clock, cracks)
+
+  letters_add_up(pieces, clock.letters, cracks)
+  gaps_add_up(clock, cracks)
 }
 
 spec fn are_read_together(one: Letter, other: Letter, cracks: [Crack]) -> Bool {

@@ -40,3 +40,47 @@ proof fn run_adds_up(read: [Letter], run: [Letter], sides: [Bool], cracks: [Crac
   prove run.map(letter => letter.symbol)[..run.size - 1] == shorter.map(letter => letter.symbol)
   if run.size > 1 { run_adds_up(read, shorter, sides, cracks) }
 }
+
+spec fn gain_at(joint: Joint, cracks: [Crack]) -> Int {
+  if sides_at(joint.left.from, cracks) == sides_at(joint.right.from, cracks) { return 0 }
+  roman.discount(joint.left.symbol, joint.right.symbol)
+}
+
+// Each letter adds to one shard and one numeral, and adds the same to both unless it was split off.
+proof fn letters_add_up(pieces: [Shard], letters: [Letter], cracks: [Crack]) {
+  require face.are_in_reading_order(letters) and pieces.all_distinct(shard => shard.sides)
+  require every letter in letters {
+    any shard in pieces { shard.sides == sides_at(letter.from, cracks) }
+  }
+
+  claim pieces.sum(shard => worth_on(shard.sides, letters, cracks))
+    == face.whole_worth(letters) + face.joints(letters).sum(joint => gain_at(joint, cracks))
+
+  last = letters.last() else return
+  earlier = letters[..letters.size - 1]
+  letters_add_up(pieces, earlier, cracks)
+  face.whole_worth_grows(letters)
+  if pieces.find_where(shard => shard.sides == sides_at(last.from, cracks)) is some(at) {
+    sum_differs_at(
+      pieces,
+      at,
+      shard => worth_on(shard.sides, letters, cracks),
+      shard => worth_on(shard.sides, earlier, cracks),
+    )
+  }
+}
+
+proof fn gaps_add_up(clock: Face, cracks: [Crack]) {
+  claim face.joints(clock.letters).sum(joint => gain_at(joint, cracks)) == gained(clock, cracks)
+
+  inner = clock.gaps.filter(gap => gap.is_in_numeral())
+  face.gaps_are_joints(clock)
+  permutation_sum(
+    inner.map(gap => gap.joint()),
+    face.joints(clock.letters),
+    joint => gain_at(joint, cracks),
+  )
+  prove inner.map(gap => gap.joint()).sum(joint => gain_at(joint, cracks))
+    == inner.sum(gap => gain_at(gap.joint(), cracks))
+  filter_sum(clock.gaps, gap => gap.is_in_numeral(), gap => gain_at(gap.joint(), cracks))
+}
