@@ -1,6 +1,7 @@
 // A dial is a puzzle that's known to have an answer, together with the player's cracks in it.
 import ./cracks { Crack }
-import ./puzzle { Fault, Puzzle }
+import ./face
+import ./puzzle as puzzles { Fault, Puzzle }
 import ./shards { Shard }
 
 pub type Dial {
@@ -10,17 +11,25 @@ pub type Dial {
 }
   // Each dial comes with a verified way to break it.
   claim @puzzle.has_solution(@solution)
+  // A player can draw it, since its cracks end at gaps, which are all that they can point at.
+  claim @puzzle.end_at_gaps(@solution)
   // Whatever the player does, their cracks keep to the rules.
   claim @puzzle.allows(@cracks)
 
 // This is the only way to make a dial, so whatever proposes one needn't be trusted.
 pub fn Dial.verified(puzzle: Puzzle, solution: [Crack]) -> Dial? {
-  claim (result is none) == not (puzzle.has_solution(solution) and puzzle.allows([]))
+  claim (result is not none) == (puzzle.has_solution(solution) and puzzle.end_at_gaps(solution))
   claim if result is some(dial) {
     dial.puzzle == puzzle and dial.solution == solution and dial.cracks.is_empty()
   }
 
-  if not puzzle.is_solved_by(solution) or puzzle.fault([]) is not none { return none }
+  if not puzzle.is_solved_by(solution) { return none }
+  if not solution.all(
+    crack => puzzle.face.has_gap_at(crack.from) and puzzle.face.has_gap_at(crack.to)
+  ) {
+    return none
+  }
+
   Dial { puzzle, solution, cracks: [] }
 }
 
@@ -53,11 +62,18 @@ pub fn Dial.is_solved(self) -> Bool {
 
 pub fn Dial.shards(self) -> List<Shard> { @puzzle.shards(@cracks) }
 
-pub fn Dial.cracks_left(self) -> Int { @puzzle.crack_limit - @cracks.size }
+pub fn Dial.cracks_left(self) -> Int {
+  claim result >= 0 and result + @cracks.size == @puzzle.crack_limit
+
+  @puzzle.crack_limit - @cracks.size
+}
 
 // What each shard adds up to in the known solution.
 pub fn Dial.target(self) -> Int {
   claim every letter in @puzzle.face.letters { @puzzle.worth_with(letter, @solution) == result }
+  claim result * @puzzle.shard_count
+    == face.whole_worth(@puzzle.face.letters) + shards.gained(@puzzle.face, @solution)
 
+  proof puzzles.shares_are_even(@puzzle, @solution, @puzzle.face.letters[0])
   @puzzle.shards(@solution)[0].total()
 }

@@ -69,6 +69,12 @@ pub fn Face.total(self) -> Int {
   total
 }
 
+pub fn Face.has_gap_at(self, tick: Tick) -> Bool {
+  claim result == any gap in @gaps { gap.tick == tick }
+
+  @gaps.any(gap => gap.tick == tick)
+}
+
 // Whether a number's numeral leaves room between it and the next hour's.
 pub fn fits(number: Number) -> Bool { numeral_width(roman.spell(number)) <= widest_numeral }
 

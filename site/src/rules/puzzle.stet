@@ -80,6 +80,13 @@ pub spec fn Puzzle.worth_with(self, letter: Letter, cracks: [Crack]) -> Int {
   shards.worth_on(sides_at(letter.from, cracks), @face.letters, cracks)
 }
 
+pub spec fn Puzzle.end_at_gaps(self, cracks: [Crack]) -> Bool {
+  every crack in cracks {
+    (any gap in @face.gaps { gap.tick == crack.from })
+      and any gap in @face.gaps { gap.tick == crack.to }
+  }
+}
+
 // Every way to solve it, and not just the known one, parts a pair like IX.
 pub spec fn Puzzle.needs_a_split(self) -> Bool {
   every drawn: List<Crack> {
@@ -142,5 +149,25 @@ pub proof fn mending_is_allowed(puzzle: Puzzle, drawn: [Crack], index: Int) {
     }
   } by {
     piece_had_letter(place.sides, drawn, index, puzzle.face.letters)
+  }
+}
+
+// Cracks that end at gaps part two letters of a numeral just where one of them ends.
+pub proof fn ends_split_gaps(puzzle: Puzzle, drawn: [Crack], index: Int) {
+  require puzzle.end_at_gaps(drawn) and 0 <= index < puzzle.face.gaps.size
+
+  spec gap = puzzle.face.gaps[index]
+  claim if gap.is_in_numeral() {
+    shards.is_split(gap, drawn) == drawn.any(crack => crack.ends_at(gap.tick))
+  }
+
+  if not gap.is_in_numeral() { return }
+  prove gap.before.from < gap.tick < gap.after.from
+  prove every other in puzzle.face.gaps {
+    other.tick == gap.tick or other.tick < gap.before.from or gap.after.from < other.tick
+  }
+
+  prove every crack in drawn {
+    crack.ends_at(gap.tick) == (crack.encloses(gap.before.from) != crack.encloses(gap.after.from))
   }
 }
