@@ -135,6 +135,18 @@ test "hints show the split and then a crack, and leave the last crack to the pla
   expect tab.count(css(".split")) == 0 and tab.is_enabled("Hint")
 }
 
+test "a hint stars each split that gains, and no other" {
+  // The answer parts XIV at tick 1926 and XIX at 3174. It parts XXX, VIII and XVII too, for no
+  // gain.
+  tab = open_tab("/?dial=tower-1204")
+  expect tab.has_text(css(".goal"), "182 in all, but the numerals make 178, so find 4 more")
+  tab.click("Hint")
+  expect tab.count(css(".split")) == 2
+  for degrees in ["177.6", "302.4"] {
+    expect tab.count(css(".split[transform='rotate({degrees})']")) == 1
+  }
+}
+
 test "a hint says so if its crack is already there" {
   tab = open_pocket_watch()
   draw(tab, 600, 2850)

@@ -40,6 +40,22 @@ pub live shown_shards = @dial.puzzle.shards(@shown_cracks)
 // Any equal total wins, even if it isn't the one that was suggested.
 pub live target = if @is_solved { @dial.shards()[0].total() } else { @dial.target() }
 
+// What's shown keeps to the rules too, even while a crack is aimed.
+tested claim @dial.puzzle.fault(@shown_cracks) is none
+
+// The player only ever points at this dial's gaps.
+tested claim if @cursor is some(tick) { @dial.puzzle.face.has_gap_at(tick) }
+
+tested claim @shown_cracks.all(
+  crack => @dial.puzzle.face.has_gap_at(crack.from) and @dial.puzzle.face.has_gap_at(crack.to)
+)
+
+// An aim is never left over from before an undo or a new dial.
+tested claim if @aim is some(aim) {
+  aim.kept.all(crack => @dial.cracks.has(crack))
+    and aim.kept.size == @dial.cracks.size - Int(aim.is_moving)
+}
+
 pub fn point_at(gap: Tick?) {
   if gap == @cursor { return }
   @cursor = gap

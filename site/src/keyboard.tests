@@ -70,3 +70,75 @@ test "the help opens and closes, and shortcuts don't reach the dial behind it" {
   tab.press("n")
   expect tab.texts(css(".dial-name")) != ["Pocket watch no. 1"]
 }
+
+type Stride = Int where 1 <= it <= 9
+
+type Move =
+  | strike(Stride)
+  | crack(Stride)
+  | step(Stride)
+  | delete
+  | escape
+  | undo
+  | redo
+  | hint
+  | answer
+  | new_dial
+
+type Moves = List<Move> where it.size <= 14
+
+fn make(tab: BrowserTab, move: Move) {
+  keys: List<Text> = match move {
+    :strike(stride) => List.filled(stride, "right") + ["enter"]
+    :crack(stride) => ["enter"] + List.filled(stride, "left") + ["enter"]
+    :step(stride) => List.filled(stride, "right")
+    :delete => ["delete"]
+    :escape => ["escape"]
+    :undo => ["ctrl+z"]
+    :redo => ["ctrl+shift+z"]
+    :hint => ["h"]
+    :new_dial => ["n"]
+    :answer => {
+      if tab.is_enabled("Answer") { tab.click("Answer") }
+      []
+    }
+  }
+
+  for key in keys { tab.press_in(css(".clock"), key) }
+}
+
+// A reader of its own, for a line of the list such as "IX + V".
+fn added_up(line: Str) -> Int {
+  var rest: Text = line, total = 0
+  for (letters, worth) in [
+    ("XL", 40), ("IX", 9), ("IV", 4), ("L", 50), ("X", 10), ("V", 5), ("I", 1),
+  ] {
+    shorter = rest.replace(letters, "")
+    total += worth * (rest.size - shorter.size) / letters.size
+    rest = shorter
+  }
+
+  total
+}
+
+// The claims at the top of game.stet are checked after each key, too.
+test "in any game, the list has every letter, adds up, and shows a win just when there is one" (
+  moves: Moves,
+) {
+  set_time_limit(120s)
+  tab = open_pocket_watch()
+  tab.click("Mute")
+  var letter_count = 26
+  for move in moves {
+    make(tab, move)
+    lines = tab.texts(css(".ledger .numerals"))
+    amounts = lines.map(line => "{added_up(line)}")
+    expect tab.texts(css(".ledger .amount")) == amounts
+
+    // A dial has a notch for each letter, until it's solved.
+    if tab.count(css(".solved")) == 0 { letter_count = tab.count(css(".notch")) }
+    expect lines.join("").replace(" + ", "").size == letter_count
+    is_even = amounts.size == 3 and Set.of(amounts).size == 1
+    expect tab.count(css(".solved")) == Int(is_even and tab.count(css(".aiming")) == 0)
+  }
+}

@@ -13,6 +13,8 @@ const wide_reach = 150
 // The nearest gap, unless the point is in the middle of the face. So a crack that's aimed at a
 // letter slips to one side of it.
 pub fn gap_at(clock: Face, point: Point) -> Tick? {
+  claim if result is some(tick) { clock.has_gap_at(tick) }
+
   if point.length() < rim_begins { return none }
   clock.gaps.map(gap => gap.tick).min_by(tick => ticks_away(point, tick))
 }

@@ -14,6 +14,14 @@ pub fn Aim.outcome(self) -> List<Crack> {
 
 // Picks up the end of the newest crack that ends at `tick`. Its other end stays where it is.
 pub fn lift(drawn: [Crack], tick: Tick) -> Aim? {
+  claim (result is none) == not drawn.any(crack => crack.ends_at(tick))
+
+  // Just one crack is picked up, and putting it down where it was changes nothing.
+  claim if result is some(aim) {
+    aim.tip == tick
+      and any i, crack in drawn { aim.kept == drawn.without(i) and aim.crack() == crack }
+  }
+
   index = try drawn.find_last_where(crack => crack.ends_at(tick))
   crack = drawn[index]
   anchor = if crack.from == tick { crack.to } else { crack.from }

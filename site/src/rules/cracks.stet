@@ -11,6 +11,9 @@ pub type Sides = List<Bool>
 
 // The same crack, whichever end it was drawn from. It's none if the ends are at the same place.
 pub fn between(one_end: Tick, other_end: Tick) -> Crack? {
+  claim (result is none) == (one_end == other_end)
+  claim if result is some(crack) { crack.ends_at(one_end) and crack.ends_at(other_end) }
+
   if one_end == other_end { return none }
   Crack { from: min(one_end, other_end), to: max(one_end, other_end) }
 }
@@ -74,8 +77,16 @@ pub spec fn Crack.is_within(self, other: Crack) -> Bool { other.from <= @from an
 
 // Each place where a crack ends, once.
 pub fn ends(cracks: [Crack]) -> List<Tick> {
+  claim result.all_distinct(tick => tick)
+  claim every tick: Tick { result.has(tick) == cracks.any(crack => crack.ends_at(tick)) }
+
+  all = cracks.flat_map(crack => [crack.from, crack.to])
+  prove every crack in cracks { all.has(crack.from) and all.has(crack.to) }
+  prove every tick in all { cracks.any(crack => crack.ends_at(tick)) }
   var found = List<Tick>()
-  for tick in cracks.flat_map(crack => [crack.from, crack.to]) {
+  for at, tick in all {
+    invariant every end: Tick { found.has(end) == all[..at].has(end) }
+
     if not found.has(tick) { found.push(tick) }
   }
 
@@ -84,5 +95,7 @@ pub fn ends(cracks: [Crack]) -> List<Tick> {
 
 // Whether two lists have the same cracks, in any order.
 pub fn are_same(one: [Crack], other: [Crack]) -> Bool {
+  claim result == is_permutation(one, other)
+
   one.sorted_by(crack => (crack.from, crack.to)) == other.sorted_by(crack => (crack.from, crack.to))
 }

@@ -28,6 +28,9 @@ pub fn read_ticket(code: Str) -> Ticket? {
   Ticket { level: try Level.from_name(name), serial: try Serial.of(try (try serial).to_int()) }
 }
 
+// So a copied link names the dial that it was copied from.
+pub proof fn codes_read_back(ticket: Ticket) { claim read_ticket(ticket.code()) == ticket }
+
 // Turns a random roll into any serial but the current one.
 pub fn other_serial(current: Serial, roll: Int) -> Serial {
   require 0 <= roll < last_serial - 1
