@@ -63,6 +63,16 @@ test "a half-drawn crack doesn't bring back one that was undone" {
   expect totals(tab) == "35 59"
 }
 
+test "a half-drawn crack doesn't wipe out one that was redone" {
+  tab = open_pocket_watch()
+  draw(tab, 600, 2850)
+  tab.click("Undo")
+  tap_at(tab, 0)
+  tab.click("Redo")
+  draw(tab, 1200, 2226)
+  expect totals(tab) == "32 32 32"
+}
+
 fn numerals(tab: BrowserTab) -> Text { tab.texts(css(".ledger .numerals")).join(", ") }
 
 test "each visit and each new dial has other numerals" {
@@ -147,6 +157,13 @@ test "a hint stars each split that gains, and no other" {
   }
 }
 
+test "a solved dial has no hints to give" {
+  tab = open_pocket_watch()
+  solve_pocket_watch(tab)
+  tab.press("h")
+  expect tab.is_disabled("Hint") and status(tab).starts_with("A clean break!")
+}
+
 test "a hint says so if its crack is already there" {
   tab = open_pocket_watch()
   draw(tab, 600, 2850)
@@ -175,6 +192,21 @@ test "a solved dial is counted once, under its own level" {
   expect solved_count(tab) == "1 solved at this level"
   tab.click("Mantel clock")
   expect solved_count(tab) == "0 solved at this level"
+}
+
+test "a dial isn't counted while its shards are unequal" {
+  tab = open_pocket_watch()
+  draw(tab, 600, 2850)
+  draw(tab, 1200, 2100)
+  expect totals(tab) == "32 35 27" and solved_count(tab) == "0 solved at this level"
+}
+
+test "dials of two levels count separately, though they have the same number" {
+  tab = open_pocket_watch()
+  solve_pocket_watch(tab)
+  tab.visit("/?dial=tower-1")
+  for (from, to) in [(1200, 2100), (300, 3300), (1630, 2700), (766, 3000)] { draw(tab, from, to) }
+  expect solved_count(tab) == "1 solved at this level"
 }
 
 test "a dial isn't counted once its answer has been seen" {

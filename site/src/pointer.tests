@@ -155,3 +155,12 @@ test "a move that's refused, or that goes nowhere, leaves the crack and adds no 
   tab.click("Undo")
   expect totals(tab) == "38 56"
 }
+
+test "while a move would be refused, the shards are shown without its crack" {
+  tab = open_pocket_watch()
+  draw(tab, 900, 2850)
+  draw(tab, 900, 1800)
+  press_at(tab, 1800)
+  point_at(tab, 2850)
+  expect tab.count(css(".refused")) == 1 and totals(tab) == "38 56"
+}

@@ -37,3 +37,11 @@ test "each shard has its own half of the rim and its own letters, and drifts its
   expect read(tab, ".drifting:has({right})", "style").contains("6px -2px")
   expect read(tab, ".drifting:has({left})", "style").contains("-6px 2px")
 }
+
+test "a shard that's too thin to write on has its sum on a tag" {
+  tab = open_pocket_watch()
+
+  // This takes the I of VI, and the I that stands next to it.
+  draw(tab, 766, 1200)
+  expect tab.texts(css(".tag text")) == ["1 + 1 = 2"]
+}
