@@ -41,6 +41,9 @@ pub fn Puzzle.is_solved_by(self, cracks: [Crack]) -> Bool {
 
   if @fault(cracks) is not none { return false }
   pieces = @shards(cracks)
+
+  // Comparing the shards is the same as comparing what each letter's shard is worth.
+  proof shards_stand_for_letters(self, cracks, pieces)
   pieces.size == @shard_count and pieces.all(piece => piece.total() == pieces[0].total())
 }
 
@@ -68,11 +71,15 @@ spec fn leaves_no_blank(cracks: [Crack], letters: [Letter]) -> Bool {
 }
 
 pub spec fn Puzzle.has_solution(self, cracks: [Crack]) -> Bool {
-  are_equal = every one in @face.letters {
+  @allows(cracks)
+    and shards.break_up(@face.letters, cracks).size == @shard_count
+    and @is_even(cracks)
+}
+
+spec fn Puzzle.is_even(self, cracks: [Crack]) -> Bool {
+  every one in @face.letters {
     every other in @face.letters { @worth_with(one, cracks) == @worth_with(other, cracks) }
   }
-
-  @allows(cracks) and shards.break_up(@face.letters, cracks).size == @shard_count and are_equal
 }
 
 // What the shard that has this letter is worth.

@@ -35,3 +35,17 @@ proof fn piece_had_letter(sides: [Bool], drawn: [Crack], index: Int, letters: [L
     prove sides_at(letter.from, kept) == sides
   }
 }
+
+proof fn shards_stand_for_letters(puzzle: Puzzle, drawn: [Crack], pieces: [Shard]) {
+  require pieces == shards.break_up(puzzle.face.letters, drawn)
+  claim puzzle.is_even(drawn) == every piece in pieces { piece.worth() == pieces[0].worth() }
+
+  letters = puzzle.face.letters
+  prove every piece in pieces {
+    any letter in letters { puzzle.worth_with(letter, drawn) == piece.worth() }
+  }
+
+  prove every letter in letters {
+    any piece in pieces { puzzle.worth_with(letter, drawn) == piece.worth() }
+  }
+}
