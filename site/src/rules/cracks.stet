@@ -47,8 +47,6 @@ pub fn piece_count(cracks: [Crack]) -> Int {
 
   var count = 1
   for i, crack in cracks {
-    invariant count == corners(cracks[..i]).size
-
     count += 1 + cracks[..i].count(earlier => earlier.crosses(crack))
   }
 
@@ -81,8 +79,6 @@ pub fn ends(cracks: [Crack]) -> List<Tick> {
   claim every tick: Tick { result.has(tick) == cracks.any(crack => crack.ends_at(tick)) }
 
   all = cracks.flat_map(crack => [crack.from, crack.to])
-  prove every crack in cracks { all.has(crack.from) and all.has(crack.to) }
-  prove every tick in all { cracks.any(crack => crack.ends_at(tick)) }
   var found = List<Tick>()
   for at, tick in all {
     invariant every end: Tick { found.has(end) == all[..at].has(end) }

@@ -183,7 +183,6 @@ fn lay_out(symbols: [Symbol], hour: Int) -> List<Letter> {
   for at, symbol in symbols {
     invariant left == -numeral_width(symbols) / 2 + symbols[..at].sum(width) + letter_spacing * at
     invariant letters.map(letter => letter.symbol) == symbols[..at]
-    invariant are_in_reading_order(letters)
     invariant every letter in letters {
       letter.hour == hour
         and if is_turned(hour) {
@@ -193,7 +192,6 @@ fn lay_out(symbols: [Symbol], hour: Int) -> List<Letter> {
         }
     }
 
-    prove symbols[..at].sum(width) + width(symbol) <= symbols.sum(width)
     right = left + width(symbol)
     (from, to) = if is_turned(hour) { (-right, -left) } else { (left, right) }
     letters.push(Letter { symbol, hour, from: middle + from, to: middle + to })

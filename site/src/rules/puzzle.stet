@@ -169,10 +169,6 @@ pub proof fn ends_split_gaps(puzzle: Puzzle, drawn: [Crack], index: Int) {
   }
 
   if not gap.is_in_numeral() { return }
-  prove gap.before.from < gap.tick < gap.after.from
-  prove every other in puzzle.face.gaps {
-    other.tick == gap.tick or other.tick < gap.before.from or gap.after.from < other.tick
-  }
 
   prove every crack in drawn {
     crack.ends_at(gap.tick) == (crack.encloses(gap.before.from) != crack.encloses(gap.after.from))

@@ -140,15 +140,6 @@ proof fn corners_have_pieces(corner: Corner, cracks: [Crack]) {
   require corner.is_of(cracks)
   claim is_piece(piece_at(corner, cracks), cracks)
   claim corner_of(piece_at(corner, cracks), cracks) == corner
-
-  prove corner.names(piece_at(corner, cracks), cracks)
-
-  one_name(corner, corner_of(piece_at(corner, cracks), cracks), piece_at(corner, cracks), cracks)
-}
-
-proof fn one_name(one: Corner, other: Corner, sides: [Bool], cracks: [Crack]) {
-  require one.names(sides, cracks) and other.names(sides, cracks)
-  claim one == other
 }
 
 spec fn rim_corner(tick: Int, cracks: [Crack]) -> Corner {
@@ -171,9 +162,6 @@ proof fn no_piece_left_over(sides: [Bool], tick: Int, ticks: [Int], cracks: [Cra
         is some(other) {
       rim_follows_corner(other, corner_between(crack, crack), cracks)
       prove crack.encloses(other)
-      prove every each in cracks {
-        if each.encloses(other) { crack.is_within(each) }
-      }
     }
   }
 }
@@ -186,29 +174,31 @@ pub proof fn counting_finds_blanks(ticks: [Int], cracks: [Crack]) {
 
   all = corners(cracks)
   corners_are_distinct(cracks)
+
+  // Each place on the rim has one of the corners,
   prove every tick in ticks { all.has(rim_corner(tick, cracks)) } by {
     rim_follows_corner(tick, rim_corner(tick, cracks), cracks)
     pieces_have_corners(sides_at(tick, cracks), cracks)
   }
 
+  // which settles its sides, so no two of the pieces share one.
   prove every tick in ticks {
     sides_at(tick, cracks) == cracks.map(
       crack => crack.from <= rim_corner(tick, cracks).late_from
         and rim_corner(tick, cracks).early_to <= crack.to
     )
-  } by {
-    rim_follows_corner(tick, rim_corner(tick, cracks), cracks)
   }
 
   pigeonhole(ticks, tick => rim_corner(tick, cracks), all)
 
   if ticks.size == all.size { every_corner_is_enough(ticks, cracks) }
+
+  // The other way round, each corner names a piece, so if none is blank, every corner is taken.
   if cracks.all_distinct(crack => crack) and reach_every_piece(ticks, cracks) {
     taken = ticks.map(tick => rim_corner(tick, cracks))
     prove every corner in all { taken.has(corner) } by {
       corners_are_listed(cracks, corner)
       corners_have_pieces(corner, cracks)
-      prove is_piece(Place { sides: piece_at(corner, cracks) }.sides, cracks)
     }
 
     pigeonhole(all, corner => corner, taken)

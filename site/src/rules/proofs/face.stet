@@ -1,5 +1,8 @@
 part of face
 
+// Totals follow the letters in reading order, and hints follow the gaps clockwise. This ties the
+// two.
+
 // Two letters of a numeral that are read one after the other.
 pub spec data Joint { left: Letter, right: Letter }
 
@@ -52,12 +55,7 @@ proof fn gap_has_joint(clock: Face, index: Int) {
   require 0 <= index < clock.gaps.size and clock.gaps[index].is_in_numeral()
   claim clock.gaps[index].joint().is_of(clock.letters)
 
-  prove every letter in clock.letters {
-    any gap in clock.gaps { gap.after == letter }
-  }
-
   prove every gap in clock.gaps { clock.letters.has(gap.after) }
-  prove clock.gaps[index].before == clock.gaps[index - 1].after
 }
 
 proof fn joint_has_gap(clock: Face, joint: Joint) {
@@ -100,10 +98,7 @@ pub proof fn gaps_are_joints(clock: Face) {
     joints_are_listed(clock.letters, gap.joint())
   }
 
-  prove every joint in joints(clock.letters) { inner.has(joint) } by {
-    joints_are_listed(clock.letters, joint)
-    joint_has_gap(clock, joint)
-  }
+  prove every joint in joints(clock.letters) { inner.has(joint) } by { joint_has_gap(clock, joint) }
 
   prove inner.all_distinct(joint => joint)
   same_joints(inner, joints(clock.letters))
@@ -130,7 +125,6 @@ pub proof fn whole_worth_grows(letters: [Letter]) {
         0
       }
 
-  prove letters == earlier + [last]
   prove every hour in 0..12 {
     hour == last.hour or symbols_at(hour, letters) == symbols_at(hour, earlier)
   }

@@ -13,7 +13,6 @@ proof fn count_is_enough(lettered: [Shard], letters: [Letter], drawn: [Crack]) {
   claim (lettered.size == cracks.corners(drawn).size) == leaves_no_blank(drawn, letters)
 
   ticks = lettered.map(shard => tick_on(shard.sides, letters, drawn))
-  prove every i, shard in lettered { sides_at(ticks[i], drawn) == shard.sides }
   cracks.counting_finds_blanks(ticks, drawn)
 }
 

@@ -14,7 +14,6 @@ proof fn runs_add_up(runs: [Run], sides: [Bool], cracks: [Crack]) {
   earlier = runs[..runs.size - 1]
   runs_add_up(earlier, sides, cracks)
   read = earlier.flat_map(run => run.letters)
-  prove runs == earlier + [last]
   prove runs.flat_map(run => run.letters) == read + last.letters
   if earlier.last() is some(before) {
     prove earlier == earlier[..earlier.size - 1] + [before]
@@ -36,8 +35,6 @@ proof fn run_adds_up(read: [Letter], run: [Letter], sides: [Bool], cracks: [Crac
       }
 
   shorter = run[..run.size - 1]
-  prove (read + run)[..read.size + run.size - 1] == read + shorter
-  prove run.map(letter => letter.symbol)[..run.size - 1] == shorter.map(letter => letter.symbol)
   if run.size > 1 { run_adds_up(read, shorter, sides, cracks) }
 }
 
