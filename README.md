@@ -1,6 +1,6 @@
 # Crack the Clock Face
 
-A puzzle for the browser. Draw cracks across a clock so that every shard adds up to the same total. A crack may pass between the letters of a numeral, so IX can become an I and an X, worth eleven together. Every dial needs a split like that.
+A puzzle for the browser. Draw cracks across a clock so that every shard adds up to the same total. A crack may pass between the letters of a numeral, so IX can become an I and an X, worth eleven together. Every dial needs a split that gains, as that one does.
 
 Drag from rim to rim, or tap both ends, and the totals follow as you aim. Drag a crack's pin to move it. With a keyboard, tab to the dial and use the arrows and Enter. There are four levels, from a pocket watch (2 cracks, 3 shards) to a tower clock (4 cracks, 6 or 7 shards), with 9,999 numbered dials in each. Each visit deals one at random, and "Copy link" shares it.
 
@@ -10,6 +10,7 @@ It's written in Stet, whose pages are experimental. It has only been tried in Ch
     stet test            # runs the tests, some of them in Chromium
     stet prove           # proves the claims
     slow/every_dial.sh   # deals and plays all 39,996 dials
+    slow/every_link.sh   # checks that each link still opens the same dial
     stet release         # writes the site to site/dist
 
 ## The rules
@@ -23,37 +24,64 @@ SPEC.md leaves the rest open, so these were decided here.
 - A dial names how many shards it wants, and gives a limit on cracks. It also suggests a total, but any equal total wins.
 - Cracks may cross or share an end. One that would leave a shard with no letter is refused, since that shard could never match the others. Three cracks that all cross count as leaving such a chip, even if they seem to meet at a point.
 - Numerals from four to eight o'clock stand upright, unlike those on most clocks, so that IX never looks like XI.
+- A link always opens the same dial, with the same answer.
 - The browser remembers the level, the mute button and which dials were solved without pressing Answer. It doesn't keep a half-cracked dial.
 
 ## What's proved
 
-The rules treat each letter as a wedge of the rim, and each crack as its two ends. These hold for every call that returns.
+The rules treat each letter as a wedge of the rim, and each crack as its two ends. These hold for every call that returns. No proof says what the page draws.
 
-- The player's cracks never exceed the limit, and never end in a letter's wedge. A change is refused just when it would break a rule, and then nothing changes.
+**The face**
+- Its letters spell its twelve numbers in order, in the usual Roman way.
+- Each letter stays within its own hour, and no two touch. Gaps and letters take turns round the rim, and a crack that ends at a gap touches no letter.
+
+**Cracks**
+- The player's cracks never exceed the limit, never end in a letter's wedge, and never leave a piece with no letter. No crack is drawn twice, and no three all cross.
+- A change is refused just when it would break one of those rules, and then nothing changes. The reason that's found for it is true.
+- Mending a crack is always allowed, so allowed cracks can be drawn in any order.
+- Here a piece is a side of each crack, such that every two of those sides overlap. That the drawn pieces are those is only tested.
+
+**Shards and totals**
 - The whole of each letter is on one side of every crack, and the letter is on exactly one shard.
 - Letters are grouped for reading in their original order, with none lost or repeated. A group stays within one numeral and one shard, and is as long as it can be.
+- Any part of a numeral is a proper numeral too, and is worth the number that it spells. A shard is worth the sum of its groups.
+- Together the shards are worth the whole numerals, plus what's gained by parting pairs like IX.
 - A dial counts as solved just when its cracks are allowed and make the right number of shards, all with the same total.
-- Every dial holds a solution, and Answer shows one. The code that designs dials isn't proved, so each design is checked as it's dealt, and thrown away if it fails. The same goes for the rule that a dial's whole numerals don't add up to a multiple of its number of shards, which is why one has to be split.
+
+**Dials and hints**
+- Every dial holds a solution whose cracks end at gaps, and Answer's step puts that one on the dial.
+- A dealt dial has its level's numbers of cracks and shards. Every way to solve it, and not just the known one, parts a pair like IX.
+- The suggested total is what each shard is worth in the known solution.
+- The first hint's stars are just the gaps where that solution parts such a pair. A dealt dial has at least one, and together they gain just what the suggested total calls for. Later hints show that solution's cracks, and never all of them.
+- The code in a link reads back as its own level and number.
+
+## What's checked as it runs
+
+The code that designs dials isn't proved. Each design is checked as it's dealt, and thrown away unless its cracks solve it and end at gaps, and its whole numerals can't be shared out evenly. The proofs about dials rest on that check, and don't say that any design passes it.
+
+That a face is given twelve numbers whose numerals fit is checked each time one is made.
 
 ## What's only tested
 
-- What a group of letters is worth, and so each shard's total. Those are compared with sums worked by hand, and with a second way of adding them up.
-- Counting the pieces that some cracks make, which is how a blank chip is noticed.
-- That dealing ends, and that a solution can be drawn one crack at a time. slow/every_dial.sh tries that for every dial.
+- That dealing ends. slow/every_dial.sh deals and plays every dial, and the other tests try a sample.
+- That a link opens the dial that it always has. The tests fix the numerals, goal and answer of about a hundred dials at each level, and slow/every_link.sh fixes all of them. Those run as native code, and the page's own tests fix a few.
+- That the pieces are those of real cracks. They're compared with straight chords, for every set of up to four cracks between eight places.
 - The drawing: that letters stay inside their wedges and their own shards, that the shards cover the face once, and that they don't drift over each other's letters.
-- The page: dragging, tapping, interrupted touches, keys, undo, hints, links and the figures that it shows.
+- The game's state. After every event in a page test, the cracks that are shown have to be allowed and end at gaps, and a half-drawn crack has to fit the dial as it is now.
+- The page: dragging, tapping, interrupted touches, keys, undo, hints, links, the count of solved dials, and the words and figures that it shows. Generated games check that the list of shards loses no letter, adds up, and shows a win just when there is one.
 
-No test listens to the sound, and the page hasn't been tried with a screen reader.
+No test listens to the sound or judges the letters' shapes, and the page hasn't been tried with a screen reader.
 
 ## The code
 
 | In site/src | What it has |
 |-|-|
 | rules/ | Numerals, cracks, shards and dealing, as plain functions with the claims |
+| rules/proofs/ | The longer proofs, such as why counting pieces is enough to find a blank one |
 | drawing/ | The shapes of letters, cracks and shards, and where labels go |
 | views/ | The markup, with a style sheet beside each view |
 | game.stet, pointer.stet, keyboard.stet | The state, and the two ways to change it |
 
-A link holds only a level and a number, so a change to rules/dealer.stet or rules/designer.stet changes which dial it opens.
+A link holds only a level and a number, so a change to the dealer, the designer, the letters' widths or Stet's random numbers could change which dial it opens. Run slow/every_link.sh after any of those.
 
 The page uses Stet's look, icons, dialog, toasts, shortcuts and undo. It leaves out extra/data_table, since the shards' sums are a key to the drawing, with a few rows and nothing to sort or filter.
