@@ -1,0 +1,65 @@
+// These find the marks in the drawing, and compare them with where the letters have drifted to.
+import test_tabs { BrowserTab, css, open_tab }
+import ../drawing/geometry { Point }
+import ../playing { draw }
+import ../rules/cracks { Crack }
+import ../rules/dealer { Ticket }
+import ../rules/dial { Dial }
+import ../rules/face { Letter, ticks_in_turn }
+
+with test_tabs
+
+fn open_cracked(ticket: Ticket, drawn: [Crack]) -> (BrowserTab, Dial) {
+  var dial = dealer.deal(ticket)
+  tab = open_tab("/?dial={ticket.code()}")
+  tab.set_reduced_motion(true)
+  for crack in drawn {
+    if dial.redraw(dial.cracks + [crack]) is none { draw(tab, crack.from, crack.to) }
+  }
+
+  for _ in 0..hints.count(dial) { tab.press("h") }
+
+  (tab, dial)
+}
+
+// Reads "6 -2", or "6" for a point that's level with the center.
+fn read_point(text: Str) -> Point {
+  numbers =
+    text.trim().split(' ').list().map(word => word.to_float() else panic("{text} is no point"))
+  Point { x: numbers[0], y: numbers.get(1) else 0.0 }
+}
+
+fn traces(tab: BrowserTab) -> List<List<Point>> {
+  List.filled_by(tab.count(css(".traced")), i => {
+    path = tab.attribute(css(":nth-child({i + 1} of .traced)"), "d") else panic("it's a path")
+    path[1..].split('L').list().map(read_point)
+  })
+}
+
+// How far clockwise of a letter's middle a point is, in ticks, now that its shard has drifted.
+fn ticks_past(tab: BrowserTab, dial: Dial, letter: Letter, point: Point) -> F64 {
+  tint = dial.shards().find_where(shard => shard.runs.any(run => run.letters.has(letter)))
+    else panic("every letter is on a shard")
+  style = tab.attribute(css(".drifting:has([data-tint='{tint}'])"), "style") else ""
+  drift = read_point(style.replace("translate:", "").replace("px", "").replace(";", ""))
+  turn = F64(ticks_in_turn)
+  (point.minus(drift).tick() - F64(letter.from + letter.to) / 2.0 + turn / 2.0).floor_mod(turn)
+    - turn / 2.0
+}
+
+// Whether a point is between the two letters of the gap at `tick`.
+fn is_in_gap(tab: BrowserTab, dial: Dial, tick: Tick, point: Point) -> Bool {
+  gap = dial.puzzle.face.gaps.first_where(gap => gap.tick == tick) else panic("{tick} is no gap")
+  ticks_past(tab, dial, gap.before, point) > F64(gap.before.to - gap.before.from) / 2.0
+    and ticks_past(tab, dial, gap.after, point) < -F64(gap.after.to - gap.after.from) / 2.0
+}
+
+test "a hint passes between the I and the X of XIX, though their shard has drifted" {
+  wrong = [(0, 1500), (300, 1200), (1800, 3300), (600, 900)]
+  (tab, dial) = open_cracked(
+    Ticket { level: :tower, serial: 1204 },
+    wrong.map(((from, to)) => Crack { from, to }),
+  )
+
+  expect is_in_gap(tab, dial, 3174, traces(tab)[1].last() else panic("a line has points"))
+}
