@@ -1,11 +1,12 @@
 // These find the marks in the drawing, and compare them with where the letters have drifted to.
 import test_tabs { BrowserTab, css, open_tab }
 import ../drawing/geometry { Point }
-import ../playing { draw }
+import ../playing { draw, point_at }
 import ../rules/cracks { Crack }
 import ../rules/dealer { Ticket }
 import ../rules/dial { Dial }
 import ../rules/face { Letter, ticks_in_turn }
+import ../rules/samples { legal_cracks }
 
 with test_tabs
 
@@ -36,6 +37,16 @@ fn traces(tab: BrowserTab) -> List<List<Point>> {
   })
 }
 
+// The middle of each match, in the drawing's own units.
+fn middles(tab: BrowserTab, selector: Str) -> List<Point> {
+  clock = tab.bounding_box(css(".clock"))
+  tab.bounding_boxes(css(selector)).map(box => {
+    x = (box.x + box.width / 2.0 - clock.x) / clock.width
+    y = (box.y + box.height / 2.0 - clock.y) / clock.height
+    Point { x: x - 0.5, y: y - 0.5 }.times(1240.0)
+  })
+}
+
 // How far clockwise of a letter's middle a point is, in ticks, now that its shard has drifted.
 fn ticks_past(tab: BrowserTab, dial: Dial, letter: Letter, point: Point) -> F64 {
   tint = dial.shards().find_where(shard => shard.runs.any(run => run.letters.has(letter)))
@@ -62,4 +73,32 @@ test "a hint passes between the I and the X of XIX, though their shard has drift
   )
 
   expect is_in_gap(tab, dial, 3174, traces(tab)[1].last() else panic("a line has points"))
+}
+
+test "however the shards have drifted, each mark is between the two letters of its gap" (
+  ticket: Ticket,
+  seed: Int,
+) {
+  set_time_limit(120s)
+  clock = dealer.deal(ticket).puzzle.face
+  (tab, dial) = open_cracked(ticket, legal_cracks(clock, seed))
+  if dial.is_solved() { return }
+
+  stars = middles(tab, ".star")
+  for i, gap in hints.splits(dial, 1) { expect is_in_gap(tab, dial, gap.tick, stars[i]) }
+
+  // A line's first two points, and its last two, take it through the numerals.
+  lines = traces(tab)
+  for i, crack in hints.traced(dial, hints.count(dial)) {
+    expect lines[i][..2].all(point => is_in_gap(tab, dial, crack.from, point))
+    expect lines[i].reversed()[..2].all(point => is_in_gap(tab, dial, crack.to, point))
+  }
+
+  // The keyboard's chisel shows even when there are no cracks left.
+  for tick in cracks.ends(dial.cracks + dial.solution[..1]) {
+    point_at(tab, tick)
+    tab.press_in(css(".clock"), "right")
+    tab.press("left")
+    expect is_in_gap(tab, dial, tick, middles(tab, ".score")[0])
+  }
 }
