@@ -22,6 +22,15 @@ pub fn whole_line(crack: Crack, all: [Crack]) -> List<Point> {
   points + [geometry.at(F64(crack.to), face_radius)]
 }
 
+// Moves each end of a whole line, with its straight run through the numerals, and bends the rest to
+// join them.
+pub fn with_ends_moved(line: [Point], first_move: Point, last_move: Point) -> List<Point> {
+  List.filled_by(line.size, i => {
+    share = (F64(i - 1) / F64(line.size - 3)).clamp(0.0, 1.0)
+    line[i].plus(first_move.times(1.0 - share)).plus(last_move.times(share))
+  })
+}
+
 // Part of a crack, where 0 is its start and 1 is its end. The shards on either side of it get the
 // same points, so they fit together.
 pub fn stretch(crack: Crack, from: F64, to: F64, all: [Crack]) -> List<Point> {

@@ -1,6 +1,6 @@
 // All that's needed to draw a shard.
 import ../rules/cracks { Crack, Sides }
-import ../rules/face { ticks_in_turn }
+import ../rules/face { Gap, ticks_in_turn }
 import ../rules/puzzle { Puzzle }
 import ../rules/shards { Shard }
 import ./geometry { Point }
@@ -29,6 +29,16 @@ pub fn pieces(puzzle: Puzzle, cracks: [Crack]) -> List<Piece> {
       label: if cracks.is_empty() { none } else { labels.place(shard, outline, arcs) },
     }
   })
+}
+
+// How far a gap moves. If a crack has opened it, this is halfway between its two shards.
+pub fn drift_of(gap: Gap, all: [Piece]) -> Point {
+  drifts = [gap.before, gap.after].map(letter => {
+    holder = all.first_where(piece => piece.shard.runs.any(run => run.letters.has(letter)))
+    (holder else panic("every letter is on a shard")).drift
+  })
+
+  drifts[0].plus(drifts[1]).times(0.5)
 }
 
 // Each crack pushes its two sides straight apart, and the smaller side moves more. Neighbors differ

@@ -1,4 +1,6 @@
 .clock {
+  --drift-time: 0.9s;
+  --drift-easing: cubic-bezier(0.16, 1, 0.3, 1);
   display: block;
   width: 100%;
   overflow: visible;

@@ -1,6 +1,6 @@
 // The clock, as one drawing.
 import ../drawing/geometry { Point }
-import ../drawing/pieces
+import ../drift
 import ../game
 import ../keyboard
 import ../pointer
@@ -10,17 +10,6 @@ import ./marks { AimMarks, HintMarks, Notches }
 import ./shard_views { Shards }
 
 const drawing_size = 1240.0
-
-live shown_pieces = pieces.pieces(game.dial.puzzle, game.shown_cracks)
-
-// The shards close up while a crack is aimed, and barely part while there are more to draw, so that
-// the gaps stay in line with their notches.
-table spread(is_aiming: Bool, is_solved: Bool, cracks_left: Int) -> F64 {
-  true | _    | _ => 0.0
-  _    | true | _ => 1.0
-  _    | _    | 0 => 0.45
-  _    | _    | _ => 0.2
-}
 
 fn point_of(event: PointerEvent) -> Point {
   Point { x: event.x / event.width - 0.5, y: event.y / event.height - 0.5 }.times(drawing_size)
@@ -48,11 +37,7 @@ pub view ClockView() {
       <stop offset="1" stop-color="#7a5a24" stop-opacity="0.2"/>
     </radialGradient>
     <Case/>
-    <Shards
-      pieces={@shown_pieces}
-      spread={spread(game.aim is not none, game.is_solved, game.dial.cracks_left())}
-      target={game.target}
-    />
+    <Shards pieces={drift.shown_pieces} spread={drift.spread} target={game.target}/>
     <Hands is_broken={game.aim is not none or not game.dial.cracks.is_empty()}/>
     if not game.is_solved {
       <Notches/>

@@ -19,6 +19,12 @@
 }
 .star { fill: #1f7ae6; stroke: #fff; stroke-width: 3; stroke-linejoin: round }
 
+/* The hints keep pace with the shards. */
+@media (prefers-reduced-motion: no-preference) {
+  .traced { transition: d var(--drift-time) var(--drift-easing) }
+  .split { transition: translate var(--drift-time) var(--drift-easing) }
+}
+
 /* With no cracks left, only the keyboard needs a cursor, to choose an end to move. */
 .spent { display: none }
 :global(.clock:focus-visible) .spent { display: inline }

@@ -1,6 +1,7 @@
 // The marks that help to aim a crack.
 import ../drawing/crack_lines
 import ../drawing/geometry { face_radius, middle_radius }
+import ../drift
 import ../game
 import ../pointer
 import ../rules/aim { Aim }
@@ -16,13 +17,15 @@ pub view Notches() {
 }
 
 pub view HintMarks() {
-  for crack in hints.traced(game.dial, game.hints_taken) key crack.from {
-    <path class="traced" d={geometry.line_path(crack_lines.whole_line(crack, [crack]))}/>
+  for crack in hints.traced(game.dial, game.hints_taken) key (crack.from, crack.to) {
+    line = crack_lines.whole_line(crack, [crack])
+    moved = crack_lines.with_ends_moved(line, drift.at(crack.from), drift.at(crack.to))
+    <path class="traced" d={geometry.line_path(moved)}/>
   }
   for gap in hints.splits(game.dial, game.hints_taken) key gap.tick {
-    <g class="split" transform={turned_to(gap.tick)}>
+    <AtGap class="split" tick={gap.tick}>
       <path class="star" d="M0 -538l9 24 24 9 -24 9 -9 24 -9 -24 -24 -9 24 -9z"/>
-    </g>
+    </AtGap>
   }
 }
 
@@ -53,9 +56,19 @@ view AimedCrack(aim: Aim) {
 }
 
 view Chisel(tick: Tick) {
-  <g class="chisel" transform={turned_to(tick)}>
+  <AtGap class="chisel" tick={tick}>
     <path class="score" d="M0 {-face_radius}V{-middle_radius}"/>
     <path class="blade" d="M0 -498l-17 -44v-30h34v30z"/>
+  </AtGap>
+}
+
+// Turns a mark that's drawn at the top of the face to a gap, and keeps it there as the shards
+// drift.
+view AtGap(tick: Tick, children: view(), ...g) {
+  moved = drift.at(tick)
+
+  <g transform={turned_to(tick)} style.translate="{moved.x.round()}px {moved.y.round()}px" ...>
+    children()
   </g>
 }
 

@@ -3,7 +3,7 @@ import test_tabs { BrowserTab, css, open_tab }
 import ../drawing/geometry { Point }
 import ../playing { draw, point_at }
 import ../rules/cracks { Crack }
-import ../rules/dealer { Ticket }
+import ../rules/dealer { Level, Ticket }
 import ../rules/dial { Dial }
 import ../rules/face { Letter, ticks_in_turn }
 import ../rules/samples { legal_cracks }
@@ -75,14 +75,18 @@ test "a hint passes between the I and the X of XIX, though their shard has drift
   expect is_in_gap(tab, dial, 3174, traces(tab)[1].last() else panic("a line has points"))
 }
 
-test "however the shards have drifted, each mark is between the two letters of its gap" (
-  ticket: Ticket,
-  seed: Int,
-) {
+// Each case takes seconds in Chromium, so there are just three for each level.
+test "however the shards have drifted, each mark is between the two letters of its gap" {
   set_time_limit(120s)
+  seed = each(1..=3)
+  ticket = Ticket {
+    level: each(Level.pocket, Level.mantel, Level.station, Level.tower),
+    serial: seed,
+  }
+
   clock = dealer.deal(ticket).puzzle.face
   (tab, dial) = open_cracked(ticket, legal_cracks(clock, seed))
-  if dial.is_solved() { return }
+  expect not dial.cracks.is_empty()
 
   stars = middles(tab, ".star")
   for i, gap in hints.splits(dial, 1) { expect is_in_gap(tab, dial, gap.tick, stars[i]) }

@@ -1,4 +1,4 @@
-.drifting { transition: translate var(--drift-time, 0.9s) cubic-bezier(0.16, 1, 0.3, 1) }
+.drifting { transition: translate var(--drift-time) var(--drift-easing) }
 
 /* A shard that has just appeared starts from its place in the face. */
 @starting-style {
