@@ -1,9 +1,14 @@
 // The dial has to hold still while it's drawn on, whatever the window.
 import test_tabs { BrowserTab, css, wait }
 import ./drawing/geometry
-import ./playing { open_pocket_watch }
+import ./playing { open_pocket_watch, point_at, press_at }
 
 with test_tabs
+
+// Phones both ways up, a split screen, a tablet and a laptop.
+const windows = [
+  (320, 568), (390, 700), (568, 320), (390, 400), (844, 390), (768, 1024), (1280, 670),
+]
 
 fn scroll_down(tab: BrowserTab, pixels: F64) {
   tab.scroll_by(css("h1"), 0.0, pixels)
@@ -19,4 +24,33 @@ test "the dial stays under a finger, on a phone that's scrolled down to the sums
   tab.finger_down(css(".clock"), point.x, point.y)
   expect tab.count(css(".aiming")) == 1
   expect tab.bounding_box(css(".clock")) == before
+}
+
+// In whole pixels, since a page scrolls by those, and leaves a sticky dial off by a fraction of
+// one.
+fn dial_place(tab: BrowserTab) -> List<F64> {
+  box = tab.bounding_box(css(".clock"))
+  [box.x, box.y, box.width].map(length => length.round())
+}
+
+test "in any window, the dial holds still as a crack is drawn, moved and mended" {
+  set_time_limit(120s)
+  tab = open_pocket_watch()
+  (width, height) = windows[each(0..windows.size)]
+  tab.resize(width, height)
+
+  // The second drag takes the first crack's pin to its other end, which mends it.
+  for (from, radius, to) in [(1800, 420.0, 2100), (2100, 548.0, 1800)] {
+    scroll_down(tab, -2000.0)
+    top = tab.bounding_box(css(".clock"))
+    scroll_down(tab, top.y + 0.75 * top.height)
+    point_at(tab, from, radius: radius)
+    before = dial_place(tab)
+    press_at(tab, from, radius: radius)
+    expect tab.count(css(".aiming")) == 1 and dial_place(tab) == before
+    point_at(tab, to)
+    expect dial_place(tab) == before
+    tab.pointer_up()
+    expect dial_place(tab) == before
+  }
 }
