@@ -11,7 +11,10 @@
 
 html {
   min-height: 100%;
-  background: radial-gradient(circle at 35% 45%, #22303a, #0e1318 75%) fixed;
+  background: radial-gradient(circle at 35% 45%, #22303a, #0e1318 75%) fixed #0e1318;
+
+  /* A scrollbar that came and went would nudge the dial sideways. */
+  scrollbar-gutter: stable;
 }
 
 body { background: none }
@@ -29,7 +32,11 @@ body { background: none }
 
 .brief { grid-area: brief }
 .bench { grid-area: bench; margin-inline: -0.75rem }
-.desk { grid-area: desk }
+
+/* What's on the desk changes as a crack is aimed. With a window's height to spare below the dial,
+   the page never gets so short that the browser scrolls the dial from under a finger. */
+.desk { grid-area: desk; min-height: 100lvh }
+
 .brief, .desk {
   display: grid;
   grid-template-columns: minmax(0, 1fr);
@@ -62,6 +69,7 @@ body { background: none }
     margin: 0;
   }
   .brief { padding-top: max(0rem, 50dvh - 24rem) }
+  .desk { min-height: 0 }
 }
 
 /* Each level has a case of its own. */

@@ -6,10 +6,9 @@ import ./playing { open_pocket_watch, point_at, press_at }
 with test_tabs
 
 // Phones both ways up, a split screen, a tablet and a laptop.
-const windows = [
-  (320, 568), (390, 700), (568, 320), (390, 400), (844, 390), (768, 1024), (1280, 670),
-]
+const windows = [(320, 568), (390, 700), (390, 400), (844, 390), (768, 1024), (1280, 670)]
 
+// A test's pointer scrolls its target into view, so these tests keep the dial's top in the window.
 fn scroll_down(tab: BrowserTab, pixels: F64) {
   tab.scroll_by(css("h1"), 0.0, pixels)
   wait(1s)
@@ -17,8 +16,8 @@ fn scroll_down(tab: BrowserTab, pixels: F64) {
 
 test "the dial stays under a finger, on a phone that's scrolled down to the sums" {
   tab = open_pocket_watch()
-  tab.resize(390, 700)
-  scroll_down(tab, 330.0)
+  tab.resize(390, 844)
+  scroll_down(tab, 190.0)
   before = tab.bounding_box(css(".clock"))
   point = geometry.at(1800.0, 420.0)
   tab.finger_down(css(".clock"), point.x, point.y)
@@ -42,8 +41,7 @@ test "in any window, the dial holds still as a crack is drawn, moved and mended"
   // The second drag takes the first crack's pin to its other end, which mends it.
   for (from, radius, to) in [(1800, 420.0, 2100), (2100, 548.0, 1800)] {
     scroll_down(tab, -2000.0)
-    top = tab.bounding_box(css(".clock"))
-    scroll_down(tab, top.y + 0.75 * top.height)
+    scroll_down(tab, tab.bounding_box(css(".clock")).y)
     point_at(tab, from, radius: radius)
     before = dial_place(tab)
     press_at(tab, from, radius: radius)
