@@ -52,3 +52,9 @@ test "in any window, the dial holds still as a crack is drawn, moved and mended"
     expect dial_place(tab) == before
   }
 }
+
+test "the whole dial can be seen on a small phone that's held sideways" {
+  tab = open_pocket_watch()
+  tab.resize(568, 320)
+  expect tab.bounding_box(css(".clock")).height <= 320.0
+}
