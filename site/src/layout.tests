@@ -1,4 +1,4 @@
-// The dial has to hold still while it's drawn on, whatever the window.
+// Whatever the window, the dial has to fit in it, and hold still while it's drawn on.
 import test_tabs { BrowserTab, css, wait }
 import ./drawing/geometry
 import ./playing { open_pocket_watch, point_at, press_at }
@@ -6,7 +6,9 @@ import ./playing { open_pocket_watch, point_at, press_at }
 with test_tabs
 
 // Phones both ways up, a split screen, a tablet and a laptop.
-const windows = [(320, 568), (390, 700), (390, 400), (844, 390), (768, 1024), (1280, 670)]
+const windows = [
+  (320, 568), (390, 700), (568, 320), (390, 400), (844, 390), (768, 1024), (1280, 670),
+]
 
 // A test's pointer scrolls its target into view, so these tests keep the dial's top in the window.
 fn scroll_down(tab: BrowserTab, pixels: F64) {
@@ -57,4 +59,20 @@ test "the whole dial can be seen on a small phone that's held sideways" {
   tab = open_pocket_watch()
   tab.resize(568, 320)
   expect tab.bounding_box(css(".clock")).height <= 320.0
+}
+
+// A swipe on the dial draws a crack, so there has to be somewhere else to scroll by.
+test "in any window, the dial fits and is round, and leaves room for a finger beside or below it" {
+  set_time_limit(120s)
+  tab = open_pocket_watch()
+  for width in [320, 390, 480, 568, 639, 640, 768, 1280] {
+    for height in [280, 320, 400, 480, 640, 700, 1024] {
+      tab.resize(width, height)
+      dial = tab.bounding_box(css(".clock"))
+      (room_beside, room_below) = (F64(width) - dial.width, F64(height) - dial.height)
+      expect dial.width.is_near(dial.height, 0.5) and dial.width >= 200.0
+      expect min(room_beside, room_below) >= 0.0 and max(room_beside, room_below) >= 48.0
+      expect not tab.overflows_horizontally(css("html"))
+    }
+  }
 }
