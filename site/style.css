@@ -31,7 +31,14 @@ body { background: none }
 }
 
 .brief { grid-area: brief }
-.bench { grid-area: bench; margin-inline: -0.75rem }
+
+/* A swipe on the dial draws a crack, so it mustn't fill the window, or nothing would scroll. */
+.bench {
+  grid-area: bench;
+  justify-self: center;
+  width: min(100% + 1.5rem, 100svh - 3.5rem);
+  margin-inline: -0.75rem;
+}
 
 /* What's on the desk changes as a crack is aimed. With a window's height to spare below the dial,
    the page never gets so short that the browser scrolls the dial from under a finger. */
@@ -65,6 +72,7 @@ body { background: none }
     top: 1rem;
     display: grid;
     align-content: center;
+    width: 100%;
     height: calc(100dvh - 2rem);
     margin: 0;
   }
