@@ -126,6 +126,16 @@ test "a press on the face beside a pin starts another crack from the same gap" {
   expect totals(tab) == "38 15 41"
 }
 
+test "a drag from a hint's star starts a crack there, though a pin is at the next gap" {
+  tab = open_pocket_watch()
+  draw(tab, 600, 2274)
+  tab.click("Hint")
+  press_at(tab, 2226, radius: 505.0)
+  point_at(tab, 1200)
+  tab.pointer_up()
+  expect cracks_left(tab) == "0 cracks left"
+}
+
 test "with no cracks left, a press near an end picks it up" {
   tab = open_pocket_watch()
   draw(tab, 600, 2850)
