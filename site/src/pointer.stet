@@ -19,7 +19,7 @@ pub fn press(id: Int, point: Point) {
   @grip = Grip { id, start: point, is_first_tap: game.aim is none }
   follow(point)
   if game.aim is not none { return }
-  match pointing.end_at(game.dial.cracks, point, game.dial.cracks_left() > 0) {
+  match pointing.end_at(game.dial.puzzle, game.dial.cracks, point) {
     some(end) => game.lift_end(end)
     none => game.begin_crack()
   }

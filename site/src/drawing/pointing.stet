@@ -1,6 +1,7 @@
 // What a point in the drawing is pointing at.
 import ../rules/cracks { Crack }
 import ../rules/face { Face, Tick, ticks_in_turn }
+import ../rules/puzzle { Puzzle }
 import ./geometry { Point, face_radius }
 
 // Nearer to the center than this, a small move would sweep past many gaps.
@@ -21,7 +22,8 @@ pub fn gap_at(clock: Face, point: Point) -> Tick? {
 
 // The end of a crack that a press here picks up. While a press on the face could start another
 // crack, it has to be on the end's pin, which stands in the case.
-pub fn end_at(drawn: [Crack], point: Point, has_cracks_left: Bool) -> Tick? {
+pub fn end_at(puzzle: Puzzle, drawn: [Crack], point: Point) -> Tick? {
+  has_cracks_left = drawn.size < puzzle.crack_limit
   (least_radius, reach) = if has_cracks_left {
     (face_radius, pin_reach)
   } else {
