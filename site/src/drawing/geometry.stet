@@ -4,6 +4,10 @@ import ../rules/face { ticks_in_hour, ticks_in_turn }
 
 pub const face_radius = 500.0
 
+// The middles of a notch and of a pin's head, which are both in the case.
+pub const notch_radius = 516.0
+pub const pin_radius = 548.0
+
 // Letters stand between these two circles.
 pub const letters_outer = 452.0
 pub const letters_inner = 354.0

@@ -1,6 +1,6 @@
 // The marks that help to aim a crack.
 import ../drawing/crack_lines
-import ../drawing/geometry { face_radius, middle_radius }
+import ../drawing/geometry { face_radius, middle_radius, notch_radius, pin_radius }
 import ../drift
 import ../game
 import ../pointer
@@ -12,7 +12,7 @@ import ../rules/hints
 // A notch in the case shows each place where a crack can start.
 pub view Notches() {
   for gap in game.dial.puzzle.face.gaps key gap.tick {
-    <path class="notch" d="M0 -506l-8 -20h16z" transform={turned_to(gap.tick)}/>
+    <path class="notch" d="M0 {10.0 - notch_radius}l-8 -20h16z" transform={turned_to(gap.tick)}/>
   }
 }
 
@@ -33,7 +33,7 @@ pub view AimMarks() {
   for end in cracks.ends(game.shown_cracks) key end {
     <g class="pin" transform={turned_to(end)}>
       <path d="M0 -506V-540"/>
-      <circle cy="-548" r="20"/>
+      <circle cy={-pin_radius} r="20"/>
     </g>
   }
   if game.aim is some(aim) {
