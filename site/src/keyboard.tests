@@ -1,5 +1,5 @@
 import test_tabs { BrowserTab, css }
-import ./playing { cracks_left, open_pocket_watch, status, totals }
+import ./playing { cracks_left, open_pocket_watch, point_at, status, tap_at, totals }
 
 with test_tabs
 
@@ -51,6 +51,25 @@ test "Escape drops a crack, Delete mends one, and the shortcuts undo and redo th
   tab.press("ctrl+z")
   expect totals(tab) == "81 15"
   tab.press("ctrl+shift+z")
+  expect totals(tab) == "94"
+}
+
+test "Delete mends the crack that's been picked up, and not one that its end is passing" {
+  tab = open_pocket_watch()
+  strike_at(tab, "Between V and VI")
+  strike_at(tab, "Splitting XV into X and V")
+  strike_at(tab, "Between I and XII")
+  strike_at(tab, "Splitting VI into V and I")
+  tab.press("enter")
+  for key in ["left", "delete"] { tab.press(key) }
+  expect totals(tab) == "32 62"
+}
+
+test "Enter draws no crack while its loose end is in the middle of the face" {
+  tab = open_pocket_watch()
+  tap_at(tab, 1800)
+  point_at(tab, 0, radius: 50.0)
+  tab.press("enter")
   expect totals(tab) == "94"
 }
 
