@@ -1,5 +1,5 @@
 import test_tabs { BrowserTab, css }
-import ./playing { cracks_left, open_pocket_watch, point_at, status, tap_at, totals }
+import ./playing { cracks_left, draw, open_pocket_watch, point_at, status, tap_at, totals }
 
 with test_tabs
 
@@ -71,6 +71,24 @@ test "Enter draws no crack while its loose end is in the middle of the face" {
   point_at(tab, 0, radius: 50.0)
   tab.press("enter")
   expect totals(tab) == "94"
+}
+
+test "wherever the crack in hand is, Enter keeps what's shown, and Delete mends just that crack" {
+  set_time_limit(120s)
+  tab = open_pocket_watch()
+  draw(tab, 600, 2850)
+
+  // It's a new crack from 1200, or an old one that's picked up by its other end.
+  is_moving = each(false, true)
+  if is_moving { draw(tab, 1200, 2100) }
+  tap_at(tab, if is_moving { 2100 } else { 1200 })
+
+  // Its loose end is at its own start, the other crack's end, a free gap or the middle.
+  (tick, radius) = each((1200, 420.0), (600, 420.0), (1800, 420.0), (0, 50.0))
+  point_at(tab, tick, radius: radius)
+  (key, expected) = each(("enter", totals(tab)), ("delete", Text("32 62")))
+  tab.press(key)
+  expect totals(tab) == expected and tab.count(css(".aiming")) == 0
 }
 
 test "the hint key stops when the hints run out" {
