@@ -99,8 +99,13 @@ pub fn drop_aim() {
 
 pub fn mend() { redraw([]) }
 
-pub fn mend_at(end: Tick) {
-  if aims.lift(@dial.cracks, end) is some(lifted) { redraw(lifted.kept) }
+// Mends the crack that's in hand, or else the one that ends at the cursor.
+pub fn mend_one() {
+  if @aim is some(aim) {
+    redraw(aim.kept)
+  } else if @cursor is some(end) and aims.lift(@dial.cracks, end) is some(lifted) {
+    redraw(lifted.kept)
+  }
 }
 
 pub fn take_hint() {

@@ -20,7 +20,7 @@ pub fn press_on_dial(event: KeyEvent) {
     "ArrowRight" | "ArrowDown" => step(1)
     "ArrowLeft" | "ArrowUp" => step(-1)
     "Enter" | " " => if not event.repeat { strike() }
-    "Delete" | "Backspace" => if game.cursor is some(end) { game.mend_at(end) }
+    "Delete" | "Backspace" => game.mend_one()
     else => return
   }
 
@@ -34,10 +34,13 @@ fn step(direction: Int) {
 }
 
 fn strike() {
-  if game.cursor is none { step(0) }
   if game.aim is not none {
     game.finish_crack()
-  } else if game.dial.cracks_left() == 0
+    return
+  }
+
+  if game.cursor is none { step(0) }
+  if game.dial.cracks_left() == 0
       and game.cursor is some(end)
       and cracks.ends(game.dial.cracks).has(end) {
     game.lift_end(end)
