@@ -97,6 +97,13 @@ test "the hint key stops when the hints run out" {
   expect tab.count(css(".traced")) == 1
 }
 
+test "holding the hint key takes one hint" {
+  tab = open_pocket_watch()
+  tab.key_down("h")
+  tab.key_repeat("h")
+  expect tab.count(css(".split")) == 1 and tab.count(css(".traced")) == 0
+}
+
 test "the help opens and closes, and shortcuts don't reach the dial behind it" {
   tab = open_pocket_watch()
   tab.press("?")
