@@ -1,4 +1,4 @@
-import test_tabs { BrowserTab, css }
+import test_tabs { BrowserTab, css, open_tab }
 import ./playing { cracks_left, draw, open_pocket_watch, point_at, status, tap_at, totals }
 
 with test_tabs
@@ -102,6 +102,36 @@ test "holding the hint key takes one hint" {
   tab.key_down("h")
   tab.key_repeat("h")
   expect tab.count(css(".split")) == 1 and tab.count(css(".traced")) == 0
+}
+
+test "a key that's held acts once, unless it's an arrow, Undo or Redo" {
+  tab = open_tab("/?dial=tower-1")
+  tab.click("Mute")
+
+  // These are two cracks that share the end where the cursor stops.
+  for key in [
+    "enter", "left", "left", "enter", "enter", "left", "left", "enter", "right", "right",
+  ] {
+    tab.press_in(css(".clock"), key)
+  }
+
+  expect cracks_left(tab) == "2 cracks left"
+  shortcuts = commands.filter(command => command.id is not :undo | :redo).map(it => Text(it.keys))
+  keys = shortcuts + ["enter", "space", "delete", "backspace"]
+  tab.focus(each(css(".clock"), Text("Hint"), Text("New dial")))
+  key = keys[each(0..keys.size)]
+  tab.key_down(key)
+  after_one = (tab.screen(), tab.count(css(".traced")))
+  tab.key_repeat(key)
+  expect (tab.screen(), tab.count(css(".traced"))) == after_one
+}
+
+test "an arrow that's held goes on round the dial" {
+  tab = open_pocket_watch()
+  tab.focus(css(".clock"))
+  tab.key_down("right")
+  tab.key_repeat("right")
+  expect whereabouts(tab) == "Splitting IX into I and X"
 }
 
 test "the help opens and closes, and shortcuts don't reach the dial behind it" {
