@@ -19,6 +19,12 @@ const config = site.Config { base: "./" }
 var listener = shortcuts.Listener()
 var shows_help = false
 
+// A key that's held a moment too long mustn't spend every hint, or deal dial after dial.
+fn press(event: KeyEvent) {
+  shortcut = @listener.press(event, keyboard.commands) else return
+  if not event.repeat or shortcut is :undo | :redo { run(shortcut) }
+}
+
 fn run(shortcut: Shortcut) {
   match shortcut {
     :cancel => game.drop_aim()
@@ -31,10 +37,7 @@ fn run(shortcut: Shortcut) {
 }
 
 view Page() {
-  <main
-    class="dark workshop level-{game.ticket.level.name}"
-    on.keydown={if @listener.press(event, keyboard.commands) is some(shortcut) { run(shortcut) }}
-  >
+  <main class="dark workshop level-{game.ticket.level.name}" on.keydown={press(event)}>
     <div class="brief">
       <Masthead on.help={@shows_help = true}/>
       <LevelPicker/>

@@ -20,7 +20,7 @@ pub fn press_on_dial(event: KeyEvent) {
     "ArrowRight" | "ArrowDown" => step(1)
     "ArrowLeft" | "ArrowUp" => step(-1)
     "Enter" | " " => if not event.repeat { strike() }
-    "Delete" | "Backspace" => game.mend_one()
+    "Delete" | "Backspace" => if not event.repeat { game.mend_one() }
     else => return
   }
 
