@@ -218,6 +218,14 @@ test "a dial isn't counted once its answer has been seen" {
   expect totals(tab) == "32 32 32" and solved_count(tab) == "0 solved at this level"
 }
 
+test "a dial isn't counted if its answer was seen before a reload" {
+  tab = open_pocket_watch()
+  tab.click("Answer")
+  tab.reload()
+  solve_pocket_watch(tab)
+  expect totals(tab) == "32 32 32" and solved_count(tab) == "0 solved at this level"
+}
+
 test "seeing one dial's answer doesn't stop the next from counting" {
   tab = open_pocket_watch()
   tab.click("Answer")
