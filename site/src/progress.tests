@@ -1,0 +1,47 @@
+import test_tabs { BrowserTab, css }
+import ./playing { open_pocket_watch, solve_pocket_watch, status }
+
+with test_tabs
+
+type Step = answer | solve | reload | other_tab
+
+// Pocket watch no. 1 is whole again after each step.
+fn take_step(tab: BrowserTab, step: Step) -> BrowserTab {
+  match step {
+    :answer => tab.click("Answer")
+    :solve => solve_pocket_watch(tab)
+    :reload => tab.reload()
+    :other_tab => return open_pocket_watch()
+  }
+
+  if step is :answer | :solve { tab.click("Mend all") }
+  tab
+}
+
+test "a dial counts just when it was solved before its answer was seen, on any visit or tab" {
+  set_time_limit(120s)
+  first_tab = open_pocket_watch()
+  var tab = first_tab, steps = List<Step>()
+  for _ in 0..2 {
+    step = Step.all[each(0..Step.all.size)]
+    steps.push(step)
+    tab = take_step(tab, step)
+  }
+
+  // The first tab may have been left open while the others were played.
+  solve_pocket_watch(first_tab)
+  counts = steps.first_where(step => step is :answer | :solve) != :answer
+  expect first_tab.texts(css(".solved-count")) == ["{Int(counts)} solved at this level"]
+  expect status(first_tab).starts_with("That's one way.") == steps.has(:answer)
+}
+
+test "a peek is remembered for this visit, even if the browser can't save it" {
+  tab = open_pocket_watch()
+  tab.set_storage_full(true)
+  tab.click("Answer")
+  expect status(tab).starts_with("That's one way.")
+  tab.set_storage_full(false)
+  tab.click("Mend all")
+  solve_pocket_watch(tab)
+  expect tab.texts(css(".solved-count")) == ["0 solved at this level"]
+}
