@@ -18,12 +18,12 @@ pub var dial = dealer.deal(@ticket)
 pub var history = undo.History<Dial>.new()
 pub var aim: Aim? = none
 pub var hints_taken = 0
-pub var has_seen_answer = false
 pub var remark: Remark? = none
 
 // The gap that the player is pointing at.
 pub var cursor: Tick? = none
 
+pub live has_seen_answer = progress.is_answered(@ticket)
 pub live is_solved = @dial.is_solved()
 pub live can_hint = not @is_solved and @hints_taken < hints.count(@dial)
 
@@ -125,7 +125,7 @@ pub fn take_hint() {
 
 pub fn show_answer() {
   drop_aim()
-  @has_seen_answer = true
+  progress.keep_answered(@ticket)
   @history.record(@dial)
   @dial.show_solution()
   sound.snap()
@@ -159,7 +159,6 @@ fn deal(level: Level) {
   @cursor = none
   @history.clear()
   @hints_taken = 0
-  @has_seen_answer = false
 
   // Otherwise a reload would go back to the dial that a link named.
   if router.query("dial") is not none { router.replace("?") }
@@ -181,7 +180,7 @@ fn redraw(drawn: [Crack]) {
 
 fn celebrate() {
   sound.strike(@dial.puzzle.shard_count, @ticket.level)
-  if not @has_seen_answer { progress.keep_solved(@ticket) }
+  progress.keep_solved(@ticket)
 }
 
 // A shared link names its dial, as in "?dial=mantel-1204".
