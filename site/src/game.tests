@@ -12,3 +12,53 @@ test "Undo brings back a dial that was left by mistake, with its cracks and hint
   expect dial_name(tab) == "Pocket watch no. 1"
   expect totals(tab) == "32 62" and tab.count(css(".split")) == 1
 }
+
+type Stride = Int where 1 <= it <= 9
+type Change = crack(Stride) | delete | mend_all | answer | new_dial | choose(Level)
+type Changes = List<Change> where it.size <= 6
+
+fn make(tab: BrowserTab, change: Change) {
+  match change {
+    :crack(stride) => for key in ["enter"] + List.filled(stride, "left") + ["enter", "escape"] {
+      tab.press_in(css(".clock"), key)
+    }
+    :delete => tab.press_in(css(".clock"), "delete")
+    :mend_all => if tab.is_enabled("Mend all") { tab.click("Mend all") }
+    :answer => if tab.is_enabled("Answer") { tab.click("Answer") }
+    :new_dial => tab.click("New dial")
+    :choose(level) => tab.click(level.title)
+  }
+}
+
+// The dial's name, and the outline of each shard.
+fn position(tab: BrowserTab) -> Text {
+  outlines = List.filled_by(tab.count(css(".shard")), tint => {
+    tab.attribute(css(".shard[data-tint='{tint}'] .enamel"), "d") else panic("it's a path")
+  })
+
+  "{dial_name(tab)}: {outlines.join(" ")}"
+}
+
+test "whatever a player does, Undo goes back through all of it, and Redo returns" (
+  changes: Changes,
+) {
+  set_time_limit(120s)
+  tab = open_pocket_watch()
+  tab.click("Mute")
+  var positions: List<Text> = [position(tab)]
+  for change in changes {
+    make(tab, change)
+    if position(tab) != positions.last() { positions.push(position(tab)) }
+  }
+
+  for earlier in reverse positions[..positions.size - 1] {
+    tab.press("ctrl+z")
+    expect position(tab) == earlier
+  }
+
+  expect tab.is_disabled("Undo")
+  for later in positions[1..] {
+    tab.press("ctrl+shift+z")
+    expect position(tab) == later
+  }
+}
