@@ -81,7 +81,7 @@ test "each visit and each new dial has other numerals" {
   draw(tab, 0, 1800)
   tap_at(tab, 900)
   tab.click("New dial")
-  expect tab.is_disabled("Undo") and status(tab).starts_with("Drag across")
+  expect tab.is_disabled("Mend all") and status(tab).starts_with("Drag across")
   seen.add(numerals(tab))
   for _ in 0..2 {
     tab.reload()

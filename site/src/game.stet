@@ -11,18 +11,26 @@ import ./rules/face { Tick }
 import ./rules/hints
 import ./sound
 
-pub var ticket = linked_ticket()
-  else Ticket { level: progress.level, serial: 1 + Random.below(dealer.last_serial) }
+// What Undo brings back. A new dial is a step too, so that a wrong key never loses the old one.
+pub type Round { ticket: Ticket, dial: Dial }
 
-pub var dial = dealer.deal(@ticket)
-pub var history = undo.History<Dial>.new()
+fn Round.new(ticket: Ticket) -> Round { Round { ticket, dial: dealer.deal(ticket) } }
+
+var round = Round(linked_ticket() else random_ticket())
+pub var history = undo.History<Round>.new()
 pub var aim: Aim? = none
-pub var hints_taken = 0
+
+// How many hints each dial has had. Undo doesn't take them back.
+var hint_counts = Map<Ticket, Int>()
+
 pub var remark: Remark? = none
 
 // The gap that the player is pointing at.
 pub var cursor: Tick? = none
 
+pub live ticket = @round.ticket
+pub live dial = @round.dial
+pub live hints_taken = @hint_counts.get(@ticket) else 0
 pub live has_seen_answer = progress.is_answered(@ticket)
 pub live is_solved = @dial.is_solved()
 pub live can_hint = not @is_solved and @hints_taken < hints.count(@dial)
@@ -112,7 +120,7 @@ pub fn take_hint() {
   if not @can_hint { return }
   drop_aim()
   traced_before = hints.traced(@dial, @hints_taken)
-  @hints_taken += 1
+  @hint_counts[@ticket] = @hints_taken + 1
   is_news = hints.traced(@dial, @hints_taken) != traced_before
   @remark = if @hints_taken == 1 {
     :split_hint
@@ -126,19 +134,26 @@ pub fn take_hint() {
 pub fn show_answer() {
   drop_aim()
   progress.keep_answered(@ticket)
-  @history.record(@dial)
-  @dial.show_solution()
+  @history.record(@round)
+  @round.dial.show_solution()
   sound.snap()
 }
 
 pub fn undo_step() {
   drop_aim()
-  @history.undo(edit @dial)
+  @history.undo(edit @round)
+  drop_stray_cursor()
 }
 
 pub fn redo_step() {
   drop_aim()
-  @history.redo(edit @dial)
+  @history.redo(edit @round)
+  drop_stray_cursor()
+}
+
+// Another dial has other gaps.
+fn drop_stray_cursor() {
+  if @cursor is some(tick) and not @dial.puzzle.face.has_gap_at(tick) { @cursor = none }
 }
 
 pub fn choose_level(level: Level) {
@@ -150,15 +165,10 @@ pub fn new_dial() { deal(@ticket.level) }
 
 fn deal(level: Level) {
   drop_aim()
-  @ticket = Ticket {
-    level,
-    serial: dealer.other_serial(@ticket.serial, Random.below(dealer.last_serial - 1)),
-  }
-
-  @dial = dealer.deal(@ticket)
+  serial = dealer.other_serial(@ticket.serial, Random.below(dealer.last_serial - 1))
+  @history.record(@round)
+  @round = Round(Ticket { level, serial })
   @cursor = none
-  @history.clear()
-  @hints_taken = 0
 
   // Otherwise a reload would go back to the dial that a link named.
   if router.query("dial") is not none { router.replace("?") }
@@ -167,20 +177,24 @@ fn deal(level: Level) {
 fn redraw(drawn: [Crack]) {
   drop_aim()
   if cracks.are_same(drawn, @dial.cracks) { return }
-  before = copy @dial
-  if @dial.redraw(drawn) is some(fault) {
+  before = copy @round
+  if @round.dial.redraw(drawn) is some(fault) {
     @remark = :refused(fault)
     return
   }
 
   @history.record(before)
-  if drawn.any(crack => not before.cracks.has(crack)) { sound.snap() }
+  if drawn.any(crack => not before.dial.cracks.has(crack)) { sound.snap() }
   if @is_solved { celebrate() }
 }
 
 fn celebrate() {
   sound.strike(@dial.puzzle.shard_count, @ticket.level)
   progress.keep_solved(@ticket)
+}
+
+fn random_ticket() -> Ticket {
+  Ticket { level: progress.level, serial: 1 + Random.below(dealer.last_serial) }
 }
 
 // A shared link names its dial, as in "?dial=mantel-1204".

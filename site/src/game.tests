@@ -1,9 +1,7 @@
 import test_tabs { BrowserTab, css }
-import ./playing { draw, open_pocket_watch, totals }
+import ./playing { dial_name, draw, open_pocket_watch, totals }
 
 with test_tabs
-
-fn dial_name(tab: BrowserTab) -> Text { tab.texts(css(".dial-name")).join("") }
 
 test "Undo brings back a dial that was left by mistake, with its cracks and hints" {
   tab = open_pocket_watch()

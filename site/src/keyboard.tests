@@ -1,5 +1,7 @@
 import test_tabs { BrowserTab, css, open_tab }
-import ./playing { cracks_left, draw, open_pocket_watch, point_at, status, tap_at, totals }
+import ./playing {
+  cracks_left, dial_name, draw, open_pocket_watch, point_at, status, tap_at, totals,
+}
 
 with test_tabs
 
@@ -202,7 +204,8 @@ test "in any game, the list has every letter, adds up, and shows a win just when
   set_time_limit(120s)
   tab = open_pocket_watch()
   tab.click("Mute")
-  var letter_count = 26
+  var letter_counts = Map<Text, Int>()
+  letter_counts[dial_name(tab)] = 26
   for move in moves {
     make(tab, move)
     lines = tab.texts(css(".ledger .numerals"))
@@ -210,8 +213,8 @@ test "in any game, the list has every letter, adds up, and shows a win just when
     expect tab.texts(css(".ledger .amount")) == amounts
 
     // A dial has a notch for each letter, until it's solved.
-    if tab.count(css(".solved")) == 0 { letter_count = tab.count(css(".notch")) }
-    expect lines.join("").replace(" + ", "").size == letter_count
+    if tab.count(css(".solved")) == 0 { letter_counts[dial_name(tab)] = tab.count(css(".notch")) }
+    expect lines.join("").replace(" + ", "").size == letter_counts.get(dial_name(tab))
     is_even = amounts.size == 3 and Set.of(amounts).size == 1
     expect tab.count(css(".solved")) == Int(is_even and tab.count(css(".aiming")) == 0)
   }

@@ -38,3 +38,5 @@ pub fn totals(tab: BrowserTab) -> Text { tab.texts(css(".ledger .amount")).join(
 pub fn status(tab: BrowserTab) -> Text { tab.texts(css(".advice")).join("") }
 
 pub fn cracks_left(tab: BrowserTab) -> Text { tab.texts(css(".cracks-left")).join("") }
+
+pub fn dial_name(tab: BrowserTab) -> Text { tab.texts(css(".dial-name")).join("") }
