@@ -63,8 +63,12 @@ fn next_step(dial: Dial) -> Text {
     return "Drag across the face from rim to rim, or tap two places on the rim."
   }
 
-  if dial.cracks_left() > 0 { return "Draw another crack. It may cross the others." }
   (made, wanted) = (dial.shards().size, dial.puzzle.shard_count)
+  if dial.cracks_left() > 0 and made < wanted {
+    if made + 1 == wanted { return "Draw another crack, without crossing one." }
+    return "Draw another crack. It may cross the others."
+  }
+
   if made == wanted {
     return "The shards aren't equal yet. Drag a pin to move a crack."
   }
