@@ -34,8 +34,9 @@ pub fn pieces(puzzle: Puzzle, cracks: [Crack]) -> List<Piece> {
 // How far a gap moves. If a crack has opened it, this is halfway between its two shards.
 pub fn drift_of(gap: Gap, all: [Piece]) -> Point {
   drifts = [gap.before, gap.after].map(letter => {
-    holder = all.first_where(piece => piece.shard.runs.any(run => run.letters.has(letter)))
-    (holder else panic("every letter is on a shard")).drift
+    holder = all.find_where(piece => piece.shard.runs.any(run => run.letters.has(letter)))
+      else panic("every letter is on a shard")
+    all[holder].drift
   })
 
   drifts[0].plus(drifts[1]).times(0.5)
