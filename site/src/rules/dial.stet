@@ -36,6 +36,7 @@ pub fn Dial.verified(puzzle: Puzzle, solution: [Crack]) -> Dial? {
 // Replaces the player's cracks, or else says why it won't.
 pub fn Dial.redraw(edit self, cracks: [Crack]) -> Fault? {
   claim (result is none) == @puzzle.allows(cracks)
+  claim result == @puzzle.fault(cracks)
   claim if result is none {
     identical(self, Dial { ..old self, cracks })
   } else {
@@ -60,7 +61,11 @@ pub fn Dial.is_solved(self) -> Bool {
   @puzzle.is_solved_by(@cracks)
 }
 
-pub fn Dial.shards(self) -> List<Shard> { @puzzle.shards(@cracks) }
+pub fn Dial.shards(self) -> List<Shard> {
+  claim result == shards.break_up(@puzzle.face.letters, @cracks)
+
+  @puzzle.shards(@cracks)
+}
 
 pub fn Dial.cracks_left(self) -> Int {
   claim result >= 0 and result + @cracks.size == @puzzle.crack_limit
