@@ -28,7 +28,7 @@ pub view Help(on.close) {
       <summary>"With a keyboard"</summary>
       <p>
         "Tab to the dial. The arrow keys go from gap to gap, Enter starts or ends a crack, and Delete "
-        "mends one."
+        "mends one. With no cracks left, Enter on a pin picks it up."
       </p>
       <shortcuts.Sheet commands={keyboard.commands}/>
     </details>
