@@ -13,6 +13,13 @@ It's written in Stet, whose pages are experimental. It has only been tried in Ch
     slow/every_link.sh   # checks that each link still opens the same dial
     stet release         # writes the site to site/dist
 
+## Questions for the owner
+
+1. **Should three cracks be able to meet at a point?** They're refused, as leaving a blank chip, though SPEC.md doesn't forbid them. That turns down some fair answers. On station clock 66, three cuts straight through the center would make six shards of 21. Three of the first 3,000 station clocks are like that, and each has another answer. Allowing it means drawing cracks to a shared point, and changing what the proofs call a piece.
+2. **Should a reload keep a half-cracked dial?** It deals a new one, since SPEC.md says that every new glance does, and a link reopens its dial uncracked. So a phone that drops the tab loses the game. The alternative is to resume an unfinished dial.
+3. **Should a broken link say so?** One that names no dial deals a random one without a word, so two friends could think that they share a dial.
+4. **Does it have to be playable without sight?** The gaps and sums have words, but where the hints and the pins are is only drawn.
+
 ## The rules
 
 - Every letter belongs to exactly one shard, and no crack cuts through a letter.
@@ -25,7 +32,9 @@ SPEC.md leaves the rest open, so these were decided here.
 - Cracks may cross or share an end. One that would leave a shard with no letter is refused, since that shard could never match the others. Three cracks that all cross count as leaving such a chip, even if they seem to meet at a point.
 - Numerals from four to eight o'clock stand upright, unlike those on most clocks, so that IX never looks like XI.
 - A link always opens the same dial, with the same answer.
-- The browser remembers the level, the mute button and which dials were solved without pressing Answer. It doesn't keep a half-cracked dial.
+- Undo takes back any change to the cracks, and also a new dial or another level. It doesn't take back a hint.
+- The browser remembers the level, the mute button and which dials were solved. A dial doesn't count if Answer was pressed on it first, on any visit. It doesn't keep a half-cracked dial.
+- A key that's held acts once, except for the arrows, Undo and Redo.
 
 ## What's proved
 
@@ -37,7 +46,7 @@ The rules treat each letter as a wedge of the rim, and each crack as its two end
 
 **Cracks**
 - The player's cracks never exceed the limit, never end in a letter's wedge, and never leave a piece with no letter. No crack is drawn twice, and no three all cross.
-- A change is refused just when it would break one of those rules, and then nothing changes. The reason that's found for it is true.
+- A change is refused just when it would break one of those rules, and then nothing changes. The reason that's given for it is true, though its wording is only tested.
 - Mending a crack is always allowed, so allowed cracks can be drawn in any order.
 - Here a piece is a side of each crack, such that every two of those sides overlap. That the drawn pieces are those is only tested.
 
@@ -66,9 +75,10 @@ That a face is given twelve numbers whose numerals fit is checked each time one 
 - That dealing ends. slow/every_dial.sh deals and plays every dial, and the other tests try a sample.
 - That a link opens the dial that it always has. The tests fix the numerals, goal and answer of about a hundred dials at each level, and slow/every_link.sh fixes all of them. Those run as native code, and the page's own tests fix a few.
 - That the pieces are those of real cracks. They're compared with straight chords, for every set of up to four cracks between eight places.
-- The drawing: that letters stay inside their wedges and their own shards, that the shards cover the face once, and that they don't drift over each other's letters.
+- The drawing: that letters stay inside their wedges and their own shards, that the shards cover the face once, and that they don't drift over each other's letters. Hints and the chisel stay between the letters as those drift.
+- The layout: that the dial fits 56 sizes of window, and holds still under the pointer in seven.
 - The game's state. After every event in a page test, the cracks that are shown have to be allowed and end at gaps, and a half-drawn crack has to fit the dial as it is now.
-- The page: dragging, tapping, interrupted touches, keys, undo, hints, links, the count of solved dials, and the words and figures that it shows. Generated games check that the list of shards loses no letter, adds up, and shows a win just when there is one.
+- The page: what a press picks, dragging, tapping, interrupted touches, keys, advice, undo, hints, links, the count of solved dials, and the words and figures that it shows. Generated games check that the list of shards loses no letter, adds up, and shows a win just when there is one, and that Undo and Redo retrace every step.
 
 No test listens to the sound or judges the letters' shapes, and the page hasn't been tried with a screen reader.
 
@@ -81,6 +91,7 @@ No test listens to the sound or judges the letters' shapes, and the page hasn't 
 | drawing/ | The shapes of letters, cracks and shards, and where labels go |
 | views/ | The markup, with a style sheet beside each view |
 | game.stet, pointer.stet, keyboard.stet | The state, and the two ways to change it |
+| drift.stet | Where the shards are just now, for whatever marks a gap |
 
 A link holds only a level and a number, so a change to the dealer, the designer, the letters' widths or Stet's random numbers could change which dial it opens. Run slow/every_link.sh after any of those.
 
