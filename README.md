@@ -2,9 +2,9 @@
 
 A puzzle for the browser. Draw cracks across a clock so that every shard adds up to the same total. A crack may pass between the letters of a numeral, so IX can become an I and an X, worth eleven together. Every dial needs a split that gains, as that one does.
 
-Drag from rim to rim, or tap both ends, and the totals follow as you aim. Drag a crack's pin to move it. With a keyboard, tab to the dial and use the arrows and Enter. There are four levels, from a pocket watch (2 cracks, 3 shards) to a tower clock (4 cracks, 6 or 7 shards), with 9,999 numbered dials in each. Each visit deals one at random, and "Copy link" shares it.
+Drag from rim to rim, or tap both ends, and the totals follow as you aim. Drag a crack's pin to move it. With a keyboard, tab to the dial and use the arrows and Enter. There are four levels, from a pocket watch (2 cracks, 3 shards) to a tower clock (4 cracks, 6 or 7 shards), with 9,999 numbered dials in each. Each new tab deals one at random, and "Copy link" shares it.
 
-It's written in Stet, whose pages are experimental. It has only been tried in Chromium.
+It's written in Stet, whose pages are experimental. It has only been tried in Chromium. It can't be played without sight: the gaps and sums have words, but where the hints and the pins are is only drawn.
 
     stet run --watch     # serves it at http://127.0.0.1:8080
     stet test            # runs the tests, some of them in Chromium
@@ -12,13 +12,6 @@ It's written in Stet, whose pages are experimental. It has only been tried in Ch
     slow/every_dial.sh   # deals and plays all 39,996 dials
     slow/every_link.sh   # checks that each link still opens the same dial
     stet release         # writes the site to site/dist
-
-## Questions for the owner
-
-1. **Should three cracks be able to meet at a point?** They're refused, as leaving a blank chip, though SPEC.md doesn't forbid them. That turns down some fair answers. On station clock 66, three cuts straight through the center would make six shards of 21. Three of the first 3,000 station clocks are like that, and each has another answer. Allowing it means drawing cracks to a shared point, and changing what the proofs call a piece.
-2. **Should a reload keep a half-cracked dial?** It deals a new one, since SPEC.md says that every new glance does, and a link reopens its dial uncracked. So a phone that drops the tab loses the game. The alternative is to resume an unfinished dial.
-3. **Should a broken link say so?** One that names no dial deals a random one without a word, so two friends could think that they share a dial.
-4. **Does it have to be playable without sight?** The gaps and sums have words, but where the hints and the pins are is only drawn.
 
 ## The rules
 
@@ -29,11 +22,15 @@ It's written in Stet, whose pages are experimental. It has only been tried in Ch
 SPEC.md leaves the rest open, so these were decided here.
 
 - A dial names how many shards it wants, and gives a limit on cracks. It also suggests a total, but any equal total wins.
-- Cracks may cross or share an end. One that would leave a shard with no letter is refused, since that shard could never match the others. Three cracks that all cross count as leaving such a chip, even if they seem to meet at a point.
+- Cracks may cross or share an end. One that would leave a shard with no letter is refused, since that shard could never match the others.
+- Three cracks that all cross each other meet at one point, wherever their ends are. They make six shards, with no chip between them. No other crack may cross any of the three, in whatever order they're drawn or moved.
 - Numerals from four to eight o'clock stand upright, unlike those on most clocks, so that IX never looks like XI.
 - A link always opens the same dial, with the same answer.
+- A link that names no dial, even an empty one, deals a new dial. The page says so until the player's next step, and a reload keeps that dial without the message.
 - Undo takes back any change to the cracks, and also a new dial or another level. It doesn't take back a hint.
-- The browser remembers the level, the mute button and which dials were solved. A dial doesn't count if Answer was pressed on it first, on any visit. It doesn't keep a half-cracked dial.
+- The browser remembers the level, the mute button and which dials were solved. A dial doesn't count if Answer was pressed on it first, on any visit.
+- Each tab keeps its own dial, with its cracks and the hints taken on it. A reload brings them back, and so does coming back to the page in that tab, unless the address links to something else. A solved dial comes back solved, and doesn't ring or count again. A half-drawn crack and Undo's steps aren't kept.
+- A kept game that can't be read, or whose cracks its dial doesn't allow, is dropped. If the browser can't save, play goes on.
 - A key that's held acts once, except for the arrows, Undo and Redo.
 
 ## What's proved
