@@ -50,13 +50,15 @@ pub fn line_path(points: [Point]) -> Text {
 
 pub fn closed_path(points: [Point]) -> Text { line_path(points) + "Z" }
 
+pub fn Point.dot(self, other: Point) -> F64 { @x * other.x + @y * other.y }
+
 pub fn Point.cross(self, other: Point) -> F64 { @x * other.y - @y * other.x }
 
 pub fn Point.distance_to_segment(self, from: Point, to: Point) -> F64 {
   (along, offset) = (to.minus(from), @minus(from))
-  squared_length = along.x * along.x + along.y * along.y
+  squared_length = along.dot(along)
   if squared_length == 0.0 { return offset.length() }
-  share = ((offset.x * along.x + offset.y * along.y) / squared_length).clamp(0.0, 1.0)
+  share = (offset.dot(along) / squared_length).clamp(0.0, 1.0)
   offset.distance_to(along.times(share))
 }
 

@@ -1,9 +1,9 @@
-import ../rules/samples { crack, legal_cracks, ordinary_face, random_face }
+import ../rules/samples { crack, drawn_cracks, ordinary_face, random_face }
 
 test "a label is written on its own shard, and has every term" (seed: Int) {
   set_time_limit(120s)
   clock = random_face(seed)
-  drawn = legal_cracks(clock, seed)
+  drawn = drawn_cracks(clock, seed, do_three_meet: each(false, true))
   if drawn.is_empty() { return }
   for shard in shards.break_up(clock.letters, drawn) {
     outline = outlines.outline(shard.sides, drawn)

@@ -11,7 +11,7 @@ pub data Arc { from: Int, to: Int }
 
 pub fn Arc.middle(self) -> F64 { F64(@from + @to) / 2.0 }
 
-// `marker` is where the edge's middle was while the cracks were still straight chords.
+// `marker` is where the edge's middle was before the cracks were roughened and bowed.
 type Edge { points: List<Point>, marker: Point }
 
 // The outline runs clockwise.
@@ -22,7 +22,7 @@ pub fn outline(sides: Sides, cracks: [Crack]) -> List<Point> {
     if crack_edge(i, sides, cracks) is some(edge) { edges.push(edge) }
   }
 
-  // Straight chords make convex shards, so going round any point inside puts the edges in order.
+  // Until then the shards are convex, so going round any point inside puts the edges in order.
   var inside = geometry.center
   for edge in edges {
     inside = inside.plus(edge.marker.times(1.0 / F64(edges.size)))
@@ -64,9 +64,9 @@ fn crack_edge(index: Int, sides: Sides, cracks: [Crack]) -> Edge? {
       is_enclosed = other.from <= crack.from and crack.to <= other.to
       if is_enclosed != sides[i] { return none }
     } else if other.encloses(crack.from) == sides[i] {
-      to = min(to, crack_lines.crossing(crack, other))
+      to = min(to, crack_lines.crossing(crack, other, cracks))
     } else {
-      from = max(from, crack_lines.crossing(crack, other))
+      from = max(from, crack_lines.crossing(crack, other, cracks))
     }
   }
 
@@ -74,6 +74,6 @@ fn crack_edge(index: Int, sides: Sides, cracks: [Crack]) -> Edge? {
   points = crack_lines.stretch(crack, from, to, cracks)
   Edge {
     points: if sides[index] { points.reversed() } else { points },
-    marker: crack_lines.on_chord(crack, (from + to) / 2.0),
+    marker: crack_lines.on_course(crack, (from + to) / 2.0, cracks),
   }
 }

@@ -1,10 +1,10 @@
-import ../rules/samples { legal_cracks, random_face }
+import ../rules/samples { drawn_cracks, random_face }
 import ./glyphs
 
 test "no shard drifts over another's letters" (seed: Int) {
   set_time_limit(120s)
   puzzle = Puzzle { face: random_face(seed), crack_limit: 4, shard_count: 2 }
-  drawn = legal_cracks(puzzle.face, seed)
+  drawn = drawn_cracks(puzzle.face, seed, do_three_meet: each(false, true))
   all = pieces(puzzle, drawn)
   for above in all {
     polygon = outlines.outline(above.shard.sides, drawn).map(point => point.plus(above.drift))

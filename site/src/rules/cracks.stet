@@ -29,6 +29,16 @@ pub fn Crack.crosses(self, other: Crack) -> Bool {
   @from < other.from < @to < other.to or other.from < @from < other.to < @to
 }
 
+// Three cracks that all cross meet at one point. This gives the two that `crack` meets.
+pub fn partners(crack: Crack, cracks: [Crack]) -> (Crack, Crack)? {
+  crossed = cracks.filter(other => other.crosses(crack))
+  for one in crossed {
+    if crossed.first_where(other => other.crosses(one)) is some(other) { return (one, other) }
+  }
+
+  none
+}
+
 pub fn sides_of(tick: Int, cracks: [Crack]) -> Sides {
   claim result == sides_at(tick, cracks)
 

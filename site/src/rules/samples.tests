@@ -4,6 +4,7 @@ import ./cracks { Crack }
 import ./face { Face, Tick }
 import ./puzzle { Puzzle }
 import ./roman { Number }
+import ./shards
 
 pub fn ordinary_face() -> Face { Face([12, 1, 2, 3, 4, 5, 6, 7, 8, 9, 10, 11]) }
 
@@ -39,6 +40,33 @@ pub fn legal_cracks(clock: Face, seed: Int) -> List<Crack> {
   }
 
   drawn
+}
+
+// Three cracks that all cross, and often a fourth that cuts a part off one of their shards. Their
+// ends are spread round the rim or crowded together, so that some have to bend a long way to meet.
+pub fn meeting_cracks(clock: Face, seed: Int) -> List<Crack> {
+  var rng = random.new(seed), ticks = clock.gaps.map(gap => gap.tick)
+  for _ in 0..rng.below(3) {
+    start = rng.below(ticks.size)
+    ticks = (ticks[start..] + ticks[..start])[..6 + rng.below(ticks.size - 5)]
+  }
+
+  ends = rng.sample(ticks, 6).sorted()
+  var drawn = List.filled_by(3, i => crack(ends[i], ends[i + 3]))
+  spare = rng.sample(clock.gaps, 2).map(gap => gap.tick).sorted()
+  more = drawn + [crack(spare[0], spare[1])]
+  if not drawn.any(other => other.crosses(more[3]))
+      and shards.break_up(clock.letters, more).size == 7 {
+    drawn = more
+  }
+
+  rng.shuffle(edit drawn)
+  drawn
+}
+
+// Cracks of both kinds, for the tests of the drawing.
+pub fn drawn_cracks(clock: Face, seed: Int, do_three_meet: Bool) -> List<Crack> {
+  if do_three_meet { meeting_cracks(clock, seed) } else { legal_cracks(clock, seed) }
 }
 
 // Every set of up to four cracks between eight places on an ordinary face. Two of those have no

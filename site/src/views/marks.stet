@@ -47,7 +47,7 @@ pub view AimMarks() {
 
 view AimedCrack(aim: Aim) {
   if aim.crack() is some(crack) {
-    line = crack_lines.whole_line(crack, aim.outcome())
+    line = crack_lines.whole_line(crack, game.shown_cracks)
     <path class="aimed" class.refused={not game.is_aim_allowed} d={geometry.line_path(line)}/>
   } else if aim.tip is none and pointer.position is some(loose_end) {
     line = [geometry.at(F64(aim.anchor), middle_radius), loose_end]
