@@ -1,5 +1,6 @@
 // The sentence that tells the player where they stand.
 import ./rules/aim { Aim }
+import ./rules/cracks
 import ./rules/dial { Dial }
 import ./rules/face { Face, Gap }
 import ./rules/puzzle { Fault }
@@ -50,6 +51,7 @@ table explain(remark: Remark) -> Str {
   :refused(:too_many)       => "You have no cracks left. Drag a pin to move one."
   :refused(:through_letter) => "A crack can't cut through a letter."
   :refused(:repeated)       => "There's a crack there already."
+  :refused(:crowded)        => "No other crack may cross three that meet."
   :refused(:blank_shard)    => "That would knock out a blank chip. Every shard needs a letter."
   :began_in_middle          => "A crack starts at the rim. Begin among the numerals."
   :ended_in_middle          => "A crack has to reach the rim again. Take it all the way across."
@@ -73,7 +75,13 @@ fn next_step(dial: Dial) -> Text {
     return "The shards aren't equal yet. Drag a pin to move a crack."
   }
 
-  "That's {made} shards, and you need {wanted}. Each crossing makes one more."
+  reason = if cracks.do_three_meet(dial.cracks) {
+    "Three cracks that meet make six."
+  } else {
+    "Each crossing makes one more."
+  }
+
+  "That's {made} shards, and you need {wanted}. {reason}"
 }
 
 // Names a gap for someone who can't see the dial.

@@ -8,6 +8,18 @@ test "a player who has all six shards isn't told to draw another crack" {
   expect next_step(dial) == "The shards aren't equal yet. Drag a pin to move a crack."
 }
 
+test "a player whose three cracks meet is told what they make, and not to cross them" {
+  three = [crack(0, 1800), crack(600, 2400), crack(1200, 3000)]
+  var wants_five = dealer.deal(Ticket { level: :station, serial: 2 })
+  expect wants_five.redraw(three) is none
+  expect next_step(wants_five)
+    == "That's 6 shards, and you need 5. Three cracks that meet make six."
+
+  var wants_seven = dealer.deal(Ticket { level: :tower, serial: 1204 })
+  expect wants_seven.redraw(three) is none
+  expect next_step(wants_seven) == "Draw another crack, without crossing one."
+}
+
 // Another crack makes at least one more shard, and one that crosses makes at least two.
 test "a crack or a crossing is suggested just when there's room for it" (
   ticket: Ticket,

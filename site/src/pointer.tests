@@ -85,8 +85,8 @@ test "a crack that would leave a blank chip is shown as refused, and isn't drawn
   tab = open_tab("/?dial=station-2")
   draw(tab, 0, 1800)
   draw(tab, 600, 2400)
-  press_at(tab, 1200)
-  point_at(tab, 3000)
+  press_at(tab, 0)
+  point_at(tab, 600)
   expect tab.count(css(".refused")) == 1
   tab.pointer_up()
   expect status(tab).starts_with("That would knock out a blank chip.")

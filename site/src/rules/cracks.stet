@@ -31,12 +31,59 @@ pub fn Crack.crosses(self, other: Crack) -> Bool {
 
 // Three cracks that all cross meet at one point. This gives the two that `crack` meets.
 pub fn partners(crack: Crack, cracks: [Crack]) -> (Crack, Crack)? {
+  claim match result {
+    some((one, other)) => cracks.has(one) and cracks.has(other) and all_cross(crack, one, other)
+    none => every one in cracks {
+      every other in cracks { not all_cross(crack, one, other) }
+    }
+  }
+
   crossed = cracks.filter(other => other.crosses(crack))
   for one in crossed {
     if crossed.first_where(other => other.crosses(one)) is some(other) { return (one, other) }
   }
 
   none
+}
+
+pub spec fn all_cross(a: Crack, b: Crack, c: Crack) -> Bool {
+  a.crosses(b) and b.crosses(c) and c.crosses(a)
+}
+
+pub fn do_three_meet(cracks: [Crack]) -> Bool {
+  cracks.any(crack => partners(crack, cracks) is not none)
+}
+
+// Whether another crack crosses one of three that meet.
+pub fn is_crowded(cracks: [Crack]) -> Bool {
+  claim result == not meetings_are_clear(cracks)
+
+  cracks.any(crack => {
+    partners(crack, cracks) is some((one, other))
+      and cracks.any(fourth => fourth.crosses(crack) and fourth != one and fourth != other)
+  })
+}
+
+// Each of three cracks that all cross is crossed by the other two alone.
+pub spec fn meetings_are_clear(cracks: [Crack]) -> Bool {
+  every a in cracks {
+    every b in cracks {
+      every c in cracks {
+        every fourth in cracks {
+          if all_cross(a, b, c) and fourth.crosses(a) { fourth == b or fourth == c }
+        }
+      }
+    }
+  }
+}
+
+// Whether the three all cross, and start in this order.
+pub fn meet_in_order(first: Crack, middle: Crack, last: Crack) -> Bool {
+  first.from < middle.from < last.from < first.to < middle.to < last.to
+}
+
+fn Crack.is_middle(self, cracks: [Crack]) -> Bool {
+  cracks.any(first => cracks.any(last => meet_in_order(first, self, last)))
 }
 
 pub fn sides_of(tick: Int, cracks: [Crack]) -> Sides {
@@ -50,30 +97,45 @@ pub spec fn sides_at(tick: Int, cracks: [Crack]) -> [Bool] {
   cracks.map(crack => crack.from < tick and tick < crack.to)
 }
 
-// Each crack adds a piece, and another for each earlier crack that it crosses. Three cracks never
-// count as meeting at one point, so if they all cross, there's a chip between them.
+// Each crack adds a piece, and another for each earlier crack that it crosses. Three that meet make
+// one fewer, since there's no chip between them. This doesn't hold if they're crowded.
 pub fn piece_count(cracks: [Crack]) -> Int {
-  claim result == corners(cracks).size
+  claim result == piece_corners(cracks).size
 
   var count = 1
   for i, crack in cracks {
     count += 1 + cracks[..i].count(earlier => earlier.crosses(crack))
   }
 
-  count
+  count - cracks.count(crack => crack.is_middle(cracks))
 }
 
 // A side of each crack. There may or may not be a piece of the face there.
 pub spec data Place { sides: [Bool] }
 
-// What a piece is, said without counting: sides of which every two have some of the face in common.
-// The outsides of two cracks always do. Where three cracks all cross, this has both of the chips
-// that they could make, according to which way they miss each other.
+// What a piece is, said without counting.
 pub spec fn is_piece(sides: [Bool], cracks: [Crack]) -> Bool {
+  overlap_in_pairs(sides, cracks) and not is_chip(sides, cracks)
+}
+
+// Every two of the sides have some of the face in common. The outsides of two cracks always do.
+pub spec fn overlap_in_pairs(sides: [Bool], cracks: [Crack]) -> Bool {
   sides.size == cracks.size and every i, one in cracks {
     every j, other in cracks {
       if sides[i] {
         if sides[j] { one.overlaps(other) } else { not one.is_within(other) }
+      }
+    }
+  }
+}
+
+// If three cracks that all cross missed each other, they'd leave a chip. It would be inside just
+// the middle one, or just the other two, according to which way they missed.
+pub spec fn is_chip(sides: [Bool], cracks: [Crack]) -> Bool {
+  sides.size == cracks.size and any i, first in cracks {
+    any j, middle in cracks {
+      any k, last in cracks {
+        meet_in_order(first, middle, last) and sides[i] != sides[j] and sides[j] != sides[k]
       }
     }
   }

@@ -14,5 +14,6 @@ test "pieces are counted" {
   expect pieces([(0, 900), (600, 1800)]) == 4
   expect pieces([(600, 1800), (0, 900)]) == 4
   expect pieces([(0, 900), (900, 1800), (0, 1800)]) == 4
-  expect pieces([(0, 1800), (600, 2400), (1200, 3000)]) == 7
+  expect pieces([(0, 1800), (600, 2400), (1200, 3000)]) == 6
+  expect pieces([(600, 2400), (0, 300), (1200, 3000), (0, 1800)]) == 7
 }

@@ -48,7 +48,9 @@ fn random_cracks(edit rng: Rng, draft: Face, count: Int, shard_count: Int) -> Li
     rng.shuffle(edit ends)
     drawn =
       List.filled_by(count, i => i).filter_map(i => cracks.between(ends[2 * i], ends[2 * i + 1]))
-    if piece_count(drawn) == shard_count { return drawn }
+
+    // An answer never has three cracks that meet, or links would open other dials than they have.
+    if piece_count(drawn) == shard_count and not cracks.do_three_meet(drawn) { return drawn }
   }
 
   none

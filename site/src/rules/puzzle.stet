@@ -1,5 +1,5 @@
 // Which cracks are allowed on a face, and when they've solved it.
-import ./cracks { Crack, Place, is_piece, piece_count, sides_at }
+import ./cracks { Crack, Place, is_crowded, is_piece, meetings_are_clear, piece_count, sides_at }
 import ./face { Face, Letter }
 import ./shards { Shard }
 
@@ -8,7 +8,7 @@ part proofs/puzzle
 pub data Puzzle { face: Face, crack_limit: Size, shard_count: Int } where shard_count >= 2
 
 // Why some cracks aren't allowed.
-pub type Fault = too_many | through_letter | repeated | blank_shard
+pub type Fault = too_many | through_letter | repeated | crowded | blank_shard
 
 pub fn Puzzle.shards(self, cracks: [Crack]) -> List<Shard> {
   shards.break_up(@face.letters, cracks)
@@ -22,18 +22,18 @@ pub fn Puzzle.fault(self, cracks: [Crack]) -> Fault? {
     some(:too_many) => cracks.size > @crack_limit
     some(:through_letter) => not misses_letters(cracks, @face.letters)
     some(:repeated) => not cracks.all_distinct(crack => crack)
+    some(:crowded) => not meetings_are_clear(cracks)
     some(:blank_shard) => not leaves_no_blank(cracks, @face.letters)
     none => true
   }
 
   if cracks.size > @crack_limit { return :too_many }
   if cracks.any(crack => @face.letters.any(letter => crack.cuts(letter))) { return :through_letter }
+  if Set.of(cracks).size < cracks.size { return :repeated }
+  if is_crowded(cracks) { return :crowded }
   lettered = @shards(cracks)
   proof count_is_enough(lettered, @face.letters, cracks)
-  if lettered.size == piece_count(cracks) { return none }
-
-  // A crack that's drawn twice has a blank sliver inside it, but that's no way to explain it.
-  if Set.of(cracks).size < cracks.size { :repeated } else { :blank_shard }
+  if lettered.size == piece_count(cracks) { none } else { :blank_shard }
 }
 
 pub fn Puzzle.is_solved_by(self, cracks: [Crack]) -> Bool {
@@ -50,6 +50,7 @@ pub fn Puzzle.is_solved_by(self, cracks: [Crack]) -> Bool {
 pub spec fn Puzzle.allows(self, cracks: [Crack]) -> Bool {
   cracks.size <= @crack_limit
     and misses_letters(cracks, @face.letters)
+    and meetings_are_clear(cracks)
     and leaves_no_blank(cracks, @face.letters)
 }
 
@@ -133,15 +134,6 @@ pub proof fn letters_stay_whole(puzzle: Puzzle, drawn: [Crack]) {
       every crack in drawn { crack.encloses(tick) == crack.encloses(letter.from) }
     }
   }
-}
-
-// Three cracks that all cross are never allowed, since they'd leave a chip in the middle.
-pub proof fn no_three_cross(puzzle: Puzzle, drawn: [Crack], a: Crack, b: Crack, c: Crack) {
-  require puzzle.allows(drawn) and drawn.has(a) and drawn.has(b) and drawn.has(c)
-  claim not (a.from < b.from < c.from < a.to < b.to < c.to)
-
-  chip = Place { sides: drawn.map(crack => b.is_within(crack)) }
-  prove is_piece(chip.sides, drawn)
 }
 
 // Mending a crack is never refused, so allowed cracks can be drawn one at a time, in any order.

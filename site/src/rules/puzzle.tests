@@ -29,11 +29,32 @@ test "a crack may not touch a letter, even at its edge" {
 
 test "every shard needs a letter" {
   puzzle = ordinary(3, 4)
-  expect puzzle.fault([crack(0, 1800), crack(600, 2400), crack(1200, 3000)]) == :blank_shard
+  expect puzzle.fault([crack(0, 1800), crack(600, 2400), crack(601, 3000)]) == :blank_shard
   expect puzzle.fault([crack(0, 900), crack(900, 1800), crack(0, 1800)]) == :blank_shard
   expect puzzle.fault([crack(600, 601)]) == :blank_shard
   expect puzzle.fault([crack(0, 900), crack(0, 900)]) == :repeated
   expect puzzle.fault([crack(0, 900), crack(900, 1800), crack(0, 2400)]) is none
+}
+
+test "three cracks may meet, and a fourth that crosses none of them is judged as any other is" {
+  puzzle = ordinary(4, 6)
+  three = [crack(0, 1800), crack(600, 2400), crack(1200, 3000)]
+  at = each(0..=3)
+  expect puzzle.fault(three) is none
+  for (fourth, fault) in fourth_cracks() {
+    expect puzzle.fault(three[..at] + [fourth] + three[at..]) == fault
+  }
+}
+
+fn fourth_cracks() -> List<(Crack, Fault?)> {
+  [
+    (crack(0, 300), none),
+    (crack(0, 600), :blank_shard),
+    (crack(0, 1800), :repeated),
+    (crack(300, 900), :crowded),
+    (crack(0, 1200), :crowded),
+    (crack(300, 2100), :crowded),
+  ]
 }
 
 test "taking a crack away is always allowed" (seed: Int) {
@@ -90,18 +111,41 @@ fn regions(chords: [Crack]) -> Set<List<Bool>> {
   found
 }
 
-test "pieces and blank chips are just those that straight chords would make" {
+// Chords cross if each has its ends on the two sides of the other.
+fn do_cross(one: Crack, other: Crack) -> Bool {
+  offset(on_circle(one.from), other) * offset(on_circle(one.to), other) < -1e-12
+}
+
+fn threes_that_cross(chords: [Crack]) -> List<List<Crack>> {
+  threes: List<List<Crack>> = match chords.size {
+    3 => [chords]
+    4 => chords.map(left_out => chords.filter(chord => chord != left_out))
+    else => []
+  }
+
+  threes.filter(three => three.all(one => three.count(other => do_cross(one, other)) == 2))
+}
+
+test "pieces and blank chips are those of straight chords, less the chip where three meet" {
   set_time_limit(120s)
   puzzle = ordinary(4, 2)
   spots = puzzle.face.letters.map(letter => on_circle(letter.from))
   breaks = small_breaks()
   expect breaks.size == 1 + 28 + 378 + 3276 + 20475
   for drawn in breaks {
-    all = regions(drawn)
+    threes = threes_that_cross(drawn)
+    if threes.any(three => drawn.any(fourth => {
+      not three.has(fourth) and three.any(chord => do_cross(chord, fourth))
+    })) {
+      expect (drawn, puzzle.fault(drawn)) == (drawn, some(Fault.crowded))
+      continue
+    }
+
+    region_count = regions(drawn).size - threes.size
     lettered = Set.of(spots.map(spot => region_of(spot, drawn)))
-    expect (drawn, piece_count(drawn)) == (drawn, all.size)
+    expect (drawn, piece_count(drawn)) == (drawn, region_count)
     expect (drawn, puzzle.shards(drawn).size) == (drawn, lettered.size)
-    expected: Fault? = if lettered.size < all.size { :blank_shard } else { none }
+    expected: Fault? = if lettered.size < region_count { :blank_shard } else { none }
     expect (drawn, puzzle.fault(drawn)) == (drawn, expected)
   }
 }

@@ -70,7 +70,7 @@ pub fn drawn_cracks(clock: Face, seed: Int, do_three_meet: Bool) -> List<Crack> 
 }
 
 // Every set of up to four cracks between eight places on an ordinary face. Two of those have no
-// letter between them, and the spacing is uneven, so that no three cracks meet at a point.
+// letter between them, and the spacing is uneven, so that no three chords pass through one point.
 pub fn small_breaks() -> List<List<Crack>> {
   places: List<Tick> = [0, 600, 610, 1200, 1500, 2100, 2834, 3295]
   var breaks: List<List<Crack>> = [[]]

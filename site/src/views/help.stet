@@ -19,8 +19,8 @@ pub view Help(on.close) {
         "Letters that stay side by side are read together. The red figure is what they're worth."
       </li>
       <li>
-        "Cracks may cross or share an end, but every shard needs a letter. So three can't all "
-        "cross one another, since that knocks out a chip."
+        "Cracks may cross or share an end, but every shard needs a letter. Three that all cross "
+        "meet at one point and make six shards, and no other crack may cross them."
       </li>
       <li>"Drag a crack's pin to move that end. Drop it in the middle to mend the crack."</li>
     </ul>

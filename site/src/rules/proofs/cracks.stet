@@ -49,6 +49,15 @@ pub spec fn corners(cracks: [Crack]) -> [Corner] {
   corners(earlier) + [corner_between(last, last)] + crossings(earlier, last)
 }
 
+// The chip that three cracks don't leave would have had the middle one for its corner.
+spec fn Corner.is_of_chip(self, cracks: [Crack]) -> Bool {
+  cracks.any(crack => self == corner_between(crack, crack) and crack.is_middle(cracks))
+}
+
+pub spec fn piece_corners(cracks: [Crack]) -> [Corner] {
+  corners(cracks).filter(corner => not corner.is_of_chip(cracks))
+}
+
 spec fn crossings(cracks: [Crack], other: Crack) -> [Corner] {
   cracks.filter(crack => crack.crosses(other)).map(crack => corner_between(crack, other))
 }
