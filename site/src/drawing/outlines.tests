@@ -93,3 +93,10 @@ test "three cracks that meet cross nowhere else, so they leave no chip" (seed: I
     expect not segments.any(other => straddles(one, other) and straddles(other, one))
   }
 }
+
+test "two cracks that run close together from one gap don't make their shards overlap" {
+  drawn = [crack(486, 3300), crack(2700, 3300), crack(486, 600), crack(486, 3454)]
+  point = Point { x: 150.229, y: -232.485 }
+  broken = shards.break_up(random_face(-195210650513477).letters, drawn)
+  expect broken.count(shard => point.is_inside(outline(shard.sides, drawn))) == 1
+}
