@@ -73,17 +73,17 @@ test "three cracks through the center meet there, and three short ones meet to o
   expect aside.tick().is_near(750.0, 0.001) and 150.0 < aside.length() < middle_radius
 }
 
-// Whether one segment's ends are on the two sides of the other's line. Only a line's corners are
-// bowed, so two that run side by side may stray across each other, by less than they're wide.
+// Whether one segment's ends are on the two sides of the other's line, by more than the tenth of a
+// unit that paths are rounded to.
 fn straddles(one: (Point, Point), other: (Point, Point)) -> Bool {
   along = other.1.minus(other.0)
   (first, last) = (along.cross(one.0.minus(other.0)), along.cross(one.1.minus(other.0)))
-  first * last < 0.0 and min(first.abs(), last.abs()) > along.length()
+  first * last < 0.0 and min(first.abs(), last.abs()) > 0.1 * along.length()
 }
 
-test "three cracks that meet cross nowhere else, so they leave no chip" (seed: Int) {
+test "cracks cross only at the corners of shards, so they leave no chip or overlap" (seed: Int) {
   set_time_limit(120s)
-  drawn = meeting_cracks(random_face(seed), seed)
+  drawn = drawn_cracks(random_face(seed), seed, do_three_meet: each(false, true))
   segments = drawn.flat_map(one => {
     line = crack_lines.whole_line(one, drawn)
     List.filled_by(line.size - 1, i => (line[i], line[i + 1]))
