@@ -13,6 +13,9 @@ import ./geometry { Point, face_radius, middle_radius }
 const roughness = 0.045
 const bowing = 0.7
 
+// How far a drawn line may stray from its curve, in the drawing's units.
+const slack = 0.1
+
 // From rim to rim. `all` is every crack in the face.
 pub fn whole_line(crack: Crack, all: [Crack]) -> List<Point> {
   crossings = all.filter(other => crack.crosses(other)).map(other => crossing(crack, other, all))
@@ -37,7 +40,11 @@ pub fn with_ends_moved(line: [Point], first_move: Point, last_move: Point) -> Li
 pub fn stretch(crack: Crack, from: F64, to: F64, all: [Crack]) -> List<Point> {
   corners = kinks(crack).filter(kink => from < kink.share < to)
   middle = corners.map(kink => roughen(crack, kink, all))
-  ([on_course(crack, from, all)] + middle + [on_course(crack, to, all)]).map(bow)
+  straight = [on_course(crack, from, all)] + middle + [on_course(crack, to, all)]
+  var points: List<Point> = [bow(straight[0])]
+  for i in 1..straight.size { points.append(bowed_step(straight[i - 1], straight[i])) }
+
+  points
 }
 
 // How far along `crack` the other one crosses it.
@@ -124,6 +131,17 @@ fn distance_to_course(point: Point, crack: Crack, all: [Crack]) -> F64 {
   (start, end) = (on_chord(crack, 0.0), on_chord(crack, 1.0))
   corner = bend(crack, all)?.point else return point.distance_to_segment(start, end)
   min(point.distance_to_segment(start, corner), point.distance_to_segment(corner, end))
+}
+
+// The curve that a straight step is warped into, less its first point. If just its ends were
+// warped, it could cut across a crack that runs beside it.
+fn bowed_step(from: Point, to: Point) -> List<Point> {
+  middle = from.plus(to).times(0.5)
+  if bow(middle).distance_to_segment(bow(from), bow(to)) > slack {
+    bowed_step(from, middle) + bowed_step(middle, to)
+  } else {
+    [bow(to)]
+  }
 }
 
 // At a `bowing` of 1, this would turn chords into arcs that meet the circle at right angles, as
