@@ -104,9 +104,12 @@ pub fn piece_count(cracks: [Crack]) -> Int {
 
   var count = 1
   for i, crack in cracks {
+    invariant count == corners(cracks[..i]).size
+
     count += 1 + cracks[..i].count(earlier => earlier.crosses(crack))
   }
 
+  proof chips_are_counted(cracks, cracks)
   count - cracks.count(crack => crack.is_middle(cracks))
 }
 

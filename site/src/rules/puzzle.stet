@@ -136,6 +136,30 @@ pub proof fn letters_stay_whole(puzzle: Puzzle, drawn: [Crack]) {
   }
 }
 
+// A face can be cut like a cake. Three cracks that all cross are allowed, in any order and wherever
+// their ends are, so long as each slice has a letter. They make six shards.
+pub proof fn three_make_six(puzzle: Puzzle, drawn: [Crack], a: Crack, b: Crack, c: Crack) {
+  require drawn.size == 3 and drawn.has(a) and drawn.has(b) and drawn.has(c)
+  require a.from < b.from < c.from < a.to < b.to < c.to
+  require puzzle.crack_limit >= 3 and misses_letters(drawn, puzzle.face.letters)
+  require puzzle.has_letter_between(a.from, b.from) and puzzle.has_letter_between(b.from, c.from)
+  require puzzle.has_letter_between(c.from, a.to) and puzzle.has_letter_between(a.to, b.to)
+  require puzzle.has_letter_between(b.to, c.to)
+  require any letter in puzzle.face.letters { letter.from < a.from or c.to < letter.from }
+  claim puzzle.allows(drawn)
+  claim shards.break_up(puzzle.face.letters, drawn).size == 6
+
+  prove puzzle.allows(drawn)
+
+  cracks.three_have_six_corners(drawn, a, b, c)
+
+  count_is_enough(shards.break_up(puzzle.face.letters, drawn), puzzle.face.letters, drawn)
+}
+
+spec fn Puzzle.has_letter_between(self, from: Int, to: Int) -> Bool {
+  any letter in @face.letters { from < letter.from < to }
+}
+
 // Mending a crack is never refused, so allowed cracks can be drawn one at a time, in any order.
 pub proof fn mending_is_allowed(puzzle: Puzzle, drawn: [Crack], index: Int) {
   require puzzle.allows(drawn) and 0 <= index < drawn.size

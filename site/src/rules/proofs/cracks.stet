@@ -3,9 +3,10 @@ part of cracks
 // Why counting is enough to find a blank chip.
 //
 // Name each piece by its corner: of the cracks that it's inside, the one that starts last and the
-// one that ends first. Those are one crack, or two that cross, or there are none, so there are as
-// many corners as piece_count says. Pieces that reach the rim all have different corners. So if
-// there are as many of those as corners, each corner is taken, and no piece is left over.
+// one that ends first. Those are one crack, or two that cross, or there are none. The middle one of
+// three that meet is no piece's corner, and that leaves as many corners as piece_count says. Pieces
+// that reach the rim all have different corners. So if there are as many of those as corners, each
+// corner is taken, and no piece is left over.
 
 // `early` ends first and `late` starts last.
 pub spec data Corner { early_from: Int, early_to: Int, late_from: Int, late_to: Int }
@@ -89,6 +90,16 @@ proof fn corners_are_distinct(cracks: [Crack]) {
   }
 }
 
+proof fn chips_are_counted(cracks: [Crack], all: [Crack]) {
+  claim corners(cracks).count(corner => corner.is_of_chip(all))
+    == cracks.count(crack => all.has(crack) and crack.is_middle(all))
+
+  last = cracks.last() else return
+  earlier = cracks[..cracks.size - 1]
+  chips_are_counted(earlier, all)
+  prove every corner in crossings(earlier, last) { not corner.is_of_chip(all) }
+}
+
 // Ties go to the shorter crack.
 spec fn Corner.is_inside(self, crack: Crack) -> Bool {
   (crack.from < @late_from or (crack.from == @late_from and crack.to >= @late_to))
@@ -125,7 +136,9 @@ spec fn corner_of(sides: [Bool], cracks: [Crack]) -> Corner {
 
 proof fn pieces_have_corners(sides: [Bool], cracks: [Crack]) {
   require is_piece(sides, cracks)
-  claim corners(cracks).has(corner_of(sides, cracks))
+  claim piece_corners(cracks).has(corner_of(sides, cracks))
+
+  prove not corner_of(sides, cracks).is_of_chip(cracks)
 
   corners_are_listed(cracks, corner_of(sides, cracks))
 }
@@ -138,15 +151,18 @@ proof fn rim_follows_corner(tick: Int, corner: Corner, cracks: [Crack]) {
     == cracks.map(crack => crack.from <= corner.late_from and corner.early_to <= crack.to)
 }
 
+spec fn Corner.is_held_by(self, crack: Crack) -> Bool {
+  (crack.from <= @early_from and @early_to <= crack.to)
+    or (crack.from <= @late_from and @late_to <= crack.to)
+    or (crack.from < @late_from and @early_to < crack.to)
+}
+
 spec fn piece_at(corner: Corner, cracks: [Crack]) -> [Bool] {
-  cracks.map(crack => {
-    (crack.from <= corner.early_from and corner.early_to <= crack.to)
-      or (crack.from <= corner.late_from and corner.late_to <= crack.to)
-  })
+  cracks.map(crack => corner.is_held_by(crack))
 }
 
 proof fn corners_have_pieces(corner: Corner, cracks: [Crack]) {
-  require corner.is_of(cracks)
+  require corner.is_of(cracks) and not corner.is_of_chip(cracks) and meetings_are_clear(cracks)
   claim is_piece(piece_at(corner, cracks), cracks)
   claim corner_of(piece_at(corner, cracks), cracks) == corner
 }
@@ -156,32 +172,21 @@ spec fn rim_corner(tick: Int, cracks: [Crack]) -> Corner {
 }
 
 // A piece that shares its corner with a place on the rim is that place's piece.
-proof fn no_piece_left_over(sides: [Bool], tick: Int, ticks: [Int], cracks: [Crack]) {
+proof fn no_piece_left_over(sides: [Bool], tick: Int, cracks: [Crack]) {
   require is_piece(sides, cracks) and rim_corner(tick, cracks) == corner_of(sides, cracks)
-  require every crack in cracks {
-    any other in ticks { rim_corner(other, cracks) == corner_between(crack, crack) }
-  }
-
   claim sides == sides_at(tick, cracks)
 
-  corner = corner_of(sides, cracks)
-  rim_follows_corner(tick, corner, cracks)
-  prove every i, crack in cracks { sides[i] == sides_at(tick, cracks)[i] } by {
-    if ticks.first_where(other => rim_corner(other, cracks) == corner_between(crack, crack))
-        is some(other) {
-      rim_follows_corner(other, corner_between(crack, crack), cracks)
-      prove crack.encloses(other)
-    }
-  }
+  rim_follows_corner(tick, corner_of(sides, cracks), cracks)
+  prove every i in 0..cracks.size { sides[i] == sides_at(tick, cracks)[i] }
 }
 
 // `ticks` is a place on each piece that has a letter.
 pub proof fn counting_finds_blanks(ticks: [Int], cracks: [Crack]) {
   require ticks.all_distinct(tick => sides_at(tick, cracks))
-  claim (ticks.size == corners(cracks).size)
-    == (cracks.all_distinct(crack => crack) and reach_every_piece(ticks, cracks))
+  require cracks.all_distinct(crack => crack) and meetings_are_clear(cracks)
+  claim (ticks.size == piece_corners(cracks).size) == reach_every_piece(ticks, cracks)
 
-  all = corners(cracks)
+  all = piece_corners(cracks)
   corners_are_distinct(cracks)
 
   // Each place on the rim has one of the corners,
@@ -203,7 +208,7 @@ pub proof fn counting_finds_blanks(ticks: [Int], cracks: [Crack]) {
   if ticks.size == all.size { every_corner_is_enough(ticks, cracks) }
 
   // The other way round, each corner names a piece, so if none is blank, every corner is taken.
-  if cracks.all_distinct(crack => crack) and reach_every_piece(ticks, cracks) {
+  if reach_every_piece(ticks, cracks) {
     taken = ticks.map(tick => rim_corner(tick, cracks))
     prove every corner in all { taken.has(corner) } by {
       corners_are_listed(cracks, corner)
@@ -215,17 +220,11 @@ pub proof fn counting_finds_blanks(ticks: [Int], cracks: [Crack]) {
 }
 
 proof fn every_corner_is_enough(ticks: [Int], cracks: [Crack]) {
-  require every corner in corners(cracks) {
+  require every corner in piece_corners(cracks) {
     any tick in ticks { rim_corner(tick, cracks) == corner }
   }
 
   claim reach_every_piece(ticks, cracks)
-
-  prove every crack in cracks {
-    any tick in ticks { rim_corner(tick, cracks) == corner_between(crack, crack) }
-  } by {
-    corners_are_listed(cracks, corner_between(crack, crack))
-  }
 
   prove every place: Place {
     if is_piece(place.sides, cracks) {
@@ -235,7 +234,7 @@ proof fn every_corner_is_enough(ticks: [Int], cracks: [Crack]) {
     pieces_have_corners(place.sides, cracks)
     if ticks.first_where(tick => rim_corner(tick, cracks) == corner_of(place.sides, cracks))
         is some(tick) {
-      no_piece_left_over(place.sides, tick, ticks, cracks)
+      no_piece_left_over(place.sides, tick, cracks)
     }
   }
 }
@@ -246,4 +245,31 @@ pub spec fn reach_every_piece(ticks: [Int], cracks: [Crack]) -> Bool {
       any tick in ticks { sides_at(tick, cracks) == place.sides }
     }
   }
+}
+
+// `outside` and `inside` are a piece of the other cracks, on the two sides of the one at `index`.
+pub proof fn one_side_is_a_piece(outside: [Bool], inside: [Bool], cracks: [Crack], index: Int) {
+  require 0 <= index < cracks.size and outside.size == cracks.size and inside.size == cracks.size
+  require cracks.all_distinct(crack => crack) and meetings_are_clear(cracks)
+  require not outside[index] and inside[index]
+  require every i in 0..cracks.size { i == index or outside[i] == inside[i] }
+  require is_piece(outside.without(index), cracks.without(index))
+  claim is_piece(outside, cracks) or is_piece(inside, cracks)
+}
+
+pub proof fn three_have_six_corners(cracks: [Crack], a: Crack, b: Crack, c: Crack) {
+  require cracks.size == 3 and cracks.has(a) and cracks.has(b) and cracks.has(c)
+  require meet_in_order(a, b, c)
+  claim piece_corners(cracks).size == 6
+
+  prove cracks == [cracks[0], cracks[1], cracks[2]]
+  prove all_cross(cracks[0], cracks[1], cracks[2])
+  prove corners(cracks[..1]).size == 2
+  prove corners(cracks[..2]).size == 4
+  prove crossings(cracks[..2], cracks[2]).size == 2
+  prove corners(cracks).size == 7
+  prove every crack in cracks { crack.is_middle(cracks) == (crack == b) }
+  prove cracks.count(crack => cracks.has(crack) and crack.is_middle(cracks)) == 1
+
+  chips_are_counted(cracks, cracks)
 }

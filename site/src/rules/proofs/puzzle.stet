@@ -1,6 +1,7 @@
 part of puzzle
 
 proof fn count_is_enough(lettered: [Shard], letters: [Letter], drawn: [Crack]) {
+  require drawn.all_distinct(crack => crack) and meetings_are_clear(drawn)
   require lettered.all_distinct(shard => shard.sides)
   require every shard in lettered {
     any letter in letters { sides_at(letter.from, drawn) == shard.sides }
@@ -10,7 +11,7 @@ proof fn count_is_enough(lettered: [Shard], letters: [Letter], drawn: [Crack]) {
     any shard in lettered { sides_at(letter.from, drawn) == shard.sides }
   }
 
-  claim (lettered.size == cracks.corners(drawn).size) == leaves_no_blank(drawn, letters)
+  claim (lettered.size == cracks.piece_corners(drawn).size) == leaves_no_blank(drawn, letters)
 
   ticks = lettered.map(shard => tick_on(shard.sides, letters, drawn))
   cracks.counting_finds_blanks(ticks, drawn)
@@ -22,14 +23,15 @@ spec fn tick_on(sides: [Bool], letters: [Letter], drawn: [Crack]) -> Int {
 
 // Putting a crack back leaves a part of each piece, and that part has a letter.
 proof fn piece_had_letter(sides: [Bool], drawn: [Crack], index: Int, letters: [Letter]) {
-  require 0 <= index < drawn.size and leaves_no_blank(drawn, letters)
+  require 0 <= index < drawn.size and meetings_are_clear(drawn) and leaves_no_blank(drawn, letters)
   require is_piece(sides, drawn.without(index))
   claim any letter in letters { sides_at(letter.from, drawn.without(index)) == sides }
 
   kept = drawn.without(index)
-  is_inside = any i, crack in kept { sides[i] and crack.is_within(drawn[index]) }
-  part = Place { sides: sides[..index] + [is_inside] + sides[index..] }
-  prove is_piece(part.sides, drawn)
+  outside = sides[..index] + [false] + sides[index..]
+  inside = sides[..index] + [true] + sides[index..]
+  cracks.one_side_is_a_piece(outside, inside, drawn, index)
+  part = Place { sides: if is_piece(outside, drawn) { outside } else { inside } }
   if letters.first_where(letter => sides_at(letter.from, drawn) == part.sides) is some(letter) {
     prove sides_at(letter.from, kept) == sides
   }
