@@ -1,5 +1,7 @@
 import test_tabs { BrowserTab, css, open_blank_tab, open_tab, wait }
-import ./playing { draw, open_pocket_watch, solve_pocket_watch, status, tap_at, totals }
+import ./playing {
+  draw, open_pocket_watch, solve_pocket_watch, solved_count, status, tap_at, totals,
+}
 import ./rules/dealer
 
 with test_tabs
@@ -75,7 +77,7 @@ test "a half-drawn crack doesn't wipe out one that was redone" {
 
 fn numerals(tab: BrowserTab) -> Text { tab.texts(css(".ledger .numerals")).join(", ") }
 
-test "each visit and each new dial has other numerals" {
+test "each new tab and each new dial has other numerals" {
   tab = open_pocket_watch()
   var seen = Set.of([numerals(tab)])
   draw(tab, 0, 1800)
@@ -83,10 +85,7 @@ test "each visit and each new dial has other numerals" {
   tab.click("New dial")
   expect tab.is_disabled("Mend all") and status(tab).starts_with("Drag across")
   seen.add(numerals(tab))
-  for _ in 0..2 {
-    tab.reload()
-    seen.add(numerals(tab))
-  }
+  for _ in 0..2 { seen.add(numerals(open_tab("/"))) }
 
   expect seen.size == 4
 }
@@ -97,9 +96,9 @@ test "a level is remembered, and choosing it again keeps the dial" {
   before = numerals(tab)
   tab.click("Mantel clock")
   expect numerals(tab) == before
-  tab.reload()
-  expect tab.texts(css(".goal h2")) == ["Make 4 equal shards with 2 cracks"]
-  expect tab.attribute("Mantel clock", "aria-pressed") == "true"
+  next_tab = open_tab("/")
+  expect next_tab.texts(css(".goal h2")) == ["Make 4 equal shards with 2 cracks"]
+  expect next_tab.attribute("Mantel clock", "aria-pressed") == "true"
 }
 
 test "a copied link opens the same dial in another browser" {
@@ -181,8 +180,6 @@ test "equal shards win, even with a total that wasn't the one suggested" {
   expect tab.texts(css(".ledger .verdict")) == ["exact", "exact", "exact", "exact"]
 }
 
-fn solved_count(tab: BrowserTab) -> Text { tab.texts(css(".solved-count")).join("") }
-
 test "a solved dial is counted once, under its own level" {
   tab = open_pocket_watch()
   solve_pocket_watch(tab)
@@ -222,6 +219,9 @@ test "a dial isn't counted if its answer was seen before a reload" {
   tab = open_pocket_watch()
   tab.click("Answer")
   tab.reload()
+  expect status(tab) == "That's one way. All 3 shards make 32."
+  expect solved_count(tab) == "0 solved at this level"
+  tab.click("Mend all")
   solve_pocket_watch(tab)
   expect totals(tab) == "32 32 32" and solved_count(tab) == "0 solved at this level"
 }

@@ -1,5 +1,6 @@
 // The dial that's being played, and the crack that's being drawn in it.
 import router
+import storage
 import extra/undo
 import ./advice { Remark }
 import ./progress
@@ -9,6 +10,7 @@ import ./rules/dealer { Level, Ticket }
 import ./rules/dial { Dial }
 import ./rules/face { Tick }
 import ./rules/hints
+import ./rules/kept { Kept }
 import ./sound
 
 // What Undo brings back. A new dial is a step too, so that a wrong key never loses the old one.
@@ -16,12 +18,19 @@ pub type Round { ticket: Ticket, dial: Dial }
 
 fn Round.new(ticket: Ticket) -> Round { Round { ticket, dial: dealer.deal(ticket) } }
 
-var round = Round(linked_ticket() else random_ticket())
+// Each tab keeps its own game. If the browser can't save it, play goes on without a word.
+live tab_game = storage.slot<Kept?>("game", none, area: :session, shows_notice: false)
+
+// The game that the page opens with.
+type Opening { round: Round, hints_taken: Int = 0 }
+
+var opening = resumed() else Opening { round: Round(linked_ticket() else random_ticket()) }
+var round = @opening.round
 pub var history = undo.History<Round>.new()
 pub var aim: Aim? = none
 
 // How many hints each dial has had. Undo doesn't take them back.
-var hint_counts = Map<Ticket, Int>()
+var hint_counts = Map.of([@opening], it => (it.round.ticket, it.hints_taken))
 
 pub var remark: Remark? = none
 
@@ -62,6 +71,14 @@ tested claim @shown_cracks.all(
 tested claim if @aim is some(aim) {
   aim.kept.all(crack => @dial.cracks.has(crack))
     and aim.kept.size == @dial.cracks.size - Int(aim.is_moving)
+}
+
+live to_keep = Kept { ticket: @ticket, cracks: @dial.cracks, hints_taken: @hints_taken }
+
+task keep_game {
+  restart on @to_keep
+
+  @tab_game.set(@to_keep)
 }
 
 pub fn point_at(gap: Tick?) {
@@ -191,6 +208,14 @@ fn redraw(drawn: [Crack]) {
 fn celebrate() {
   sound.strike(@dial.puzzle.shard_count, @ticket.level)
   progress.keep_solved(@ticket)
+}
+
+// The tab's own game, unless the address links to something else.
+fn resumed() -> Opening? {
+  kept = try @tab_game.value
+  if router.query("dial") is not none and linked_ticket() != kept.ticket { return none }
+  restored = try kept.restore(dealer.deal(kept.ticket))
+  Opening { round: Round { ticket: kept.ticket, dial: restored }, hints_taken: kept.hints_taken }
 }
 
 fn random_ticket() -> Ticket {

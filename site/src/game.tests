@@ -1,5 +1,5 @@
 import test_tabs { BrowserTab, css }
-import ./playing { dial_name, draw, open_pocket_watch, totals }
+import ./playing { dial_name, draw, open_pocket_watch, solved_count, totals }
 
 with test_tabs
 
@@ -58,5 +58,34 @@ test "whatever a player does, Undo goes back through all of it, and Redo returns
   for later in positions[1..] {
     tab.press("ctrl+shift+z")
     expect position(tab) == later
+  }
+}
+
+type Step = change(Change) | hint | undo | redo
+type Steps = List<Step> where it.size <= 5
+
+// All that a reload has to leave as it was.
+fn standing(tab: BrowserTab) -> (Text, Int, Int, Bool, Text) {
+  (stars, traces) = (tab.count(css(".split")), tab.count(css(".traced")))
+  (position(tab), stars, traces, tab.is_enabled("Hint"), solved_count(tab))
+}
+
+test "whatever a player does, a reload changes no dial, crack, hint or count" (steps: Steps) {
+  set_time_limit(120s)
+  tab = open_pocket_watch()
+  tab.click("Mute")
+  for step in steps {
+    match step {
+      :change(change) => make(tab, change)
+      :hint => tab.press("h")
+      :undo => tab.press("ctrl+z")
+      :redo => tab.press("ctrl+shift+z")
+    }
+  }
+
+  before = standing(tab)
+  for _ in 0..2 {
+    tab.reload()
+    expect standing(tab) == before
   }
 }

@@ -40,3 +40,5 @@ pub fn status(tab: BrowserTab) -> Text { tab.texts(css(".advice")).join("") }
 pub fn cracks_left(tab: BrowserTab) -> Text { tab.texts(css(".cracks-left")).join("") }
 
 pub fn dial_name(tab: BrowserTab) -> Text { tab.texts(css(".dial-name")).join("") }
+
+pub fn solved_count(tab: BrowserTab) -> Text { tab.texts(css(".solved-count")).join("") }

@@ -23,13 +23,7 @@ pub fn Dial.verified(puzzle: Puzzle, solution: [Crack]) -> Dial? {
     dial.puzzle == puzzle and dial.solution == solution and dial.cracks.is_empty()
   }
 
-  if not puzzle.is_solved_by(solution) { return none }
-  if not solution.all(
-    crack => puzzle.face.has_gap_at(crack.from) and puzzle.face.has_gap_at(crack.to)
-  ) {
-    return none
-  }
-
+  if not puzzle.is_solved_by(solution) or not puzzle.are_at_gaps(solution) { return none }
   Dial { puzzle, solution, cracks: [] }
 }
 

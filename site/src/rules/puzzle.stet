@@ -47,6 +47,12 @@ pub fn Puzzle.is_solved_by(self, cracks: [Crack]) -> Bool {
   pieces.size == @shard_count and pieces.all(piece => piece.total() == pieces[0].total())
 }
 
+pub fn Puzzle.are_at_gaps(self, cracks: [Crack]) -> Bool {
+  claim result == @end_at_gaps(cracks)
+
+  cracks.all(crack => @face.has_gap_at(crack.from) and @face.has_gap_at(crack.to))
+}
+
 pub spec fn Puzzle.allows(self, cracks: [Crack]) -> Bool {
   cracks.size <= @crack_limit
     and misses_letters(cracks, @face.letters)

@@ -1,0 +1,114 @@
+// What a tab keeps, and what it opens with.
+import test_tabs { BrowserTab, css, open_blank_tab, open_tab }
+import ./playing {
+  cracks_left, dial_name, draw, open_pocket_watch, point_at, press_at, solved_count, status, totals,
+}
+
+with test_tabs
+
+test "a reload brings back the cracks and the hint, and a new tab has neither" {
+  tab = open_pocket_watch()
+  draw(tab, 600, 2850)
+  tab.click("Hint")
+  tab.reload()
+  expect totals(tab) == "32 62" and tab.attribute(css(".split"), "transform") == "rotate(207.6)"
+
+  other = open_pocket_watch()
+  expect totals(other) == "94" and other.count(css(".split")) == 0
+  draw(other, 0, 1800)
+
+  draw(tab, 1200, 2226)
+  tab.reload()
+  expect totals(tab) == "32 32 32" and solved_count(tab) == "1 solved at this level"
+  expect status(tab) == "A clean break! All 3 shards make 32."
+  other.reload()
+  expect totals(other) == "35 59"
+}
+
+test "a tab keeps its dial without a link, until it's sent to another" {
+  tab = open_tab("/")
+  first = dial_name(tab)
+  tab.reload()
+  expect dial_name(tab) == first
+  draw(tab, 0, 1800)
+  cracked = totals(tab)
+  tab.reload()
+  expect (dial_name(tab), totals(tab), cracks_left(tab)) == (first, cracked, "1 crack left")
+
+  tab.click("New dial")
+  second = dial_name(tab)
+  tab.reload()
+  expect dial_name(tab) == second and second != first
+  draw(tab, 0, 1800)
+  tab.visit("/?dial=tower-1")
+  expect dial_name(tab) == "Tower clock no. 1" and totals(tab) == "340"
+}
+
+test "coming back to the page brings back the game, with its own link or with none" {
+  tab = open_pocket_watch()
+  draw(tab, 600, 2850)
+  tab.visit(each("/", "/?dial=pocket-1", "/?from=a-friend"))
+  expect dial_name(tab) == "Pocket watch no. 1" and totals(tab) == "32 62"
+}
+
+test "a crack whose pin is in hand comes back where it was" {
+  tab = open_pocket_watch()
+  draw(tab, 600, 2850)
+  press_at(tab, 600, radius: 548.0)
+  point_at(tab, 900)
+  expect totals(tab) == "38 56"
+  tab.reload()
+  expect totals(tab) == "32 62"
+}
+
+fn open_with_kept(address: Str, text: Str) -> BrowserTab {
+  tab = open_blank_tab()
+  tab.store(:session, "game", text)
+  tab.visit(address)
+  tab
+}
+
+fn tower_game(ends: [(Int, Int)], hints: Int = 1) -> Text {
+  drawn = ends.map(((from, to)) => `{"from":` + "{from}" + `,"to":` + "{to}}").join(",")
+  `{"ticket":{"level":"tower","serial":1},"cracks":[` + drawn + `],"hints_taken":` + "{hints}}"
+}
+
+test "a kept game may have three cracks that meet, and every hint" {
+  tab = open_with_kept("/", tower_game([(0, 1800), (600, 2400), (1200, 3000)], hints: 4))
+  expect totals(tab) == "65 64 106 22 44 39" and tab.count(css(".traced")) == 3
+}
+
+test "a kept game that can't be read, or that no player could have come to, is dropped" {
+  set_time_limit(120s)
+  texts = [
+    "",
+    "[]",
+    tower_game([(0, 1800)])[..60],
+    tower_game([]).replace("tower", "sundial"),
+    tower_game([(1800, 0)]),
+    tower_game([(0, 3600)]),
+    tower_game([(1, 1800)]),
+    tower_game([(100, 1800)]),
+    tower_game([(0, 1800), (0, 1800)]),
+    tower_game([(0, 1800), (600, 2400), (0, 600)]),
+    tower_game([(0, 1800), (600, 2400), (1200, 3000), (300, 900)]),
+    tower_game([(0, 300), (0, 600), (0, 900), (0, 1200), (0, 1500)]),
+    tower_game([(0, 1800)], hints: -1),
+    tower_game([(0, 1800)], hints: 5),
+  ]
+
+  (address, name) = each(("/", "Pocket watch"), ("/?dial=tower-1", "Tower clock no. 1"))
+  tab = open_with_kept(address, texts[each(0..texts.size)])
+  expect dial_name(tab).starts_with(name)
+  expect tab.is_disabled("Mend all") and tab.count(css(".split")) == 0
+}
+
+test "play goes on if the browser can't save" {
+  tab = open_blank_tab()
+  tab.set_storage_full(true)
+  tab.visit("/?dial=pocket-1")
+  draw(tab, 600, 2850)
+  tab.click("Hint")
+  expect totals(tab) == "32 62" and tab.count(css(".split")) == 1
+  expect tab.stored(:session, "game") is none
+}
