@@ -1,4 +1,5 @@
 // The dial that's being played, and the crack that's being drawn in it.
+import browser
 import router
 import storage
 import extra/undo
@@ -79,6 +80,25 @@ task keep_game {
   restart on @to_keep
 
   @tab_game.set(@to_keep)
+}
+
+// Back can bring this page out of the browser's cache, after the tab has played on in another.
+task watch_for_return {
+  window.on_pageshow(event => if event.persisted { catch_up() })
+}
+
+fn catch_up() {
+  @tab_game.read_again()
+  if @tab_game.has_failed or @tab_game.value == @to_keep { return }
+  if resumed() is some(latest) {
+    drop_aim()
+    @round = latest.round
+    @hint_counts[@ticket] = latest.hints_taken
+    @history.clear()
+    drop_stray_cursor()
+  } else {
+    @tab_game.set(@to_keep)
+  }
 }
 
 pub fn point_at(gap: Tick?) {
