@@ -33,7 +33,7 @@ pub var aim: Aim? = none
 // How many hints each dial has had. Undo doesn't take them back.
 var hint_counts = Map.of([@opening], it => (it.round.ticket, it.hints_taken))
 
-pub var remark: Remark? = none
+pub var remark: Remark? = if is_link_broken() { :broken_link } else { none }
 
 // The gap that the player is pointing at.
 pub var cursor: Tick? = none
@@ -81,6 +81,9 @@ task keep_game {
 
   @tab_game.set(@to_keep)
 }
+
+// Otherwise a reload would deal yet another dial.
+task drop_broken_link { if is_link_broken() { router.replace("?") } }
 
 // Back can bring this page out of the browser's cache, after the tab has played on in another.
 task watch_for_return {
@@ -244,3 +247,5 @@ fn random_ticket() -> Ticket {
 
 // A shared link names its dial, as in "?dial=mantel-1204".
 fn linked_ticket() -> Ticket? { dealer.read_ticket(try router.query("dial")) }
+
+fn is_link_broken() -> Bool { router.query("dial") is not none and linked_ticket() is none }

@@ -1,5 +1,5 @@
 // What a tab keeps, and what it opens with.
-import test_tabs { BrowserTab, css, open_blank_tab, open_tab }
+import test_tabs { BrowserTab, css, open_blank_tab, open_tab, wait }
 import ./playing {
   cracks_left, dial_name, draw, open_pocket_watch, point_at, press_at, solved_count, status, totals,
 }
@@ -111,4 +111,31 @@ test "play goes on if the browser can't save" {
   tab.click("Hint")
   expect totals(tab) == "32 62" and tab.count(css(".split")) == 1
   expect tab.stored(:session, "game") is none
+}
+
+const broken_link = "That link named no dial, so this is a new one."
+
+test "a link that names no dial says so, and a reload keeps the new dial without the message" {
+  tab = open_tab("/?" + each("dial=tower-10000", "dial=sundial-3", "dial=", "dial", "dial=%E0%"))
+  expect status(tab) == broken_link
+  dealt = dial_name(tab)
+  tab.reload()
+  expect dial_name(tab) == dealt and status(tab).starts_with("Drag across")
+}
+
+test "a broken link deals a new dial though the tab has a game, and says so until the next step" {
+  tab = open_tab("/?dial=tower-1")
+  draw(tab, 0, 1800)
+  tab.visit("/?dial=tower-10000")
+  point_at(tab, 0)
+  wait(1m)
+  expect status(tab) == broken_link and dial_name(tab).starts_with("Pocket watch")
+  expect cracks_left(tab) == "2 cracks left"
+  draw(tab, 0, 1800)
+  expect status(tab).starts_with("Draw another crack") and cracks_left(tab) == "1 crack left"
+}
+
+test "a good link, or none, has no such message" {
+  expect status(open_tab(each("/?dial=tower-9999", "/", "/?from=a-friend")))
+    .starts_with("Drag across")
 }
