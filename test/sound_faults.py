@@ -1,21 +1,58 @@
 #!/usr/bin/env -S python3 -B
-"""When the browser's audio throws an error, the game carries on silently."""
+"""Whichever part of the browser's audio throws an error, the game carries on silently."""
+from pathlib import Path
+
 from support.chromium import browser
 
-THROW = "function () { throw new Error('no audio') }"
+FAULTS = (Path(__file__).parent / "support/audio_faults.js").read_text()
+TOTALS = ".ledger .amount"
+WON = "A clean break! All 3 shards make 32."
+
+
+def with_fault(use, after=0):
+    return f"const failingUse = {use!r}, failingAfter = {after};\n{FAULTS}"
 
 
 def solve_pocket_watch(tab):
     tab.visit("/?dial=pocket-1")
     tab.draw(600, 2850)
-    tab.expect_text(".ledger .amount", "32 62")
+    tab.expect_text(TOTALS, "32 62")
     tab.draw(1200, 2226)
-    tab.expect_text(".advice", "A clean break! All 3 shards make 32.")
+    tab.expect_text(".advice", WON)
     tab.expect_text(".solved-count", "1 solved at this level")
 
 
+def play(tab):
+    """Takes each step that makes or stops a sound, and gives the uses of audio that it led to."""
+    solve_pocket_watch(tab)
+    tab.click("Mend all")
+    tab.expect_text(TOTALS, "94")
+    tab.click("Answer")
+    tab.expect_text(TOTALS, "32 32 32")
+    tab.click("Mute")
+    tab.expect("document.querySelector('[aria-label=Mute]').ariaPressed", "true")
+    tab.expect("document.body.textContent.includes('went wrong')", False)
+    tab.expect("loggedErrors", [])
+    uses = tab.read("audioUses")
+    tab.close()
+    return uses
+
+
 with browser() as open_tab:
-    for broken in ["window.AudioContext", "AudioScheduledSourceNode.prototype.start"]:
-        tab = open_tab(f"{broken} = {THROW}")
-        solve_pocket_watch(tab)
-        tab.close()
+    uses = play(open_tab(with_fault("")))
+
+    # There are three snaps of eight tones, and three strokes of five.
+    assert uses.count("AudioScheduledSourceNode.start") == 39, uses
+
+    # Each part fails from the start, and then from halfway, which is while the bell is struck.
+    for use in sorted(set(uses)):
+        for after in {0, uses.count(use) // 2}:
+            print(f"{use} fails after {after} uses.", flush=True)
+            play(open_tab(with_fault(use, after)))
+
+    # A solved dial doesn't ring again as it comes back.
+    tab = open_tab(with_fault(""))
+    solve_pocket_watch(tab)
+    tab.reload()
+    tab.expect_text(".advice", WON)
+    tab.expect("audioUses", [])

@@ -95,11 +95,12 @@ class Tab:
     def mouse(self, kind, x, y):
         self.send("Input.dispatchMouseEvent", type=kind, x=x, y=y, button="left", clickCount=1)
 
-    def box(self, selector):
-        return self.read(f"document.querySelector('{selector}').getBoundingClientRect().toJSON()")
+    def click(self, label):
+        self.read("[...document.querySelectorAll('button')]"
+                  f".find(button => (button.ariaLabel ?? button.textContent) === '{label}').click()")
 
     def draw(self, first_tick, last_tick):
-        box = self.box(".clock")
+        box = self.read("document.querySelector('.clock').getBoundingClientRect().toJSON()")
         radius = box["width"] * 420 / 1240
         for kind, tick in [("mousePressed", first_tick), ("mouseMoved", last_tick),
                            ("mouseReleased", last_tick)]:
