@@ -1,4 +1,7 @@
 // The snap of a crack and the strike of a bell, made with Web Audio.
+//
+// A call that the browser throws at would panic, and so undo the move that made the sound. Each
+// needs a `catch` of its own, and test/sound_faults.py finds any that has none.
 import browser
 import ./progress
 import ./rules/dealer { Level }
@@ -50,18 +53,26 @@ pub action toggle() {
 
 fn ready_context() -> AudioContext? {
   if progress.is_muted { return none }
-  if @audio is none and window.supports("AudioContext") { @audio = AudioContext() }
+  if @audio is none and window.supports("AudioContext") {
+    @audio = AudioContext() catch _ { return none }
+  }
+
   @audio
 }
 
 fn play(context: AudioContext, frequency: F64, loudness: F64, delay: F64, seconds: F64) {
-  start = context.current_time + delay
-  tone = OscillatorNode(context, frequency: frequency)
-  volume = GainNode(context)
-  volume.gain.set_value_at_time(loudness, start)
-  volume.gain.exponential_ramp_to_value_at_time(0.0001, start + seconds)
-  tone.connect(volume)
-  volume.connect(context.destination)
-  tone.start(start)
-  tone.stop(start + seconds)
+  now = context.current_time catch _ { return }
+  start = now + delay
+  tone = OscillatorNode(context, frequency: frequency) catch _ { return }
+  volume = GainNode(context) catch _ { return }
+  gain = volume.gain catch _ { return }
+  speakers = context.destination catch _ { return }
+  gain.set_value_at_time(loudness, start) catch _ { return }
+  gain.exponential_ramp_to_value_at_time(0.0001, start + seconds) catch _ { return }
+  tone.start(start) catch _ { return }
+  tone.stop(start + seconds) catch _ { return }
+
+  // It's connected last, so that a tone which couldn't be stopped is never heard.
+  tone.connect(volume) catch _ { return }
+  volume.connect(speakers) catch _ { return }
 }
