@@ -56,7 +56,7 @@ table explain(remark: Remark) -> Str {
   :refused(:blank_shard)    => "That would knock out a blank chip. Every shard needs a letter."
   :began_in_middle          => "A crack starts at the rim. Begin among the numerals."
   :ended_in_middle          => "A crack has to reach the rim again. Take it all the way across."
-  :broken_link => "That link named no dial, so this is a new one."
+  :broken_link              => "That link named no dial, so this is a new one."
   :split_hint               => "Run a crack through each gap that has a blue star."
   :crack_hint               => "The dotted line is one of the cracks. Trace it."
   :crack_confirmed          => "The next hint is a crack that you've already drawn. Keep going."

@@ -83,7 +83,9 @@ task keep_game {
 }
 
 // Otherwise a reload would deal yet another dial.
-task drop_broken_link { if is_link_broken() { router.replace("?") } }
+task drop_broken_link {
+  if is_link_broken() { router.replace("?") }
+}
 
 // Back can bring this page out of the browser's cache, after the tab has played on in another.
 task watch_for_return {
