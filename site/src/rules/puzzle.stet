@@ -166,6 +166,20 @@ spec fn Puzzle.has_letter_between(self, from: Int, to: Int) -> Bool {
   any letter in @face.letters { from < letter.from < to }
 }
 
+// Any other crack keeps within one slice: it has all six ends of the three to one side of it.
+pub proof fn others_keep_to_a_slice(puzzle: Puzzle, drawn: [Crack], a: Crack, b: Crack, c: Crack) {
+  require puzzle.allows(drawn) and drawn.has(a) and drawn.has(b) and drawn.has(c)
+  require a.from < b.from < c.from < a.to < b.to < c.to
+  claim every other in drawn {
+    if other != a and other != b and other != c {
+      (other.from <= a.from and c.to <= other.to)
+        or every end in [a.from, b.from, c.from, a.to, b.to, c.to] {
+          end <= other.from or other.to <= end
+        }
+    }
+  }
+}
+
 // Mending a crack is never refused, so allowed cracks can be drawn one at a time, in any order.
 pub proof fn mending_is_allowed(puzzle: Puzzle, drawn: [Crack], index: Int) {
   require puzzle.allows(drawn) and 0 <= index < drawn.size

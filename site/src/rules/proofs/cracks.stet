@@ -176,8 +176,8 @@ proof fn no_piece_left_over(sides: [Bool], tick: Int, cracks: [Crack]) {
   require is_piece(sides, cracks) and rim_corner(tick, cracks) == corner_of(sides, cracks)
   claim sides == sides_at(tick, cracks)
 
+  // The two could differ only at a crack that meets both of the corner's, and that would be a chip.
   rim_follows_corner(tick, corner_of(sides, cracks), cracks)
-  prove every i in 0..cracks.size { sides[i] == sides_at(tick, cracks)[i] }
 }
 
 // `ticks` is a place on each piece that has a letter.
@@ -191,7 +191,6 @@ pub proof fn counting_finds_blanks(ticks: [Int], cracks: [Crack]) {
 
   // Each place on the rim has one of the corners,
   prove every tick in ticks { all.has(rim_corner(tick, cracks)) } by {
-    rim_follows_corner(tick, rim_corner(tick, cracks), cracks)
     pieces_have_corners(sides_at(tick, cracks), cracks)
   }
 

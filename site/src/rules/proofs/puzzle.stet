@@ -27,14 +27,9 @@ proof fn piece_had_letter(sides: [Bool], drawn: [Crack], index: Int, letters: [L
   require is_piece(sides, drawn.without(index))
   claim any letter in letters { sides_at(letter.from, drawn.without(index)) == sides }
 
-  kept = drawn.without(index)
   outside = sides[..index] + [false] + sides[index..]
   inside = sides[..index] + [true] + sides[index..]
   cracks.one_side_is_a_piece(outside, inside, drawn, index)
-  part = Place { sides: if is_piece(outside, drawn) { outside } else { inside } }
-  if letters.first_where(letter => sides_at(letter.from, drawn) == part.sides) is some(letter) {
-    prove sides_at(letter.from, kept) == sides
-  }
 }
 
 proof fn shards_stand_for_letters(puzzle: Puzzle, drawn: [Crack], pieces: [Shard]) {
