@@ -7,7 +7,7 @@ Drag from rim to rim, or tap both ends, and the totals follow as you aim. Drag a
 It's written in Stet, whose pages are experimental. It has only been tried in Chromium. It can't be played without sight: the gaps and sums have words, but where the hints and the pins are is only drawn.
 
     stet run --watch     # serves it at http://127.0.0.1:8080
-    stet test            # runs the tests, some of them in Chromium
+    stet test --scripts  # runs the tests, some of them in Chromium
     stet prove           # proves the claims
     slow/every_dial.sh   # deals and plays all 39,996 dials
     slow/every_link.sh   # checks that each link still opens the same dial
@@ -25,12 +25,14 @@ SPEC.md leaves the rest open, so these were decided here.
 - Cracks may cross or share an end. One that would leave a shard with no letter is refused, since that shard could never match the others.
 - Three cracks that all cross each other meet at one point, wherever their ends are. They make six shards, with no chip between them. No other crack may cross any of the three, in whatever order they're drawn or moved.
 - Numerals from four to eight o'clock stand upright, unlike those on most clocks, so that IX never looks like XI.
-- A link always opens the same dial, with the same answer.
+- A link always opens the same dial, with the same answer. So Answer never has three cracks that meet, though a player's may.
 - A link that names no dial, even an empty one, deals a new dial. The page says so until the player's next step, and a reload keeps that dial without the message.
 - Undo takes back any change to the cracks, and also a new dial or another level. It doesn't take back a hint.
 - The browser remembers the level, the mute button and which dials were solved. A dial doesn't count if Answer was pressed on it first, on any visit.
 - Each tab keeps its own dial, with its cracks and the hints taken on it. A reload brings them back, and so does coming back to the page in that tab, unless the address links to something else. A solved dial comes back solved, and doesn't ring or count again. A half-drawn crack and Undo's steps aren't kept.
+- If Back shows a page from the browser's cache, it takes up the tab's latest game. If its address links to another dial, it keeps the game that it had, which becomes the tab's.
 - A kept game that can't be read, or whose cracks its dial doesn't allow, is dropped. If the browser can't save, play goes on.
+- When sound can't start or play, the game carries on silently.
 - A key that's held acts once, except for the arrows, Undo and Redo.
 
 ## What's proved
@@ -42,10 +44,11 @@ The rules treat each letter as a wedge of the rim, and each crack as its two end
 - Each letter stays within its own hour, and no two touch. Gaps and letters take turns round the rim, and a crack that ends at a gap touches no letter.
 
 **Cracks**
-- The player's cracks never exceed the limit, never end in a letter's wedge, and never leave a piece with no letter. No crack is drawn twice, and no three all cross.
+- The player's cracks never exceed the limit, never end in a letter's wedge, and never leave a piece with no letter. No crack is drawn twice. If three all cross, any other keeps within one of their six slices.
+- Three cracks that all cross, miss the letters and leave one in each slice are allowed, wherever their ends are, if the limit permits three. They make six shards.
 - A change is refused just when it would break one of those rules, and then nothing changes. The reason that's given for it is true, though its wording is only tested.
 - Mending a crack is always allowed, so allowed cracks can be drawn in any order.
-- Here a piece is a side of each crack, such that every two of those sides overlap. That the drawn pieces are those is only tested.
+- Here a piece is a side of each crack, such that every two of those sides overlap, except for a chip between three that all cross. That the drawn pieces are those is only tested.
 
 **Shards and totals**
 - The whole of each letter is on one side of every crack, and the letter is on exactly one shard.
@@ -61,6 +64,9 @@ The rules treat each letter as a wedge of the rim, and each crack as its two end
 - The first hint's stars are just the gaps where that solution parts such a pair. A dealt dial has at least one, and together they gain just what the suggested total calls for. Later hints show that solution's cracks, and never all of them.
 - The code in a link reads back as its own level and number.
 
+**A kept game**
+- It's restored just when its cracks are allowed on its dial and end at gaps, and the dial has that many hints. It then has just those cracks. Saving it, and choosing between it and a link, are only tested.
+
 ## What's checked as it runs
 
 The code that designs dials isn't proved. Each design is checked as it's dealt, and thrown away unless its cracks solve it and end at gaps, and its whole numerals can't be shared out evenly. The proofs about dials rest on that check, and don't say that any design passes it.
@@ -71,11 +77,12 @@ That a face is given twelve numbers whose numerals fit is checked each time one 
 
 - That dealing ends. slow/every_dial.sh deals and plays every dial, and the other tests try a sample.
 - That a link opens the dial that it always has. The tests fix the numerals, goal and answer of about a hundred dials at each level, and slow/every_link.sh fixes all of them. Those run as native code, and the page's own tests fix a few.
-- That the pieces are those of real cracks. They're compared with straight chords, for every set of up to four cracks between eight places.
-- The drawing: that letters stay inside their wedges and their own shards, that the shards cover the face once, and that they don't drift over each other's letters. Hints and the chisel stay between the letters as those drift.
+- That the pieces are those of real cracks. They're compared with straight chords, less the chip where three all cross, for every set of up to four cracks between eight places.
+- The drawing: that letters stay inside their wedges and their own shards, that the shards cover the face once, and that they don't drift over each other's letters. Three cracks that all cross pass through one point, and cracks cross only at the corners of shards. Hints and the chisel stay between the letters as those drift.
 - The layout: that the dial fits 56 sizes of window, and holds still under the pointer in seven.
 - The game's state. After every event in a page test, the cracks that are shown have to be allowed and end at gaps, and a half-drawn crack has to fit the dial as it is now.
-- The page: what a press picks, dragging, tapping, interrupted touches, keys, advice, undo, hints, links, the count of solved dials, and the words and figures that it shows. Generated games check that the list of shards loses no letter, adds up, and shows a win just when there is one, and that Undo and Redo retrace every step.
+- The page: what a press picks, dragging, tapping, interrupted touches, keys, advice, undo, hints, links, the count of solved dials, and the words and figures that it shows. Generated games check that the list of shards loses no letter, adds up, and shows a win just when there is one, that Undo and Redo retrace every step, and that a reload changes no dial, crack, hint or count.
+- That the game goes on when any part of Web Audio throws an error, and that a page from the browser's cache catches up. The scripts in test/ check those in Chromium, and need Python 3.
 
 No test listens to the sound or judges the letters' shapes, and the page hasn't been tried with a screen reader.
 
@@ -83,7 +90,7 @@ No test listens to the sound or judges the letters' shapes, and the page hasn't 
 
 | In site/src | What it has |
 |-|-|
-| rules/ | Numerals, cracks, shards and dealing, as plain functions with the claims |
+| rules/ | Numerals, cracks, shards, dealing and what a tab keeps, as plain functions with the claims |
 | rules/proofs/ | The longer proofs, such as why counting pieces is enough to find a blank one |
 | drawing/ | The shapes of letters, cracks and shards, and where labels go |
 | views/ | The markup, with a style sheet beside each view |
