@@ -27,13 +27,39 @@ SPEC.md leaves the rest open, so these were decided here.
 - Numerals from four to eight o'clock stand upright, unlike those on most clocks, so that IX never looks like XI.
 - A link always opens the same dial, with the same answer. So Answer never has three cracks that meet, though a player's may.
 - A link that names no dial, even an empty one, deals a new dial. The page says so until the player's next step, and a reload keeps that dial without the message.
-- Undo takes back any change to the cracks, and also a new dial or another level. It doesn't take back a hint.
-- The browser remembers the level, the mute button and which dials were solved. A dial doesn't count if Answer was pressed on it first, on any visit.
+- Undo takes back any change to the cracks, and also a new dial, another level or a dial that was opened. It doesn't take back a hint or a mark.
+- The browser remembers the level, the mute button and the logbook. A dial doesn't count as solved if Answer was pressed on it first, on any visit.
 - Each tab keeps its own dial, with its cracks and the hints taken on it. A reload brings them back, and so does coming back to the page in that tab, unless the address links to something else. A solved dial comes back solved, and doesn't ring or count again. A half-drawn crack and Undo's steps aren't kept.
 - If Back shows a page from the browser's cache, it takes up the tab's latest game. If its address links to another dial, it keeps the game that it had, which becomes the tab's.
 - A kept game that can't be read, or whose cracks its dial doesn't allow, is dropped. If the browser can't save, play goes on.
 - When sound can't start or play, the game carries on silently.
 - A key that's held acts once, except for the arrows, Undo and Redo.
+- The list of shards says nothing of how far a face is from the target until there's a crack.
+
+### The logbook
+
+So long as the browser can save, these always hold.
+
+- A finished dial's mark never changes. "Unaided" means that no hint or answer for that dial was shown before it was solved, in any tab.
+- No tab loses another's entries, and every count agrees with the logbook.
+- A reload changes neither the tab's game nor the logbook.
+
+**Marks**
+- A dial gets one entry at its first crack, hint or Answer. All tabs share the entries, and a dial's mark shows beside its name.
+- It's "Unfinished" until it's first solved or Answer is pressed. Then it's "Unaided", "1 hint", "2 hints" and so on, or "Answer seen". The mark gives the furthest hint reached in any tab or visit.
+- Dials that were solved before there was a logbook are "Solved", and others that were answered are "Answer seen".
+- The entry with the latest change to its cracks, hint or Answer is first, even if it's finished. Undoing or redoing a crack is such a change. Entries from before the logbook are last, by level and number, until they're played again.
+
+**Opening a dial**
+- An unfinished entry opens with its hints, and its cracks as they were last changed in any tab. A solved one opens with the cracks that first won it, and doesn't ring. Others open uncracked, and so does one whose kept cracks aren't allowed.
+- The logbook also takes a level and a whole number from 1 to 9999, in digits. That opens as its entry does, or uncracked. Anything else is refused, with the reason.
+- Opening becomes the tab's game, and is one step for Undo, even if that dial was in play already. It changes no entry, and nor does undoing or redoing it. Like a link, it doesn't change the level that a new tab deals.
+- Links and New dial take no cracks or hints from the logbook.
+
+**The dial of the day**
+- 1 January 2027 is no. 1 at every level, each day has the next number, and 1 follows 9999. The day is the player's own, by their time zone.
+- "Today's dial" opens that number at the level in play, as if it were typed. Midnight never changes the dial in play.
+- A day is won when one of its four dials is first solved on that very day, with or without hints, but not after Answer. The streak is the days won in a row, ending today or yesterday.
 
 ## What's proved
 
