@@ -33,7 +33,9 @@ test "the goal says what to make, and how much has to come from splitting" {
 test "the list has each shard's numerals, and says how far it is from the target" {
   tab = open_pocket_watch()
   expect tab.texts(css(".ledger header span")) == ["1 of 3 shards", "2 cracks left"]
-  expect tab.texts(css(".ledger .verdict")) == ["62 over"]
+  expect tab.count(css(".ledger .verdict")) == 0
+  draw(tab, 600, 2850)
+  expect tab.texts(css(".ledger .verdict")) == ["exact", "30 over"]
   tab.click("Answer")
   expect tab.texts(css(".ledger header span"))
     == ["3 of 3 shards · 2 gained by splitting", "0 cracks left"]

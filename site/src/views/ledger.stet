@@ -27,13 +27,15 @@ view Entry(shard: Shard, tint: Int) {
   <li>
     <span class="amount" data-tint={tint}>{shard.total()}</span>
     <span class="numerals">{shard.runs.map(run => roman.written(run.symbols())).join(" + ")}</span>
-    <span class="verdict" class.exact={excess == 0}>
-      if excess == 0 {
-        <Icon name={icons.check}/>
-        "exact"
-      } else {
-        "{excess.abs()} {if excess > 0 { "over" } else { "short" }}"
-      }
-    </span>
+    if not game.shown_cracks.is_empty() {
+      <span class="verdict" class.exact={excess == 0}>
+        if excess == 0 {
+          <Icon name={icons.check}/>
+          "exact"
+        } else {
+          "{excess.abs()} {if excess > 0 { "over" } else { "short" }}"
+        }
+      </span>
+    }
   </li>
 }
