@@ -7,7 +7,7 @@ import ../pointer
 import ./clock_case { Case }
 import ./hands { Hands }
 import ./marks { AimMarks, HintMarks, Notches }
-import ./shard_views { Shards }
+import ./shard_views { Labels, Shards }
 
 const drawing_size = 1240.0
 
@@ -37,12 +37,14 @@ pub view ClockView() {
       <stop offset="1" stop-color="#7a5a24" stop-opacity="0.2"/>
     </radialGradient>
     <Case/>
-    <Shards pieces={drift.shown_pieces} spread={drift.spread} target={game.target}/>
+    <Shards pieces={drift.shown_pieces} spread={drift.spread}/>
     <Hands is_broken={game.aim is not none or not game.dial.cracks.is_empty()}/>
     if not game.is_solved {
       <Notches/>
       <HintMarks/>
       <AimMarks/>
     }
+    // These come last, so that no mark hides a total.
+    <Labels pieces={drift.shown_pieces} spread={drift.spread} target={game.target}/>
   </svg>
 }

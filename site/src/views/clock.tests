@@ -1,6 +1,6 @@
 // These read the drawing back. Tick 0 is at -15°, and ten ticks make a degree.
-import test_tabs { BrowserTab, css }
-import ../playing { draw, open_pocket_watch }
+import test_tabs { BrowserTab, css, open_tab }
+import ../playing { draw, open_pocket_watch, point_at, press_at }
 
 with test_tabs
 
@@ -44,4 +44,24 @@ test "a shard that's too thin to write on has its sum on a tag" {
   // This takes the I of VI, and the I that stands next to it.
   draw(tab, 766, 1200)
   expect tab.texts(css(".tag text")) == ["1 + 1 = 2"]
+}
+
+test "a tag is drawn over the notches, the pins and the hints" {
+  tab = open_tab("/?dial=tower-9999")
+
+  // This takes the II, whose notch is in the middle of the shard's rim.
+  draw(tab, 0, 300)
+  tab.click("Hint")
+  expect tab.texts(css(".tag text")) == ["2"]
+  mark = each(".notch", ".pin", ".split")
+  expect tab.count(css("{mark} ~ :has(.tag)")) == 1 and tab.count(css(":has(.tag) ~ {mark}")) == 0
+}
+
+test "while a crack is aimed, a tag leaves its shard's letters and notches in sight" {
+  tab = open_tab("/?dial=tower-9999")
+  tab.set_reduced_motion(true)
+  press_at(tab, 0)
+  point_at(tab, 300)
+  tag = tab.bounding_box(css(".tag"))
+  expect not tab.bounding_boxes(css(".notch, .letter")).any(box => box.overlaps(tag))
 }

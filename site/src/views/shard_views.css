@@ -26,6 +26,7 @@ text {
   dominant-baseline: central;
 }
 
+.label { pointer-events: none }
 .value { fill: #8c2f1e; font-size: 31px; font-weight: 600 }
 .sum { fill: #4d3f30; font-size: 28px }
 .total { fill: #1f1812; font-size: 68px; font-weight: 700 }

@@ -6,11 +6,13 @@ import ../drawing/pieces { Piece }
 import ../rules/shards { Run }
 
 const values_radius = 326.0
-const tag_radius = 496.0
+
+// A tag lies between the letters and the notches, until its shard drifts.
+const tag_radius = 479.0
 
 // `spread` is from 0, when the shards fit together, to 1. All the undersides are drawn first, so
 // that none lies on top of a neighbor.
-pub view Shards(pieces: List<Piece>, spread: F64, target: Int) {
+pub view Shards(pieces: List<Piece>, spread: F64) {
   for i, piece in pieces key i {
     <Drifting piece={piece} spread={spread}>
       <path class="shadow" d={piece.path}/>
@@ -25,6 +27,9 @@ pub view Shards(pieces: List<Piece>, spread: F64, target: Int) {
       </g>
     </Drifting>
   }
+}
+
+pub view Labels(pieces: List<Piece>, spread: F64, target: Int) {
   for i, piece in pieces key i {
     label = piece.label else continue
     total = piece.shard.total()
