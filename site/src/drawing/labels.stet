@@ -6,6 +6,8 @@ import ./outlines { Arc }
 pub const line_height = 32.0
 pub const total_height = 66.0
 const character_width = 12.5
+const total_digit_width = 38.0
+const underline_depth = 12.0
 const smallest_scale = 0.7
 
 // A shard that's too thin to write on gets a tag, which is tied to its rim.
@@ -16,8 +18,17 @@ pub fn place(shard: Shard, outline: [Point], arcs: [Arc]) -> Label {
   wrappings = [2, 3, 4].map(terms_in_line => wrapped_sum(shard, terms_in_line))
   lines =
     wrappings.min_by(lines => radius_needed(lines).ordered_bits()) else panic("there are three")
-  scale = min(1.15, room / radius_needed(lines))
-  if scale >= smallest_scale { return :written(at, scale, lines) }
+
+  // The circle leaves out the label's corners, so those may call for smaller writing.
+  var scale = min(1.15, room / radius_needed(lines))
+  while scale >= smallest_scale {
+    around = outline.map(point => point.minus(at).times(1.0 / scale))
+    if rows(lines, shard.total()).all(row => row.is_within(around)) {
+      return :written(at, scale, lines)
+    }
+
+    scale -= 0.03
+  }
 
   widest = arcs.max_by(arc => arc.to - arc.from) else panic("every shard reaches the rim")
   sum = if shard.runs.size > 1 { "{terms(shard).join(" + ")} = " } else { "" }
@@ -46,6 +57,26 @@ fn radius_needed(lines: [Text]) -> F64 {
   for line in lines { width = max(width, text_width(line)) }
 
   0.47 * width.hypot(height(lines))
+}
+
+// The box round a line of a label, measured from the label's middle.
+type Row { half_width: F64, top: F64, bottom: F64 }
+
+fn rows(lines: [Text], total: Int) -> List<Row> {
+  bottom = height(lines) / 2.0
+  sums = List.filled_by(lines.size, i => {
+    top = F64(i) * line_height - bottom
+    Row { half_width: text_width(lines[i]) / 2.0, top, bottom: top + line_height }
+  })
+
+  half_width = F64("{total}".size) * total_digit_width / 2.0
+  sums + [Row { half_width, top: bottom - total_height, bottom: bottom + underline_depth }]
+}
+
+fn Row.is_within(self, outline: [Point]) -> Bool {
+  corners = [@top, @bottom].flat_map(y => [-@half_width, @half_width].map(x => Point { x, y }))
+  corners.all(corner => corner.is_inside(outline))
+    and not outline.any(point => point.x.abs() < @half_width and @top < point.y < @bottom)
 }
 
 // Tries spots on some rays toward the shard's arcs, and gives the best with the room round it.
