@@ -1,0 +1,93 @@
+// What the logbook knows of one dial.
+import json { Json }
+import ./cracks { Crack }
+import ./days { Day }
+
+// `hints` is the furthest hint reached. `solved_earlier` is from before there was a logbook.
+pub type Mark = unfinished(hints: Size) | won(hints: Size, day: Day) | solved_earlier | answer_seen
+
+pub fn Mark.is_finished(self) -> Bool { self is not :unfinished(_) }
+
+pub fn Mark.is_solved(self) -> Bool { self is :won(_, _) | :solved_earlier }
+
+pub fn Mark.is_unaided(self) -> Bool { self is :won(0, _) }
+
+pub fn Mark.title(self) -> Text {
+  match self {
+    :unfinished(_) => "Unfinished"
+    :won(0, _) => "Unaided"
+    :won(hints, _) => hints.with_noun("hint", "hints")
+    :solved_earlier => "Solved"
+    :answer_seen => "Answer seen"
+  }
+}
+
+// The ends of some cracks. They're plain numbers, so that a bad one can't make the mark unreadable.
+pub type Ends = List<(Int, Int)>
+
+// `ends` has an unfinished dial's latest cracks, or those that first won it. `stamp` is highest in
+// the entry that was played last.
+pub data Entry { mark: Mark, ends: Ends = [], stamp: Int = 0 }
+
+Entry is Json { is_saved = true }
+
+pub type Act = redraw | win | hint | answer
+
+// Something that the player did to a dial, with the cracks and hints that their tab then had.
+pub data Move { act: Act, cracks: List<Crack>, hints: Size, day: Day, stamp: Int }
+
+pub fn Move.ends(self) -> Ends { @cracks.map(crack => (Int(crack.from), Int(crack.to))) }
+
+pub fn after(known: Entry?, move: Move) -> Entry {
+  claim result.stamp == move.stamp
+
+  // A finished dial's mark never changes, and nor do the cracks that won it.
+  claim if known is some(entry) and entry.mark.is_finished() {
+    result.mark == entry.mark and result.ends == entry.ends
+  }
+
+  // Hints aren't added up, and taking one doesn't replace the cracks that another tab drew.
+  claim if (known?.mark else :unfinished(0)) is :unfinished(earlier) {
+    match move.act {
+      :redraw => result.mark == :unfinished(max(earlier, move.hints)) and result.ends == move.ends()
+      :win => result.mark == :won(max(earlier, move.hints), move.day) and result.ends == move.ends()
+      :hint => result.mark == :unfinished(max(earlier, move.hints))
+        and result.ends == (known?.ends else move.ends())
+      :answer => result.mark == :answer_seen and result.ends.is_empty()
+    }
+  }
+
+  stamp = move.stamp
+  entry = known else Entry { mark: :unfinished(0), ends: move.ends() }
+  :unfinished(earlier) = entry.mark else return Entry { ..entry, stamp }
+  hints = max(earlier, move.hints)
+  match move.act {
+    :redraw => Entry { mark: :unfinished(hints), ends: move.ends(), stamp }
+    :win => Entry { mark: :won(hints, move.day), ends: move.ends(), stamp }
+    :hint => Entry { mark: :unfinished(hints), ends: entry.ends, stamp }
+    :answer => Entry { mark: :answer_seen, stamp }
+  }
+}
+
+// Puts what a tab knows together with what's saved, either of which may be behind the other.
+pub fn joined(known: Entry, saved: Entry) -> Entry {
+  claim result.stamp == max(known.stamp, saved.stamp)
+
+  // A finished mark that's been saved stands, and one that hasn't isn't lost to an unfinished one.
+  claim if saved.mark.is_finished() {
+    result.mark == saved.mark and result.ends == saved.ends
+  } else if known.mark.is_finished() {
+    result.mark == known.mark and result.ends == known.ends
+  }
+
+  claim if (known.mark, saved.mark) is (:unfinished(one), :unfinished(other)) {
+    result.mark == :unfinished(max(one, other))
+      and result.ends == if known.stamp > saved.stamp { known.ends } else { saved.ends }
+  }
+
+  stamp = max(known.stamp, saved.stamp)
+  :unfinished(saved_hints) = saved.mark else return Entry { ..saved, stamp }
+  :unfinished(known_hints) = known.mark else return Entry { ..known, stamp }
+  ends = if known.stamp > saved.stamp { known.ends } else { saved.ends }
+  Entry { mark: :unfinished(max(known_hints, saved_hints)), ends, stamp }
+}
