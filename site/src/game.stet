@@ -4,18 +4,21 @@ import router
 import storage
 import extra/undo
 import ./advice { Remark }
+import ./logbook
 import ./progress
 import ./rules/aim as aims { Aim }
 import ./rules/cracks { Crack }
 import ./rules/dealer { Level, Ticket }
 import ./rules/dial { Dial }
+import ./rules/entry { Act }
 import ./rules/face { Tick }
 import ./rules/hints
 import ./rules/kept { Kept }
 import ./sound
 
 // What Undo brings back. A new dial is a step too, so that a wrong key never loses the old one.
-pub type Round { ticket: Ticket, dial: Dial }
+// `sitting` goes up at each such step, which tells it from a change to the cracks.
+pub type Round { ticket: Ticket, dial: Dial, sitting: Int = 0 }
 
 fn Round.new(ticket: Ticket) -> Round { Round { ticket, dial: dealer.deal(ticket) } }
 
@@ -163,6 +166,7 @@ pub fn take_hint() {
   drop_aim()
   traced_before = hints.traced(@dial, @hints_taken)
   @hint_counts[@ticket] = @hints_taken + 1
+  log(:hint)
   is_news = hints.traced(@dial, @hints_taken) != traced_before
   @remark = if @hints_taken == 1 {
     :split_hint
@@ -175,6 +179,7 @@ pub fn take_hint() {
 
 pub fn show_answer() {
   drop_aim()
+  log(:answer)
   progress.keep_answered(@ticket)
   @history.record(@round)
   @round.dial.show_solution()
@@ -183,13 +188,15 @@ pub fn show_answer() {
 
 pub fn undo_step() {
   drop_aim()
-  @history.undo(edit @round)
+  sitting = @round.sitting
+  if @history.undo(edit @round) and @round.sitting == sitting { log_cracks() }
   drop_stray_cursor()
 }
 
 pub fn redo_step() {
   drop_aim()
-  @history.redo(edit @round)
+  sitting = @round.sitting
+  if @history.redo(edit @round) and @round.sitting == sitting { log_cracks() }
   drop_stray_cursor()
 }
 
@@ -209,7 +216,7 @@ fn deal(level: Level) {
   drop_aim()
   serial = dealer.other_serial(@ticket.serial, Random.below(dealer.last_serial - 1))
   @history.record(@round)
-  @round = Round(Ticket { level, serial })
+  @round = Round { ..Round(Ticket { level, serial }), sitting: @round.sitting + 1 }
   @cursor = none
 
   // Otherwise a reload would go back to the dial that a link named.
@@ -226,14 +233,14 @@ fn redraw(drawn: [Crack]) {
   }
 
   @history.record(before)
+  log_cracks()
   if drawn.any(crack => not before.dial.cracks.has(crack)) { sound.snap() }
-  if @is_solved { celebrate() }
+  if @is_solved { sound.strike(@dial.puzzle.shard_count, @ticket.level) }
 }
 
-fn celebrate() {
-  sound.strike(@dial.puzzle.shard_count, @ticket.level)
-  progress.keep_solved(@ticket)
-}
+fn log_cracks() { log(if @is_solved { :win } else { :redraw }) }
+
+fn log(act: Act) { logbook.record(@ticket, act, @dial.cracks, @hints_taken) }
 
 // The tab's own game, unless the address links to something else.
 fn resumed() -> Opening? {

@@ -42,3 +42,6 @@ pub fn cracks_left(tab: BrowserTab) -> Text { tab.texts(css(".cracks-left")).joi
 pub fn dial_name(tab: BrowserTab) -> Text { tab.texts(css(".dial-name")).join("") }
 
 pub fn solved_count(tab: BrowserTab) -> Text { tab.texts(css(".solved-count")).join("") }
+
+// The mark beside the dial's name, which is "" if it has no entry.
+pub fn mark(tab: BrowserTab) -> Text { tab.texts(css("footer .mark")).join("") }

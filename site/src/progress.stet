@@ -3,7 +3,8 @@ import json { Json }
 import storage
 import ./rules/dealer { Level, Ticket }
 
-// `answered` is the dials on which Answer was pressed.
+// `solved` is the dials that were solved before there was a logbook, and is only read now.
+// `answered` is the dials on which Answer was ever pressed, even after a win.
 data Progress {
   level: Level = :pocket,
   solved: List<Ticket> = [],
@@ -17,6 +18,10 @@ live saved = storage.slot("progress", Progress {})
 
 pub live level = @saved.value.level
 pub live is_muted = @saved.value.is_muted
+pub live solved = @saved.value.solved
+pub live answered = @saved.value.answered
+
+pub fn read_again() { @saved.read_again() }
 
 pub fn keep_level(chosen: Level) { @saved.change(it => it.level = chosen) }
 
@@ -27,14 +32,3 @@ pub fn keep_answered(ticket: Ticket) {
 }
 
 pub fn is_answered(ticket: Ticket) -> Bool { @saved.value.answered.has(ticket) }
-
-// A dial counts once, and not at all if its answer was seen first.
-pub fn keep_solved(ticket: Ticket) {
-  @saved.change(it => {
-    if not it.solved.has(ticket) and not it.answered.has(ticket) { it.solved.push(ticket) }
-  })
-}
-
-pub fn solved_count(wanted: Level) -> Int {
-  @saved.value.solved.count(ticket => ticket.level == wanted)
-}

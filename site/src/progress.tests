@@ -45,3 +45,10 @@ test "a peek is remembered for this visit, even if the browser can't save it" {
   solve_pocket_watch(tab)
   expect tab.texts(css(".solved-count")) == ["0 solved at this level"]
 }
+
+test "a move doesn't undo a mute that the browser couldn't save" {
+  tab = open_pocket_watch()
+  tab.set_storage_full(true)
+  for button in ["Mute", "Hint"] { tab.click(button) }
+  expect tab.attribute("Mute", "aria-pressed") == "true"
+}

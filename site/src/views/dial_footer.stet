@@ -3,7 +3,9 @@ import browser
 import icons { Icon }
 import widgets/toasts
 import ../game
-import ../progress
+import ../logbook
+import ../rules/book
+import ./mark_badge { MarkBadge }
 
 action copy_link() {
   skip if running
@@ -19,8 +21,9 @@ action copy_link() {
 pub view DialFooter() {
   <footer>
     <span class="dial-name">"{game.ticket.level.title} no. {game.ticket.serial}"</span>
+    if logbook.book.get(game.ticket) is some(entry) { <MarkBadge mark={entry.mark}/> }
     <span class="solved-count">
-      "{progress.solved_count(game.ticket.level)} solved at this level"
+      "{book.solved_count(logbook.book, game.ticket.level)} solved at this level"
     </span>
     <button class="ghost small" on.click={copy_link()}><Icon name={icons.link}/>"Copy link"</button>
   </footer>

@@ -1,0 +1,74 @@
+// The logbook that all tabs share.
+//
+// Each entry is saved under a key of its own, so a tab never writes over another dial's. It's read
+// again just before it's changed, since this tab may not have heard of another's move.
+import json
+import storage
+import widgets/toasts
+import ./progress
+import ./rules/book as books { Book }
+import ./rules/cracks { Crack }
+import ./rules/days
+import ./rules/dealer { Ticket }
+import ./rules/entry { Act, Entry, Move }
+
+const prefix = "logbook/"
+
+var entries: Book =
+  Map.of(saved_tickets().filter_map(ticket => (ticket, try saved(ticket))), it => it)
+
+// The entries that the browser wouldn't save. Each move tries them again.
+var unsaved = Set<Ticket>()
+
+pub live book = books.with_earlier(@entries, progress.solved, progress.answered)
+
+live other_tabs =
+  storage.watch(prefix, on.outside_change: for ticket in saved_tickets() { sync(ticket) })
+
+pub fn record(ticket: Ticket, act: Act, cracks: [Crack], hints: Size) {
+  now = Clock.now()
+  day = days.day_at(now, Window.utc_offset_minutes())
+  known = look_up(ticket)
+  @entries[ticket] =
+    entry.after(known, Move { act, cracks, hints, day, stamp: books.next_stamp(@book, now) })
+  @unsaved.add(ticket)
+  for waiting in copy @unsaved { sync(waiting) }
+
+  if @unsaved.has(ticket) and act == :win {
+    toasts.show("This browser couldn't save that win.", kind: :warning)
+  }
+}
+
+// A dial's entry as it is now, in whichever tab it was changed.
+fn look_up(ticket: Ticket) -> Entry? {
+  progress.read_again()
+  sync(ticket)
+  @book.get(ticket)
+}
+
+// Takes in what's saved, and saves whatever this tab knows beyond that. So if two tabs save one
+// dial at the same moment, the one that was written over puts back its hint or its mark.
+fn sync(ticket: Ticket) {
+  known = copy @entries.get(ticket)
+  found = saved(ticket)
+  latest = match (known, found) {
+    (some(ours), some(theirs)) => entry.joined(ours, theirs)
+    (some(only), none) | (none, some(only)) => only
+    (none, none) => return
+  }
+
+  if latest != known { @entries[ticket] = latest }
+  if latest == found or Storage.set(:local, key(ticket), json.encode(latest)) {
+    if @unsaved.has(ticket) { _ = @unsaved.swap_remove(ticket) }
+  } else {
+    @unsaved.add(ticket)
+  }
+}
+
+fn key(ticket: Ticket) -> Text { prefix + ticket.code() }
+
+fn saved(ticket: Ticket) -> Entry? { json.try_decode<Entry>(try Storage.get(:local, key(ticket))) }
+
+fn saved_tickets() -> List<Ticket> {
+  Storage.keys(:local).filter_map(name => dealer.read_ticket(try name.strip_prefix(prefix)))
+}
