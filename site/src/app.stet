@@ -10,6 +10,7 @@ import ./views/goal { Goal }
 import ./views/help { Help }
 import ./views/ledger { Ledger }
 import ./views/level_picker { LevelPicker }
+import ./views/logbook_dialog { LogbookDialog }
 import ./views/masthead { Masthead }
 import ./views/status { Status, Whereabouts }
 import ./views/tools { Tools }
@@ -18,6 +19,7 @@ const config = site.Config { base: "./" }
 
 var listener = shortcuts.Listener()
 var shows_help = false
+var shows_logbook = false
 
 // A key that's held a moment too long mustn't spend every hint, or deal dial after dial.
 fn press(event: KeyEvent) {
@@ -46,7 +48,7 @@ view Page() {
     <div class="bench"><ClockView/><Whereabouts/></div>
     <div class="desk">
       <Status/>
-      <Tools/>
+      <Tools on.logbook={@shows_logbook = true}/>
       <Ledger/>
       <DialFooter/>
       if game.dial.cracks.is_empty() and game.aim is none {
@@ -57,6 +59,7 @@ view Page() {
       }
     </div>
     if @shows_help { <Help on.close={@shows_help = false}/> }
+    if @shows_logbook { <LogbookDialog on.close={@shows_logbook = false}/> }
     <toasts.ToastList/>
   </main>
 }

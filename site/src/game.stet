@@ -238,7 +238,9 @@ fn redraw(drawn: [Crack]) {
   if @is_solved { sound.strike(@dial.puzzle.shard_count, @ticket.level) }
 }
 
-fn log_cracks() { log(if @is_solved { :win } else { :redraw }) }
+fn log_cracks() {
+  log(if @is_solved { :win } else { :redraw })
+}
 
 fn log(act: Act) { logbook.record(@ticket, act, @dial.cracks, @hints_taken) }
 

@@ -1,5 +1,5 @@
 // Steps for the page tests.
-import test_tabs { BrowserTab, css, open_tab }
+import test_tabs { BrowserTab, css, open_blank_tab, open_tab }
 import ./drawing/geometry
 
 // From twelve o'clock, this dial has IX V VI I XII II XIII XIV IV XV III X. Ticks that are
@@ -45,3 +45,27 @@ pub fn solved_count(tab: BrowserTab) -> Text { tab.texts(css(".solved-count")).j
 
 // The mark beside the dial's name, which is "" if it has no entry.
 pub fn mark(tab: BrowserTab) -> Text { tab.texts(css("footer .mark")).join("") }
+
+// These two open the logbook, read it and close it.
+pub fn entries(tab: BrowserTab) -> List<Text> { read_logbook(tab, "tbody tr:has(.mark)") }
+
+pub fn level_counts(tab: BrowserTab) -> List<Text> { read_logbook(tab, ".counts > div") }
+
+fn read_logbook(tab: BrowserTab, selector: Str) -> List<Text> {
+  tab.click("Logbook")
+  texts = tab.texts(css("dialog {selector}"))
+  tab.click("Close")
+  texts
+}
+
+// A browser from before the logbook, which has solved and answered the dials with these codes.
+pub fn open_with_earlier(solved: [Text], answered: [Text]) -> BrowserTab {
+  tab = open_blank_tab()
+  tab.store(:local, "progress", `{"solved":` + tickets(solved) + `,"answered":` + tickets(answered) + "}")
+  tab.visit("/?dial=tower-1")
+  tab
+}
+
+fn tickets(codes: [Text]) -> Text {
+  "[" + codes.map(code => `{"level":"` + code.replace("-", `","serial":`) + "}").join(",") + "]"
+}

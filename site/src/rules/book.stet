@@ -1,4 +1,5 @@
 // The whole logbook, and what's counted from it.
+import fields
 import ./dealer { Level, Ticket }
 import ./entry { Entry, Mark }
 
@@ -21,6 +22,26 @@ fn finish(edit book: Book, ticket: Ticket, mark: Mark) {
 
 pub fn solved_count(book: Book, level: Level) -> Int {
   book.count((ticket, entry) => ticket.level == level and entry.mark.is_solved())
+}
+
+pub fn unaided_count(book: Book, level: Level) -> Int {
+  book.count((ticket, entry) => ticket.level == level and entry.mark.is_unaided())
+}
+
+pub data Line { ticket: Ticket, mark: Mark, stamp: Int }
+
+pub Line is fields.Fields
+
+// The latest comes first. Entries from before the logbook have a stamp of 0, so they're last.
+pub fn lines(book: Book, is_only_unfinished: Bool) -> List<Line> {
+  var found = List<Line>()
+  for ticket, entry in book {
+    if is_only_unfinished and entry.mark.is_finished() { continue }
+    found.push(Line { ticket, mark: entry.mark, stamp: entry.stamp })
+  }
+
+  found.sort_by(line => (line.stamp, -Int(line.ticket.level), -line.ticket.serial))
+  found.reversed()
 }
 
 // A stamp follows the clock, but still comes last if the clock has been put back.

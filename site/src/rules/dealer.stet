@@ -20,6 +20,8 @@ pub type Serial = Int where 1 <= it <= last_serial
 
 pub data Ticket { level: Level, serial: Serial }
 
+pub fn Ticket.title(self) -> Text { "{@level.title} no. {@serial}" }
+
 // A ticket is written as "mantel-1204".
 pub fn Ticket.code(self) -> Text { "{@level.name}-{@serial}" }
 

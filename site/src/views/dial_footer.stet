@@ -20,7 +20,7 @@ action copy_link() {
 
 pub view DialFooter() {
   <footer>
-    <span class="dial-name">"{game.ticket.level.title} no. {game.ticket.serial}"</span>
+    <span class="dial-name">{game.ticket.title()}</span>
     if logbook.book.get(game.ticket) is some(entry) { <MarkBadge mark={entry.mark}/> }
     <span class="solved-count">
       "{book.solved_count(logbook.book, game.ticket.level)} solved at this level"

@@ -2,7 +2,7 @@
 import icons { Icon }
 import ../game
 
-pub view Tools() {
+pub view Tools(on.logbook) {
   <div class="tools">
     <button disabled={not game.history.can_undo()} on.click={game.undo_step()}>
       <Icon name={icons.undo_2}/>"Undo"
@@ -22,5 +22,6 @@ pub view Tools() {
     <button class.primary={game.is_solved} on.click={game.new_dial()}>
       <Icon name={icons.refresh_cw}/>"New dial"
     </button>
+    <button class="half" on.click={on.logbook()}><Icon name={icons.book_open}/>"Logbook"</button>
   </div>
 }

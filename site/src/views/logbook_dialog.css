@@ -1,0 +1,21 @@
+/* It hangs from the top, so that its controls hold still as the list grows and shrinks. */
+.logbook {
+  width: min(36rem, 100vw - 1.5rem);
+  max-width: none;
+  max-height: calc(100dvh - 2rem);
+  margin-top: 1rem;
+}
+
+header { display: flex; align-items: center; gap: 0.75rem }
+h2 { margin: 0 auto 0 0; font-family: var(--font-heading); font-size: 1.6rem; outline: none }
+
+.counts { display: grid; grid-template-columns: repeat(4, minmax(0, 1fr)); gap: 0.5rem }
+.counts > div { padding: 0.5rem 0.6rem; border-radius: var(--radius); background: #ffffff0f }
+dt, dd { margin: 0; font-size: 0.85rem }
+dd { color: var(--muted-foreground) }
+dd b { color: var(--brass); font-size: 1.15rem }
+
+@media (width < 34rem) {
+  .logbook { padding: 1rem }
+  .counts { grid-template-columns: repeat(2, minmax(0, 1fr)) }
+}

@@ -1,0 +1,66 @@
+// The logbook: each level's counts, and the entries.
+import icons { Icon }
+import extra/data_table
+import widgets/dialog
+import ../logbook
+import ../rules/book
+import ../rules/dealer { Level }
+import ./mark_badge { MarkBadge }
+
+pub view LogbookDialog(on.close) {
+  <dialog.Dialog class="logbook" aria-label="Logbook" on.close={on.close()}>
+    <header>
+      <h2 tabindex="-1" autofocus>"Logbook"</h2>
+      <button class="ghost icon" aria-label="Close" on.click={on.close()}>
+        <Icon name={icons.x}/>
+      </button>
+    </header>
+    <dl class="counts">
+      for level in Level.all {
+        <div>
+          <dt>{level.title}</dt>
+          <dd><b>{book.solved_count(logbook.book, level).with_commas()}</b> " solved"</dd>
+          <dd>"{book.unaided_count(logbook.book, level).with_commas()} unaided"</dd>
+        </div>
+      }
+    </dl>
+    <Entries/>
+  </dialog.Dialog>
+}
+
+view Entries() {
+  var is_only_unfinished = false
+
+  live columns = [
+    data_table.column("name", "Dial", cell_class: "wrap", has_data: false),
+    data_table.column("badge", "Mark", has_data: false),
+  ]
+  live lines = book.lines(logbook.book, @is_only_unfinished)
+  live table = data_table.table(@lines, line => line.ticket.code(), @columns)
+
+  <label>
+    <input
+      type="checkbox"
+      checked={edit @is_only_unfinished}
+      on.change={@table.show(@table.shown_query.with_page(1))}
+    />
+    "Just the unfinished"
+  </label>
+  <data_table.Table
+    table={@table}
+    label="Entries"
+    cards={false}
+    empty={
+      if logbook.book.is_empty() {
+        "Nothing yet. A dial is entered at its first crack, hint or Answer."
+      } else {
+        "No dial is unfinished."
+      }
+    }
+  >
+    view cell(line, field) {
+      if field == "name" { {line.ticket.title()} } else { <MarkBadge mark={line.mark}/> }
+    }
+  </data_table.Table>
+  if not @lines.is_empty() { <data_table.Footer table={@table}/> }
+}
