@@ -14,6 +14,7 @@ import ./rules/entry { Act }
 import ./rules/face { Tick }
 import ./rules/hints
 import ./rules/kept { Kept }
+import ./rules/opening as openings
 import ./sound
 
 // What Undo brings back. A new dial is a step too, so that a wrong key never loses the old one.
@@ -213,10 +214,26 @@ pub fn choose_level(level: Level) {
 pub fn new_dial() { deal(@ticket.level) }
 
 fn deal(level: Level) {
-  drop_aim()
   serial = dealer.other_serial(@ticket.serial, Random.below(dealer.last_serial - 1))
+  switch_to(Round(Ticket { level, serial }))
+}
+
+// Opens a dial as its entry in the logbook has it.
+pub fn open(chosen: Ticket) {
+  var next = Round(chosen)
+  if logbook.look_up(chosen) is some(entry) {
+    next.dial = openings.cracked(chosen, entry, next.dial)
+    edit taken = @hint_counts.get_or_insert(chosen, 0)
+    taken = max(taken, openings.hints_shown(entry, next.dial))
+  }
+
+  switch_to(next)
+}
+
+fn switch_to(next: Round) {
+  drop_aim()
   @history.record(@round)
-  @round = Round { ..Round(Ticket { level, serial }), sitting: @round.sitting + 1 }
+  @round = Round { ..next, sitting: @round.sitting + 1 }
   @cursor = none
 
   // Otherwise a reload would go back to the dial that a link named.

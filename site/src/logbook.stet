@@ -40,7 +40,7 @@ pub fn record(ticket: Ticket, act: Act, cracks: [Crack], hints: Size) {
 }
 
 // A dial's entry as it is now, in whichever tab it was changed.
-fn look_up(ticket: Ticket) -> Entry? {
+pub fn look_up(ticket: Ticket) -> Entry? {
   progress.read_again()
   sync(ticket)
   @book.get(ticket)

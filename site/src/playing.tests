@@ -1,5 +1,5 @@
 // Steps for the page tests.
-import test_tabs { BrowserTab, css, open_blank_tab, open_tab }
+import test_tabs { BrowserTab, css, open_blank_tab, open_tab, role }
 import ./drawing/geometry
 
 // From twelve o'clock, this dial has IX V VI I XII II XIII XIV IV XV III X. Ticks that are
@@ -68,4 +68,16 @@ pub fn open_with_earlier(solved: [Text], answered: [Text]) -> BrowserTab {
 
 fn tickets(codes: [Text]) -> Text {
   "[" + codes.map(code => `{"level":"` + code.replace("-", `","serial":`) + "}").join(",") + "]"
+}
+
+pub fn choose_entry(tab: BrowserTab, name: Str) {
+  tab.click("Logbook")
+  tab.click(role(:button, name))
+}
+
+pub fn ask_for(tab: BrowserTab, level: Str, number: Str) {
+  tab.click("Logbook")
+  tab.type("Level", level)
+  tab.type("Number", number)
+  tab.click("Open")
 }

@@ -14,6 +14,7 @@ h2 { margin: 0 auto 0 0; font-family: var(--font-heading); font-size: 1.6rem; ou
 dt, dd { margin: 0; font-size: 0.85rem }
 dd { color: var(--muted-foreground) }
 dd b { color: var(--brass); font-size: 1.15rem }
+.logbook .row-link { color: var(--brass); text-align: start }
 
 @media (width < 34rem) {
   .logbook { padding: 1rem }

@@ -2,12 +2,19 @@
 import icons { Icon }
 import extra/data_table
 import widgets/dialog
+import ../game
 import ../logbook
 import ../rules/book
-import ../rules/dealer { Level }
+import ../rules/dealer { Level, Ticket }
 import ./mark_badge { MarkBadge }
+import ./number_form { NumberForm }
 
 pub view LogbookDialog(on.close) {
+  fn open(ticket: Ticket) {
+    game.open(ticket)
+    on.close()
+  }
+
   <dialog.Dialog class="logbook" aria-label="Logbook" on.close={on.close()}>
     <header>
       <h2 tabindex="-1" autofocus>"Logbook"</h2>
@@ -24,11 +31,12 @@ pub view LogbookDialog(on.close) {
         </div>
       }
     </dl>
-    <Entries/>
+    <NumberForm on.choose={open(value)}/>
+    <Entries on.choose={open(value)}/>
   </dialog.Dialog>
 }
 
-view Entries() {
+view Entries(on.choose: Ticket) {
   var is_only_unfinished = false
 
   live columns = [
@@ -59,7 +67,11 @@ view Entries() {
     }
   >
     view cell(line, field) {
-      if field == "name" { {line.ticket.title()} } else { <MarkBadge mark={line.mark}/> }
+      if field == "name" {
+        <button class="link row-link" on.click={on.choose(line.ticket)}>{line.ticket.title()}</button>
+      } else {
+        <MarkBadge mark={line.mark}/>
+      }
     }
   </data_table.Table>
   if not @lines.is_empty() { <data_table.Footer table={@table}/> }

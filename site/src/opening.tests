@@ -1,0 +1,147 @@
+// Opening a dial from the logbook.
+import test_tabs { BrowserTab, css, open_tab, role }
+import ./playing {
+  ask_for, choose_entry, dial_name, draw, entries, level_counts, mark, open_pocket_watch,
+  open_with_earlier, solve_pocket_watch, status, tap_at, totals,
+}
+
+with test_tabs
+
+fn stars(tab: BrowserTab) -> Int { tab.count(css(".split")) }
+
+test "a solved entry opens with the cracks that first won it" {
+  tab = open_pocket_watch()
+  solve_pocket_watch(tab)
+  for button in ["Mend all", "Hint", "Answer"] { tab.click(button) }
+  tab.reload()
+  expect level_counts(tab)[0] == "Pocket watch 1 solved 1 unaided"
+  tab.click("Mend all")
+  draw(tab, 0, 1800)
+  tab.click("New dial")
+  choose_entry(tab, "Pocket watch no. 1")
+  expect totals(tab) == "32 32 32" and mark(tab) == "Unaided"
+}
+
+test "an unfinished entry comes back from a tab that was closed, as one step for Undo" {
+  set_time_limit(120s)
+  first = open_tab("/?dial=tower-1")
+  draw(first, 1200, 2100)
+  first.click("Hint")
+  expect totals(first) == "228 112"
+  first.close()
+
+  tab = open_tab("/?dial=tower-1")
+  expect (totals(tab), stars(tab), mark(tab)) == ("340", 0, "Unfinished")
+  tab.visit("/?dial=pocket-1")
+  solve_pocket_watch(tab)
+  listed = entries(tab)
+  expect listed == ["Pocket watch no. 1 Unaided", "Tower clock no. 1 Unfinished"]
+  choose_entry(tab, "Tower clock no. 1")
+  expect totals(tab) == "228 112" and stars(tab) == 1
+  tab.click("Undo")
+  expect dial_name(tab) == "Pocket watch no. 1" and totals(tab) == "32 32 32"
+  tab.click("Redo")
+  tab.reload()
+  expect (dial_name(tab), totals(tab), stars(tab)) == ("Tower clock no. 1", "228 112", 1)
+  expect entries(tab) == listed
+}
+
+test "an entry has the cracks that were last changed, even by Undo, and not a hinting tab's" {
+  (drawing, hinting) = (open_pocket_watch(), open_pocket_watch())
+  draw(hinting, 0, 1800)
+  draw(drawing, 600, 2850)
+  draw(drawing, 1200, 2100)
+  drawing.click("Undo")
+  hinting.click("Hint")
+  choose_entry(hinting, "Pocket watch no. 1")
+  expect totals(hinting) == "32 62"
+}
+
+test "undoing an opening of the dial in play leaves its entry as it was" {
+  draw(open_pocket_watch(), 600, 2850)
+  tab = open_pocket_watch()
+  before = tab.stored(:local, "logbook/pocket-1")
+  tap_at(tab, 0)
+  choose_entry(tab, "Pocket watch no. 1")
+  expect totals(tab) == "32 62" and tab.count(css(".aiming")) == 0
+  tab.click("Undo")
+  expect totals(tab) == "94" and tab.is_disabled("Undo")
+  tab.click("Redo")
+  expect before is not none and tab.stored(:local, "logbook/pocket-1") == before
+}
+
+test "an entry whose answer was seen opens uncracked" {
+  tab = open_pocket_watch()
+  tab.click("Answer")
+  choose_entry(tab, "Pocket watch no. 1")
+  expect totals(tab) == "94" and mark(tab) == "Answer seen"
+}
+
+test "a dial that was solved before the logbook opens uncracked, and keeps its mark" {
+  tab = open_with_earlier(["pocket-1", "pocket-2"], ["pocket-2", "mantel-7"])
+  choose_entry(tab, "Pocket watch no. 1")
+  expect totals(tab) == "94"
+  solve_pocket_watch(tab)
+  expect mark(tab) == "Solved" and level_counts(tab)[0] == "Pocket watch 2 solved 0 unaided"
+  choose_entry(tab, "Pocket watch no. 1")
+  expect totals(tab) == "94"
+}
+
+test "an entry whose cracks aren't allowed opens uncracked, and keeps its mark and hints" {
+  set_time_limit(120s)
+  ends = each("[1,1800]", "[0,3600]", "[600,600]", "[600,2850]", "[0,300],[0,600]")
+  (saved, wanted) = each((`{"won":[2,0]}`, ("2 hints", 0)), (`{"unfinished":9}`, ("Unfinished", 1)))
+  tab = open_tab("/?dial=tower-1")
+  tab.store(:local, "logbook/pocket-1", `{"mark":` + saved + `,"ends":[[600,2850],` + ends + "]}")
+  choose_entry(tab, "Pocket watch no. 1")
+  expect totals(tab) == "94" and (mark(tab), stars(tab)) == wanted
+}
+
+test "a number opens its dial uncracked and makes no entry, or else opens as its entry does" {
+  tab = open_pocket_watch()
+  draw(tab, 600, 2850)
+  ask_for(tab, "Station clock", "7")
+  expect tab.texts(css(".ledger .numerals"))
+    == ["X + VIII + XVII + III + XVI + XIII + V + XI + VI + IV + I + XII"]
+  for number in ["1", "9999"] {
+    ask_for(tab, "Station clock", number)
+    expect dial_name(tab) == "Station clock no. {number}" and mark(tab) == ""
+  }
+
+  expect entries(tab) == ["Pocket watch no. 1 Unfinished"]
+  ask_for(tab, "Pocket watch", "1")
+  expect totals(tab) == "32 62"
+}
+
+test "anything but a number from 1 to 9999 is refused, with the reason" {
+  tab = open_pocket_watch()
+  (typed, reason) = each(
+    ("0", "no such dial"),
+    ("10000", "no such dial"),
+    ("-3", "no such dial"),
+    ("7.5", "isn't a whole number"),
+    ("seven", "isn't a whole number"),
+    ("", "Type a dial's number"),
+  )
+  ask_for(tab, "Station clock", typed)
+  expect tab.has_text(css("dialog [role=alert]"), reason)
+  tab.press("escape")
+  expect dial_name(tab) == "Pocket watch no. 1" and tab.is_disabled("Undo")
+}
+
+test "the logbook works by keyboard, and its keys aren't shortcuts" {
+  tab = open_pocket_watch()
+  for key in ["h", "n"] { tab.press(key) }
+  tab.press_in("Logbook", "enter")
+  for key in ["h", "n"] { tab.press(key) }
+
+  // These are Close, the level, the number, Open, the checkbox, the table and then the entry.
+  for _ in 0..7 { tab.press("tab") }
+  expect tab.is_focused(role(:button, "Pocket watch no. 1")) and tab.count(css("tbody tr")) == 1
+  tab.press("enter")
+  expect dial_name(tab) == "Pocket watch no. 1" and tab.is_focused("Logbook")
+  tab.press("enter")
+  tab.type("Number", "60")
+  tab.press("enter")
+  expect dial_name(tab) == "Pocket watch no. 60" and status(tab).starts_with("Drag across")
+}
