@@ -3,6 +3,7 @@ import widgets/shortcuts
 import widgets/toasts
 import ./game
 import ./keyboard { Shortcut }
+import ./today
 import ./views/clock { ClockView }
 import ./views/dial_footer { DialFooter }
 import ./views/examples { Examples }
@@ -38,6 +39,11 @@ fn run(shortcut: Shortcut) {
   }
 }
 
+fn show_logbook() {
+  today.refresh()
+  @shows_logbook = true
+}
+
 view Page() {
   <main class="dark workshop level-{game.ticket.level.name}" on.keydown={press(event)}>
     <div class="brief">
@@ -48,7 +54,7 @@ view Page() {
     <div class="bench"><ClockView/><Whereabouts/></div>
     <div class="desk">
       <Status/>
-      <Tools on.logbook={@shows_logbook = true}/>
+      <Tools on.logbook={show_logbook()}/>
       <Ledger/>
       <DialFooter/>
       if game.dial.cracks.is_empty() and game.aim is none {

@@ -16,6 +16,7 @@ import ./rules/hints
 import ./rules/kept { Kept }
 import ./rules/opening as openings
 import ./sound
+import ./today
 
 // What Undo brings back. A new dial is a step too, so that a wrong key never loses the old one.
 // `sitting` goes up at each such step, which tells it from a change to the cracks.
@@ -46,6 +47,7 @@ pub live ticket = @round.ticket
 pub live dial = @round.dial
 pub live hints_taken = @hint_counts.get(@ticket) else 0
 pub live has_seen_answer = progress.is_answered(@ticket)
+pub live is_todays = @ticket.serial == today.serial
 pub live is_solved = @dial.is_solved()
 pub live can_hint = not @is_solved and @hints_taken < hints.count(@dial)
 
@@ -228,6 +230,11 @@ pub fn open(chosen: Ticket) {
   }
 
   switch_to(next)
+}
+
+pub fn open_todays() {
+  today.refresh()
+  open(Ticket { level: @ticket.level, serial: today.serial })
 }
 
 fn switch_to(next: Round) {

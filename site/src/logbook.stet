@@ -8,9 +8,9 @@ import widgets/toasts
 import ./progress
 import ./rules/book as books { Book }
 import ./rules/cracks { Crack }
-import ./rules/days
 import ./rules/dealer { Ticket }
 import ./rules/entry { Act, Entry, Move }
+import ./today
 
 const prefix = "logbook/"
 
@@ -26,11 +26,10 @@ live other_tabs =
   storage.watch(prefix, on.outside_change: for ticket in saved_tickets() { sync(ticket) })
 
 pub fn record(ticket: Ticket, act: Act, cracks: [Crack], hints: Size) {
-  now = Clock.now()
-  day = days.day_at(now, Window.utc_offset_minutes())
+  today.refresh()
   known = look_up(ticket)
-  @entries[ticket] =
-    entry.after(known, Move { act, cracks, hints, day, stamp: books.next_stamp(@book, now) })
+  stamp = books.next_stamp(@book, Clock.now())
+  @entries[ticket] = entry.after(known, Move { act, cracks, hints, day: today.day, stamp })
   @unsaved.add(ticket)
   for waiting in copy @unsaved { sync(waiting) }
 

@@ -46,10 +46,12 @@ pub fn solved_count(tab: BrowserTab) -> Text { tab.texts(css(".solved-count")).j
 // The mark beside the dial's name, which is "" if it has no entry.
 pub fn mark(tab: BrowserTab) -> Text { tab.texts(css("footer .mark")).join("") }
 
-// These two open the logbook, read it and close it.
+// These three open the logbook, read it and close it.
 pub fn entries(tab: BrowserTab) -> List<Text> { read_logbook(tab, "tbody tr:has(.mark)") }
 
 pub fn level_counts(tab: BrowserTab) -> List<Text> { read_logbook(tab, ".counts > div") }
+
+pub fn streak(tab: BrowserTab) -> Text { read_logbook(tab, ".streak b").join("") }
 
 fn read_logbook(tab: BrowserTab, selector: Str) -> List<Text> {
   tab.click("Logbook")

@@ -1,5 +1,6 @@
 // The whole logbook, and what's counted from it.
 import fields
+import ./days { Day }
 import ./dealer { Level, Ticket }
 import ./entry { Entry, Mark }
 
@@ -26,6 +27,16 @@ pub fn solved_count(book: Book, level: Level) -> Int {
 
 pub fn unaided_count(book: Book, level: Level) -> Int {
   book.count((ticket, entry) => ticket.level == level and entry.mark.is_unaided())
+}
+
+// A day is won when one of its own dials is first solved on it.
+pub fn days_won(book: Book) -> Set<Day> {
+  var won = Set<Day>()
+  for ticket, entry in book {
+    if entry.mark is :won(_, day) and ticket.serial == days.serial_on(day) { won.add(day) }
+  }
+
+  won
 }
 
 pub data Line { ticket: Ticket, mark: Mark, stamp: Int }

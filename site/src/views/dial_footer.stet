@@ -1,4 +1,4 @@
-// The dial's name, and a link to it.
+// The dial's name and mark, and a link to it.
 import browser
 import icons { Icon }
 import widgets/toasts
@@ -20,8 +20,11 @@ action copy_link() {
 
 pub view DialFooter() {
   <footer>
-    <span class="dial-name">{game.ticket.title()}</span>
-    if logbook.book.get(game.ticket) is some(entry) { <MarkBadge mark={entry.mark}/> }
+    <p>
+      <span class="dial-name">{game.ticket.title()}</span>
+      if logbook.book.get(game.ticket) is some(entry) { <MarkBadge mark={entry.mark}/> }
+      if game.is_todays { <b class="todays">"This is today's dial"</b> }
+    </p>
     <span class="solved-count">
       "{book.solved_count(logbook.book, game.ticket.level)} solved at this level"
     </span>

@@ -23,6 +23,10 @@ pub view Help(on.close) {
         "meet at one point and make six shards, and no other crack may cross them."
       </li>
       <li>"Drag a crack's pin to move that end. Drop it in the middle to mend the crack."</li>
+      <li>
+        "The logbook keeps each dial that you start. Solve one of today's dials each day, without "
+        "Answer, to keep up a streak."
+      </li>
     </ul>
     <details>
       <summary>"With a keyboard"</summary>

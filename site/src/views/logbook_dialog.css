@@ -8,6 +8,8 @@
 
 header { display: flex; align-items: center; gap: 0.75rem }
 h2 { margin: 0 auto 0 0; font-family: var(--font-heading); font-size: 1.6rem; outline: none }
+.streak { margin: 0; color: var(--muted-foreground) }
+.streak b { color: var(--brass) }
 
 .counts { display: grid; grid-template-columns: repeat(4, minmax(0, 1fr)); gap: 0.5rem }
 .counts > div { padding: 0.5rem 0.6rem; border-radius: var(--radius); background: #ffffff0f }

@@ -1,15 +1,19 @@
-// The logbook: each level's counts, and the entries.
+// The logbook: the streak, each level's counts, and the entries.
 import icons { Icon }
 import extra/data_table
 import widgets/dialog
 import ../game
 import ../logbook
 import ../rules/book
+import ../rules/days
 import ../rules/dealer { Level, Ticket }
+import ../today
 import ./mark_badge { MarkBadge }
 import ./number_form { NumberForm }
 
 pub view LogbookDialog(on.close) {
+  live streak = days.streak(book.days_won(logbook.book), today.day)
+
   fn open(ticket: Ticket) {
     game.open(ticket)
     on.close()
@@ -18,6 +22,7 @@ pub view LogbookDialog(on.close) {
   <dialog.Dialog class="logbook" aria-label="Logbook" on.close={on.close()}>
     <header>
       <h2 tabindex="-1" autofocus>"Logbook"</h2>
+      <p class="streak">"Streak: " <b>{@streak.with_noun("day", "days")}</b></p>
       <button class="ghost icon" aria-label="Close" on.click={on.close()}>
         <Icon name={icons.x}/>
       </button>

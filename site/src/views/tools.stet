@@ -22,6 +22,9 @@ pub view Tools(on.logbook) {
     <button class.primary={game.is_solved} on.click={game.new_dial()}>
       <Icon name={icons.refresh_cw}/>"New dial"
     </button>
+    <button class="half" on.click={game.open_todays()}>
+      <Icon name={icons.calendar_days}/>"Today's dial"
+    </button>
     <button class="half" on.click={on.logbook()}><Icon name={icons.book_open}/>"Logbook"</button>
   </div>
 }
