@@ -56,3 +56,9 @@ with browser() as open_tab:
     tab.reload()
     tab.expect_text(".advice", WON)
     tab.expect("audioUses", [])
+
+    # Nor does it as it's opened from the logbook.
+    for label in ["New dial", "Logbook", "Pocket watch no. 1"]:
+        tab.click(label)
+    tab.expect_text(".advice", WON)
+    tab.expect("audioUses", [])

@@ -44,11 +44,18 @@ def browser():
             process.wait()
 
 
+def clicking(label):
+    """A script that clicks a button."""
+    return ("[...document.querySelectorAll('button')]"
+            f".find(it => (it.ariaLabel ?? it.textContent) === {json.dumps(label)}).click()")
+
+
 class Tab:
-    def __init__(self, process, origin, first_script=""):
+    def __init__(self, process, origin, first_script="", beside=None):
+        """A tab that's `beside` another shares its storage."""
         self.process, self.origin, self.session = process, origin, {}
-        context = self.send("Target.createBrowserContext")
-        target = self.send("Target.createTarget", url="about:blank", **context)
+        self.context = beside.context if beside else self.send("Target.createBrowserContext")
+        target = self.send("Target.createTarget", url="about:blank", newWindow=True, **self.context)
         self.session = self.send("Target.attachToTarget", flatten=True, **target)
         self.close = lambda: self.send("Page.close")
         self.send("Page.enable")
@@ -68,7 +75,8 @@ class Tab:
                 return reply.get("result", {})
 
     def read(self, script):
-        answer = self.send("Runtime.evaluate", expression=script, returnByValue=True)
+        answer = self.send("Runtime.evaluate", expression=script, returnByValue=True,
+                           awaitPromise=True)
         return answer.get("result", {}).get("value")
 
     def expect(self, script, wanted):
@@ -96,8 +104,7 @@ class Tab:
         self.send("Input.dispatchMouseEvent", type=kind, x=x, y=y, button="left", clickCount=1)
 
     def click(self, label):
-        self.read("[...document.querySelectorAll('button')]"
-                  f".find(button => (button.ariaLabel ?? button.textContent) === '{label}').click()")
+        self.read(clicking(label))
 
     def draw(self, first_tick, last_tick):
         box = self.read("document.querySelector('.clock').getBoundingClientRect().toJSON()")
