@@ -63,7 +63,11 @@ fn read_logbook(tab: BrowserTab, selector: Str) -> List<Text> {
 // A browser from before the logbook, which has solved and answered the dials with these codes.
 pub fn open_with_earlier(solved: [Text], answered: [Text]) -> BrowserTab {
   tab = open_blank_tab()
-  tab.store(:local, "progress", `{"solved":` + tickets(solved) + `,"answered":` + tickets(answered) + "}")
+  tab.store(
+    :local,
+    "progress",
+    `{"solved":` + tickets(solved) + `,"answered":` + tickets(answered) + "}",
+  )
   tab.visit("/?dial=tower-1")
   tab
 }

@@ -9,6 +9,19 @@ pub type Book = Map<Ticket, Entry>
 // Adds the dials that were solved or answered before there was a logbook. A dial was only ever
 // listed as solved if that came before its answer.
 pub fn with_earlier(entries: Book, solved: [Ticket], answered: [Ticket]) -> Book {
+  claim every ticket: Ticket {
+    result.get(ticket)
+      == if entries.get(ticket) is some(known) and known.mark.is_finished() {
+        some(known)
+      } else if solved.has(ticket) {
+        some(Entry { mark: :solved_earlier, stamp: entries.get(ticket)?.stamp else 0 })
+      } else if answered.has(ticket) {
+        some(Entry { mark: :answer_seen, stamp: entries.get(ticket)?.stamp else 0 })
+      } else {
+        entries.get(ticket)
+      }
+  }
+
   var book = entries
   for ticket in solved { finish(edit book, ticket, :solved_earlier) }
   for ticket in answered { finish(edit book, ticket, :answer_seen) }
@@ -31,6 +44,12 @@ pub fn unaided_count(book: Book, level: Level) -> Int {
 
 // A day is won when one of its own dials is first solved on it.
 pub fn days_won(book: Book) -> Set<Day> {
+  claim every day: Day {
+    result.has(day) == any ticket, entry in book {
+      ticket.serial == days.serial_on(day) and entry.mark is :won(_, won_on) and won_on == day
+    }
+  }
+
   var won = Set<Day>()
   for ticket, entry in book {
     if entry.mark is :won(_, day) and ticket.serial == days.serial_on(day) { won.add(day) }
@@ -45,6 +64,15 @@ pub Line is fields.Fields
 
 // The latest comes first. Entries from before the logbook have a stamp of 0, so they're last.
 pub fn lines(book: Book, is_only_unfinished: Bool) -> List<Line> {
+  claim result.size
+    == book.count((_, entry) => not is_only_unfinished or not entry.mark.is_finished())
+  claim every ticket, entry in book {
+    result.has(Line { ticket, mark: entry.mark, stamp: entry.stamp })
+      == (not is_only_unfinished or entry.mark is :unfinished(_))
+  }
+
+  claim every i in 1..result.size { result[i - 1].stamp >= result[i].stamp }
+
   var found = List<Line>()
   for ticket, entry in book {
     if is_only_unfinished and entry.mark.is_finished() { continue }
@@ -57,6 +85,9 @@ pub fn lines(book: Book, is_only_unfinished: Bool) -> List<Line> {
 
 // A stamp follows the clock, but still comes last if the clock has been put back.
 pub fn next_stamp(book: Book, now: Moment) -> Int {
+  claim result > 0
+  claim every _, entry in book { result > entry.stamp or result == Int.max_value() }
+
   var latest = 0
   for _, entry in book { latest = max(latest, entry.stamp) }
 

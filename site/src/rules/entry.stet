@@ -91,3 +91,25 @@ pub fn joined(known: Entry, saved: Entry) -> Entry {
   ends = if known.stamp > saved.stamp { known.ends } else { saved.ends }
   Entry { mark: :unfinished(max(known_hints, saved_hints)), ends, stamp }
 }
+
+// A dial's entry after some moves, in any tabs.
+spec fn played(moves: [Move]) -> Entry? {
+  last = moves.last() else return none
+  after(played(moves[..moves.size - 1]), last)
+}
+
+// However a dial is played, it's only ever "Unaided" for a win that no hint or answer came before.
+pub proof fn unaided_means_no_help(moves: [Move]) {
+  spec mark = played(moves)?.mark else :unfinished(0)
+  claim if mark == :unfinished(0) {
+    every move in moves { move.hints == 0 and move.act != :answer }
+  }
+
+  claim if mark.is_unaided() {
+    any i, win in moves {
+      win.act == :win and every move in moves[..i + 1] { move.hints == 0 and move.act != :answer }
+    }
+  }
+
+  if moves.size > 0 { unaided_means_no_help(moves[..moves.size - 1]) }
+}

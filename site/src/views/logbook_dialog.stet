@@ -73,7 +73,9 @@ view Entries(on.choose: Ticket) {
   >
     view cell(line, field) {
       if field == "name" {
-        <button class="link row-link" on.click={on.choose(line.ticket)}>{line.ticket.title()}</button>
+        <button class="link row-link" on.click={on.choose(line.ticket)}>
+          {line.ticket.title()}
+        </button>
       } else {
         <MarkBadge mark={line.mark}/>
       }
