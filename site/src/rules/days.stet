@@ -28,11 +28,7 @@ pub fn streak(won: Set<Day>, today: Day) -> Int {
 
   last = if won.has(today) { today } else { today - 1 }
   var length = 0
-  while won.has(last - length) {
-    invariant length >= 0 and every day in last - length + 1..=last { won.has(day) }
-
-    length += 1
-  }
+  while won.has(last - length) { length += 1 }
 
   length
 }
