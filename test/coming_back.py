@@ -33,6 +33,7 @@ with browser() as open_tab:
     tab.expect_text(TOTALS, "32 62")
     go_back(tab)
     tab.expect_text(TOTALS, "32 62")
+    tab.expect_text("footer .mark", "Unfinished")
     tab.reload()
     tab.expect_text(TOTALS, "32 62")
     tab.close()

@@ -1,6 +1,8 @@
 // Which mark a dial gets, in one tab or several.
 import test_tabs { BrowserTab, css, open_blank_tab, open_tab }
-import ./playing { draw, mark, open_pocket_watch, solve_pocket_watch, solved_count, tap_at, totals }
+import ./playing {
+  ask_for, draw, mark, open_pocket_watch, solve_pocket_watch, solved_count, tap_at, totals,
+}
 
 with test_tabs
 
@@ -104,4 +106,75 @@ test "an entry that can't be read is left out, and spoils no other" {
   expect mark(tab) == ""
   draw(tab, 600, 2850)
   expect mark(tab) == "Unfinished" and totals(tab) == "32 62"
+}
+
+type Deed = crack | other_crack | solve | hint | answer | open | follow_link | reload
+type Deeds = List<(Bool, Deed)> where it.size <= 6
+
+// The ticket's rules for one dial, with its cracks known by their shards' totals.
+data Model { mark: Text = "", furthest_hint: Int = 0, kept: Text = "94" }
+
+fn Model.is_open(self) -> Bool { @mark is "" | "Unfinished" }
+
+fn Model.change(edit self, mark: Str, kept: Str) {
+  if @is_open() { (@mark, @kept) = (mark, kept) }
+}
+
+fn hints_shown(tab: BrowserTab) -> Int { tab.count(css(".split")) + Int(tab.is_disabled("Hint")) }
+
+fn take_turn(tab: BrowserTab, deed: Deed, edit model: Model) {
+  if deed is :crack | :other_crack | :solve | :hint | :answer and tab.is_enabled("Mend all") {
+    if deed is not :hint or tab.count(css(".solved")) == 1 {
+      tab.click("Mend all")
+      model.change("Unfinished", "94")
+    }
+  }
+
+  match deed {
+    :crack | :other_crack => {
+      if deed == :crack { draw(tab, 600, 2850) } else { draw(tab, 0, 1800) }
+      model.change("Unfinished", if deed == :crack { "32 62" } else { "35 59" })
+    }
+    :solve => {
+      solve_pocket_watch(tab)
+      model.change(["Unaided", "1 hint", "2 hints"][model.furthest_hint], "32 32 32")
+    }
+    :hint => {
+      tab.press("h")
+      model.furthest_hint = max(model.furthest_hint, hints_shown(tab))
+      model.change("Unfinished", copy model.kept)
+    }
+    :answer => {
+      tab.click("Answer")
+      model.change("Answer seen", "94")
+    }
+    :open => {
+      ask_for(tab, "Pocket watch", "1")
+      expect totals(tab) == model.kept
+      if model.is_open() { expect hints_shown(tab) == model.furthest_hint }
+    }
+    :follow_link => {
+      for code in ["tower-1", "pocket-1"] { tab.visit("/?dial={code}") }
+      expect totals(tab) == "94" and hints_shown(tab) == 0
+    }
+    :reload => {
+      before = (totals(tab), hints_shown(tab), tab.stored(:local, "logbook/pocket-1"))
+      tab.reload()
+      expect (totals(tab), hints_shown(tab), tab.stored(:local, "logbook/pocket-1")) == before
+    }
+  }
+}
+
+test "whatever two tabs do to a dial, both agree with a plain model of its entry" (deeds: Deeds) {
+  set_time_limit(120s)
+  tabs = [open_pocket_watch(), open_pocket_watch()]
+  var model = Model {}
+  for (is_second, deed) in deeds + [(false, :open), (true, :solve)] {
+    take_turn(tabs[Int(is_second)], deed, edit model)
+    is_counted = not model.is_open() and model.mark != "Answer seen"
+    for tab in tabs {
+      expect (mark(tab), solved_count(tab))
+        == (model.mark, "{Int(is_counted)} solved at this level")
+    }
+  }
 }

@@ -145,3 +145,13 @@ test "the logbook works by keyboard, and its keys aren't shortcuts" {
   tab.press("enter")
   expect dial_name(tab) == "Pocket watch no. 60" and status(tab).starts_with("Drag across")
 }
+
+test "on a phone, a tap anywhere in an entry's row opens it" {
+  tab = open_with_earlier([], ["mantel-7"])
+  tab.resize(320, 568)
+  tab.tap("Logbook")
+  row = tab.bounding_box(css("tbody tr"))
+  tab.finger_down(css("tbody tr"), row.width - 30.0, row.height / 2.0)
+  tab.finger_up()
+  expect dial_name(tab) == "Mantel clock no. 7"
+}
