@@ -2,7 +2,7 @@
 
 A puzzle for the browser. Draw cracks across a clock so that every shard adds up to the same total. A crack may pass between the letters of a numeral, so IX can become an I and an X, worth eleven together. Every dial needs a split that gains, as that one does.
 
-Drag from rim to rim, or tap both ends, and the totals follow as you aim. Drag a crack's pin to move it. With a keyboard, tab to the dial and use the arrows and Enter. There are four levels, from a pocket watch (2 cracks, 3 shards) to a tower clock (4 cracks, 6 or 7 shards), with 9,999 numbered dials in each. Each new tab deals one at random, and "Copy link" shares it.
+Drag from rim to rim, or tap both ends, and the totals follow as you aim. Drag a crack's pin to move it. With a keyboard, tab to the dial and use the arrows and Enter. There are four levels, from a pocket watch (2 cracks, 3 shards) to a tower clock (4 cracks, 6 or 7 shards), with 9,999 numbered dials in each. Each new tab deals one at random, and "Copy link" shares it. The logbook marks each dial that you've played, and opens any of them again. "Today's dial" is the same for everyone, and solving one each day keeps up a streak.
 
 It's written in Stet, whose pages are experimental. It has only been tried in Chromium. It can't be played without sight: the gaps and sums have words, but where the hints and the pins are is only drawn.
 
@@ -44,11 +44,14 @@ So long as the browser can save, these always hold.
 - No tab loses another's entries, and every count agrees with the logbook.
 - A reload changes neither the tab's game nor the logbook.
 
+There are two limits to that. A hint from before the logbook was kept only by its own tab, so it counts once that tab makes a move on the dial. And browsers have no lock on this storage, so if two tabs finish the same dial within a few milliseconds, both end up with the mark that was saved last.
+
 **Marks**
 - A dial gets one entry at its first crack, hint or Answer. All tabs share the entries, and a dial's mark shows beside its name.
 - It's "Unfinished" until it's first solved or Answer is pressed. Then it's "Unaided", "1 hint", "2 hints" and so on, or "Answer seen". The mark gives the furthest hint reached in any tab or visit.
 - Dials that were solved before there was a logbook are "Solved", and others that were answered are "Answer seen".
 - The entry with the latest change to its cracks, hint or Answer is first, even if it's finished. Undoing or redoing a crack is such a change. Entries from before the logbook are last, by level and number, until they're played again.
+- An entry that can't be saved lasts for the visit, and is tried again at each move. The page says so if it's a win. An entry that can't be read is left out.
 
 **Opening a dial**
 - An unfinished entry opens with its hints, and its cracks as they were last changed in any tab. A solved one opens with the cracks that first won it, and doesn't ring. Others open uncracked, and so does one whose kept cracks aren't allowed.
@@ -93,6 +96,16 @@ The rules treat each letter as a wedge of the rim, and each crack as its two end
 **A kept game**
 - It's restored just when its cracks are allowed on its dial and end at gaps, and the dial has that many hints. It then has just those cracks. Saving it, and choosing between it and a link, are only tested.
 
+**The logbook**
+- No move changes a finished entry's mark, or the cracks that won it. On an unfinished one, a win is marked with the furthest hint, Answer makes it "Answer seen", and a hint leaves its cracks alone.
+- After any run of moves on a dial, it's "Unaided" only if it was won with no hint or Answer before. That the page makes those moves, and saves them, is only tested.
+- When a tab's entry is put together with the saved one, a saved finished mark stands, a finished one beats an unfinished one, and no hint is lost between two unfinished ones.
+- The lists from before the logbook finish just the dials that they name, "Solved" before "Answer seen", and change no finished entry.
+- The list has each entry once, or just the unfinished, with the latest first. That goes by a stamp, which each move sets above all the others, short of the largest Int. The levels' counts are only tested.
+- An unfinished or won entry opens with its cracks just when those are allowed and end at gaps. Otherwise the dial stays as it was dealt.
+- A typed number that's accepted is the one that was typed. Which are refused, and why, is only tested.
+- The first day is no. 1, and each day has the next number, with 1 after 9999. A day is won just when a dial with its number was won on it. The streak is the whole run of those that ends today or yesterday. Working out the day from the clock and the time zone is only tested.
+
 ## What's checked as it runs
 
 The code that designs dials isn't proved. Each design is checked as it's dealt, and thrown away unless its cracks solve it and end at gaps, and its whole numerals can't be shared out evenly. The proofs about dials rest on that check, and don't say that any design passes it.
@@ -104,11 +117,12 @@ That a face is given twelve numbers whose numerals fit is checked each time one 
 - That dealing ends. slow/every_dial.sh deals and plays every dial, and the other tests try a sample.
 - That a link opens the dial that it always has. The tests fix the numerals, goal and answer of about a hundred dials at each level, and slow/every_link.sh fixes all of them. Those run as native code, and the page's own tests fix a few.
 - That the pieces are those of real cracks. They're compared with straight chords, less the chip where three all cross, for every set of up to four cracks between eight places.
-- The drawing: that letters stay inside their wedges and their own shards, that the shards cover the face once, and that they don't drift over each other's letters. Three cracks that all cross pass through one point, and cracks cross only at the corners of shards. Hints and the chisel stay between the letters as those drift.
+- The drawing: that letters stay inside their wedges and their own shards, that the shards cover the face once, and that they don't drift over each other's letters. Three cracks that all cross pass through one point, and cracks cross only at the corners of shards. Hints and the chisel stay between the letters as those drift. A written total stays within its shard, at Liberation Serif's sizes, and a tag is drawn over the notches and pins.
 - The layout: that the dial fits 56 sizes of window, and holds still under the pointer in seven.
 - The game's state. After every event in a page test, the cracks that are shown have to be allowed and end at gaps, and a half-drawn crack has to fit the dial as it is now.
 - The page: what a press picks, dragging, tapping, interrupted touches, keys, advice, undo, hints, links, the count of solved dials, and the words and figures that it shows. Generated games check that the list of shards loses no letter, adds up, and shows a win just when there is one, that Undo and Redo retrace every step, and that a reload changes no dial, crack, hint or count.
-- That the game goes on when any part of Web Audio throws an error, and that a page from the browser's cache catches up. The scripts in test/ check those in Chromium, and need Python 3.
+- The logbook on the page: marks, order, counts, opening, the keyboard, a phone, time zones and midnight. Generated games in two tabs are compared with a plain model of an entry.
+- That tabs which write at the same moment lose no entry or hint, that 5,000 entries stay quick, that the game goes on when any part of Web Audio throws an error, and that a page from the browser's cache catches up. The scripts in test/ check those in Chromium, and need Python 3.
 
 No test listens to the sound or judges the letters' shapes, and the page hasn't been tried with a screen reader.
 
@@ -116,13 +130,14 @@ No test listens to the sound or judges the letters' shapes, and the page hasn't 
 
 | In site/src | What it has |
 |-|-|
-| rules/ | Numerals, cracks, shards, dealing and what a tab keeps, as plain functions with the claims |
+| rules/ | Numerals, cracks, shards, dealing, what a tab keeps, the logbook and the days, as plain functions with the claims |
 | rules/proofs/ | The longer proofs, such as why counting pieces is enough to find a blank one |
 | drawing/ | The shapes of letters, cracks and shards, and where labels go |
 | views/ | The markup, with a style sheet beside each view |
 | game.stet, pointer.stet, keyboard.stet | The state, and the two ways to change it |
+| logbook.stet, progress.stet, today.stet | What all tabs share, and which day it is |
 | drift.stet | Where the shards are just now, for whatever marks a gap |
 
 A link holds only a level and a number, so a change to the dealer, the designer, the letters' widths or Stet's random numbers could change which dial it opens. Run slow/every_link.sh after any of those.
 
-The page uses Stet's look, icons, dialog, toasts, shortcuts and undo. It leaves out extra/data_table, since the shards' sums are a key to the drawing, with a few rows and nothing to sort or filter.
+The page uses Stet's look, icons, dialog, toasts, shortcuts and undo, and extra/data_table for the logbook's entries. The shards' sums aren't such a table, since they're a key to the drawing, with a few rows and nothing to sort or filter. The logbook has a key of local storage for each dial, and not `storage.records`, since a mark has to be settled from the latest entry at the moment of a win, and records load and save a little later. In Chromium, an entry for each of the 39,996 dials fits, and the logbook then opens in about a tenth of a second.
