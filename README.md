@@ -43,6 +43,8 @@ So long as the browser can save, these always hold.
 - A finished dial's mark never changes. "Unaided" means that no hint or answer for that dial was shown before it was solved, in any tab.
 - No tab loses another's entries, and every count agrees with the logbook.
 - A reload changes neither the tab's game nor the logbook.
+- A removed entry stays out, in every tab and after a reload, until its dial is played again.
+- Removing an entry changes no other entry, no level's counts and not the streak.
 
 There are two limits to that. A hint from before the logbook was kept only by its own tab, so it counts once that tab makes a move on the dial. And browsers have no lock on this storage, so if two tabs finish the same dial within a few milliseconds, both end up with the mark that was saved last.
 
@@ -58,6 +60,16 @@ There are two limits to that. A hint from before the logbook was kept only by it
 - The logbook also takes a level and a whole number from 1 to 9999, in digits. That opens as its entry does, or uncracked. Anything else is refused, with the reason.
 - Opening becomes the tab's game, and is one step for Undo, even if that dial was in play already. It changes no entry, and nor does undoing or redoing it. Like a link, it doesn't change the level that a new tab deals.
 - Links and New dial take no cracks or hints from the logbook.
+
+**Removing an entry**
+- Each unfinished entry has a Remove button, named for its dial. It takes the entry out at once, in every tab. It asks no question, opens no dial, and isn't a step for Undo. If the browser can't save that, the entry stays, and the page says so.
+- A finished entry can't be removed, even from a tab that hasn't yet heard that it's finished. If one tab finishes a dial just as another removes it, the finished entry stays.
+- The dial then has no mark, and opens as one with no entry does: uncracked, and with no hints but the tab's own. A tab that has it in play keeps its game.
+- Its next change of cracks, hint or Answer, in any tab, enters it again, first in the list and with that tab's cracks. Opening it or reloading doesn't.
+- Its hints still count towards its mark, or removing a dial would be a way to win it "Unaided" after a hint.
+- The logbook stays open, with its filter and its order. If the last page is emptied, the one before it is shown.
+- The focus goes to the next entry, or else the one before: to its Remove button if it has one, or else its name. With no entry left, it goes to the filter.
+- A held Enter or a double click removes one entry, and does nothing to the one that takes its place.
 
 **The dial of the day**
 - 1 January 2027 is no. 1 at every level, each day has the next number, and 1 follows 9999. The day is the player's own, by their time zone.
