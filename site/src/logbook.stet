@@ -27,9 +27,10 @@ live other_tabs =
 
 pub fn record(ticket: Ticket, act: Act, cracks: [Crack], hints: Size) {
   today.refresh()
-  known = look_up(ticket)
+  read_again(ticket)
   stamp = books.next_stamp(@book, Clock.now())
-  @entries[ticket] = entry.after(known, Move { act, cracks, hints, day: today.day, stamp })
+  @entries[ticket] =
+    entry.after(@book.get(ticket), Move { act, cracks, hints, day: today.day, stamp })
   @unsaved.add(ticket)
   for waiting in copy @unsaved { sync(waiting) }
 
@@ -40,9 +41,13 @@ pub fn record(ticket: Ticket, act: Act, cracks: [Crack], hints: Size) {
 
 // A dial's entry as it is now, in whichever tab it was changed.
 pub fn look_up(ticket: Ticket) -> Entry? {
+  read_again(ticket)
+  books.listed(@book, ticket)
+}
+
+fn read_again(ticket: Ticket) {
   progress.read_again()
   sync(ticket)
-  @book.get(ticket)
 }
 
 // Takes in what's saved, and saves whatever this tab knows beyond that. So if two tabs save one

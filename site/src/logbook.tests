@@ -1,7 +1,7 @@
 // Which mark a dial gets, in one tab or several.
 import test_tabs { BrowserTab, css, open_blank_tab, open_tab }
 import ./playing {
-  ask_for, draw, mark, open_pocket_watch, solve_pocket_watch, solved_count, tap_at, totals,
+  ask_for, draw, entries, mark, open_pocket_watch, solve_pocket_watch, solved_count, tap_at, totals,
 }
 
 with test_tabs
@@ -106,6 +106,17 @@ test "an entry that can't be read is left out, and spoils no other" {
   expect mark(tab) == ""
   draw(tab, 600, 2850)
   expect mark(tab) == "Unfinished" and totals(tab) == "32 62"
+}
+
+test "an entry that's saved as removed isn't shown, and a later move is stamped after it" {
+  tab = open_pocket_watch()
+  tab.click("Hint")
+  removal = `{"mark":{"unfinished":1},"stamp":4000000000000,"is_removed":true}`
+  tab.store(:local, "logbook/pocket-1", removal)
+  expect mark(tab) == "" and entries(tab).is_empty()
+  expect tab.stored(:local, "logbook/pocket-1") == removal
+  draw(tab, 600, 2850)
+  expect entries(tab) == ["Pocket watch no. 1 Unfinished"]
 }
 
 type Deed = crack | other_crack | solve | hint | answer | open | follow_link | reload

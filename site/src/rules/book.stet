@@ -4,7 +4,15 @@ import ./days { Day }
 import ./dealer { Level, Ticket }
 import ./entry { Entry, Mark }
 
+// It has the removed entries too, which `listed` and `lines` leave out.
 pub type Book = Map<Ticket, Entry>
+
+pub fn listed(book: Book, ticket: Ticket) -> Entry? {
+  entry = try book.get(ticket)
+  if entry.is_removed { none } else { entry }
+}
+
+pub fn has_none_listed(book: Book) -> Bool { book.all((_, entry) => entry.is_removed) }
 
 // Adds the dials that were solved or answered before there was a logbook. A dial was only ever
 // listed as solved if that came before its answer.
@@ -31,7 +39,9 @@ pub fn with_earlier(entries: Book, solved: [Ticket], answered: [Ticket]) -> Book
 
 fn finish(edit book: Book, ticket: Ticket, mark: Mark) {
   edit known = book.get_or_insert(ticket, Entry { mark })
-  if not known.mark.is_finished() { known = Entry { mark, stamp: known.stamp } }
+  if not known.mark.is_finished() {
+    known = Entry { mark, stamp: known.stamp, is_removed: false }
+  }
 }
 
 pub fn solved_count(book: Book, level: Level) -> Int {
@@ -64,18 +74,19 @@ pub Line is fields.Fields
 
 // The latest comes first. Entries from before the logbook have a stamp of 0, so they're last.
 pub fn lines(book: Book, is_only_unfinished: Bool) -> List<Line> {
-  claim result.size
-    == book.count((_, entry) => not is_only_unfinished or not entry.mark.is_finished())
+  claim result.size == book.count(
+    (_, entry) => not entry.is_removed and (not is_only_unfinished or not entry.mark.is_finished())
+  )
   claim every ticket, entry in book {
     result.has(Line { ticket, mark: entry.mark, stamp: entry.stamp })
-      == (not is_only_unfinished or entry.mark is :unfinished(_))
+      == (not entry.is_removed and (not is_only_unfinished or entry.mark is :unfinished(_)))
   }
 
   claim every i in 1..result.size { result[i - 1].stamp >= result[i].stamp }
 
   var found = List<Line>()
   for ticket, entry in book {
-    if is_only_unfinished and entry.mark.is_finished() { continue }
+    if entry.is_removed or (is_only_unfinished and entry.mark.is_finished()) { continue }
     found.push(Line { ticket, mark: entry.mark, stamp: entry.stamp })
   }
 

@@ -26,10 +26,18 @@ pub fn Mark.title(self) -> Text {
 pub type Ends = List<(Int, Int)>
 
 // `ends` has an unfinished dial's latest cracks, or those that first won it. `stamp` is highest in
-// the entry that was played last.
-pub data Entry { mark: Mark, ends: Ends = [], stamp: Int = 0 }
+// the entry that was played or removed last.
+//
+// A removed entry is still saved, though it's never shown. Its stamp tells other tabs that their
+// copies are out of date, and its hints still count towards the dial's mark.
+pub data Entry { mark: Mark, ends: Ends = [], stamp: Int = 0, is_removed: Bool = false }
+  where not is_removed or mark is :unfinished(_)
 
-Entry is Json { is_saved = true }
+// Defaults are left out, so that an entry for every dial still fits in the browser.
+Entry is Json {
+  is_saved = true
+  omits_defaults = true
+}
 
 pub type Act = redraw | win | hint | answer
 
@@ -39,7 +47,7 @@ pub data Move { act: Act, cracks: List<Crack>, hints: Size, day: Day, stamp: Int
 pub fn Move.ends(self) -> Ends { @cracks.map(crack => (Int(crack.from), Int(crack.to))) }
 
 pub fn after(known: Entry?, move: Move) -> Entry {
-  claim result.stamp == move.stamp
+  claim result.stamp == move.stamp and not result.is_removed
 
   // A finished dial's mark never changes, and nor do the cracks that won it.
   claim if known is some(entry) and entry.mark.is_finished() {
@@ -52,7 +60,8 @@ pub fn after(known: Entry?, move: Move) -> Entry {
       :redraw => result.mark == :unfinished(max(earlier, move.hints)) and result.ends == move.ends()
       :win => result.mark == :won(max(earlier, move.hints), move.day) and result.ends == move.ends()
       :hint => result.mark == :unfinished(max(earlier, move.hints))
-        and result.ends == (known?.ends else move.ends())
+        and result.ends
+          == if known is some(entry) and not entry.is_removed { entry.ends } else { move.ends() }
       :answer => result.mark == :answer_seen and result.ends.is_empty()
     }
   }
@@ -62,11 +71,24 @@ pub fn after(known: Entry?, move: Move) -> Entry {
   :unfinished(earlier) = entry.mark else return Entry { ..entry, stamp }
   hints = max(earlier, move.hints)
   match move.act {
-    :redraw => Entry { mark: :unfinished(hints), ends: move.ends(), stamp }
+    :hint if not entry.is_removed => Entry { ..entry, mark: :unfinished(hints), stamp }
+    :redraw | :hint => Entry { mark: :unfinished(hints), ends: move.ends(), stamp }
     :win => Entry { mark: :won(hints, move.day), ends: move.ends(), stamp }
-    :hint => Entry { mark: :unfinished(hints), ends: entry.ends, stamp }
     :answer => Entry { mark: :answer_seen, stamp }
   }
+}
+
+// A finished entry can't be removed. An unfinished one loses its cracks, but not its hints.
+pub fn removed(entry: Entry, stamp: Int) -> Entry {
+  claim result.mark == entry.mark
+  claim if entry.mark.is_finished() {
+    result == entry
+  } else {
+    result.is_removed and result.ends.is_empty() and result.stamp == stamp
+  }
+
+  if entry.mark.is_finished() { return entry }
+  Entry { mark: entry.mark, stamp, is_removed: true }
 }
 
 // Puts what a tab knows together with what's saved, either of which may be behind the other.
@@ -83,13 +105,15 @@ pub fn joined(known: Entry, saved: Entry) -> Entry {
   claim if (known.mark, saved.mark) is (:unfinished(one), :unfinished(other)) {
     result.mark == :unfinished(max(one, other))
       and result.ends == if known.stamp > saved.stamp { known.ends } else { saved.ends }
+      and result.is_removed
+        == if known.stamp > saved.stamp { known.is_removed } else { saved.is_removed }
   }
 
   stamp = max(known.stamp, saved.stamp)
   :unfinished(saved_hints) = saved.mark else return Entry { ..saved, stamp }
   :unfinished(known_hints) = known.mark else return Entry { ..known, stamp }
-  ends = if known.stamp > saved.stamp { known.ends } else { saved.ends }
-  Entry { mark: :unfinished(max(known_hints, saved_hints)), ends, stamp }
+  later = if known.stamp > saved.stamp { known } else { saved }
+  Entry { ..later, mark: :unfinished(max(known_hints, saved_hints)) }
 }
 
 // A dial's entry after some moves, in any tabs.

@@ -64,7 +64,7 @@ view Entries(on.choose: Ticket) {
     label="Entries"
     cards={false}
     empty={
-      if logbook.book.is_empty() {
+      if book.has_none_listed(logbook.book) {
         "Nothing yet. A dial is entered at its first crack, hint or Answer."
       } else {
         "No dial is unfinished."
