@@ -80,6 +80,11 @@ body { background: none }
   .desk { min-height: 0 }
 }
 
+/* On a phone an entry's name gives way, so that Remove fits in its row. The cells are
+   data_table's, which the logbook's own style sheet doesn't reach. */
+.logbook td.wrap { min-width: 0 }
+.logbook td.table-actions { padding-inline: 0 }
+
 /* Each level has a case of its own. */
 .level-pocket {
   --case-shine: #fbe7a6; --case-body: #cf9f3e; --case-shade: #6f4c14; --case-trim: #8a6420;

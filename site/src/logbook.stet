@@ -39,6 +39,17 @@ pub fn record(ticket: Ticket, act: Act, cracks: [Crack], hints: Size) {
   }
 }
 
+// Unlike a move, a removal doesn't happen at all unless it's saved.
+pub fn remove(ticket: Ticket) {
+  known = look_up(ticket) else return
+  if known.mark.is_finished() { return }
+  if save(ticket, entry.removed(known, books.next_stamp(@book, Clock.now()))) {
+    sync(ticket)
+  } else {
+    toasts.show("This browser couldn't save that removal, so the entry stays.", kind: :warning)
+  }
+}
+
 // A dial's entry as it is now, in whichever tab it was changed.
 pub fn look_up(ticket: Ticket) -> Entry? {
   read_again(ticket)
@@ -62,7 +73,7 @@ fn sync(ticket: Ticket) {
   }
 
   if latest != known { @entries[ticket] = latest }
-  if latest == found or Storage.set(:local, key(ticket), json.encode(latest)) {
+  if latest == found or save(ticket, latest) {
     if @unsaved.has(ticket) { _ = @unsaved.swap_remove(ticket) }
   } else {
     @unsaved.add(ticket)
@@ -70,6 +81,10 @@ fn sync(ticket: Ticket) {
 }
 
 fn key(ticket: Ticket) -> Text { prefix + ticket.code() }
+
+fn save(ticket: Ticket, latest: Entry) -> Bool {
+  Storage.set(:local, key(ticket), json.encode(latest))
+}
 
 fn saved(ticket: Ticket) -> Entry? { json.try_decode<Entry>(try Storage.get(:local, key(ticket))) }
 

@@ -81,6 +81,10 @@ pub fn choose_entry(tab: BrowserTab, name: Str) {
   tab.click(role(:button, name))
 }
 
+pub fn remove_entry(tab: BrowserTab, name: Str) {
+  for button in ["Logbook", "Remove {name}", "Close"] { tab.click(button) }
+}
+
 pub fn ask_for(tab: BrowserTab, level: Str, number: Str) {
   tab.click("Logbook")
   tab.type("Level", level)

@@ -47,6 +47,7 @@ view Entries(on.choose: Ticket) {
   live columns = [
     data_table.column("name", "Dial", cell_class: "wrap", has_data: false),
     data_table.column("badge", "Mark", has_data: false),
+    data_table.actions_column("Remove", width: 48),
   ]
   live lines = book.lines(logbook.book, @is_only_unfinished)
   live table = data_table.table(@lines, line => line.ticket.code(), @columns)
@@ -76,8 +77,17 @@ view Entries(on.choose: Ticket) {
         <button class="link row-link" on.click={on.choose(line.ticket)}>
           {line.ticket.title()}
         </button>
-      } else {
+      } else if field == "badge" {
         <MarkBadge mark={line.mark}/>
+      } else if not line.mark.is_finished() {
+        <button
+          class="ghost icon remove"
+          aria-label="Remove {line.ticket.title()}"
+          title="Remove"
+          on.click={logbook.remove(line.ticket)}
+        >
+          <Icon name={icons.trash_2}/>
+        </button>
       }
     }
   </data_table.Table>
