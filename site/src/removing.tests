@@ -1,5 +1,5 @@
 // Removing an unfinished dial from the logbook.
-import test_tabs { BrowserTab, css, open_blank_tab, open_tab }
+import test_tabs { BrowserTab, css, open_blank_tab, open_tab, role }
 import ./playing {
   ask_for, choose_entry, dial_name, draw, entries, level_counts, mark, open_pocket_watch,
   remove_entry, solve_pocket_watch, streak, totals,
@@ -172,4 +172,89 @@ test "on a phone, Remove fits in its row, and a tap on the rest of the row opens
   tab.finger_down(row, button.x - whole.x - 8.0, whole.height / 2.0)
   tab.finger_up()
   expect tab.count(css("dialog")) == 0 and mark(tab) == "Unfinished"
+}
+
+// A logbook that's open, and lists pocket watches 1, 2 and so on, with these marks.
+fn open_logbook_of(marks: [Text]) -> BrowserTab {
+  tab = open_blank_tab()
+  for i, saved in marks {
+    entry = `{"mark":` + saved + `,"ends":[[0,1800]],"stamp":` + "{100 - i}}"
+    tab.store(:local, "logbook/pocket-{i + 1}", entry)
+  }
+
+  tab.visit("/?dial=tower-1")
+  tab.click("Logbook")
+  tab
+}
+
+const unfinished: Text = `{"unfinished":0}`
+const answered: Text = `"answer_seen"`
+
+test "the focus goes to the next entry, or else the one before, or else the filter" {
+  tab = open_logbook_of([unfinished, unfinished, unfinished])
+  key = each("enter", "space")
+  tab.press_in("Remove Pocket watch no. 2", key)
+  expect tab.is_focused("Remove Pocket watch no. 3")
+  tab.press(key)
+  expect tab.is_focused("Remove Pocket watch no. 1")
+  tab.press(key)
+  expect rows(tab).is_empty() and tab.is_focused("Just the unfinished")
+}
+
+test "the focus goes to a finished neighbor's name, and stays put if the removal fails" {
+  tab = open_logbook_of([unfinished, answered, unfinished])
+  tab.set_storage_full(true)
+  tab.press_in("Remove Pocket watch no. 1", "enter")
+  expect tab.is_focused("Remove Pocket watch no. 1")
+  tab.set_storage_full(false)
+  tab.press("enter")
+  expect tab.is_focused(role(:button, "Pocket watch no. 2"))
+}
+
+test "emptying the last page shows the one before, with its filter and its order" {
+  tab = open_logbook_of([answered] + List.filled(26, unfinished))
+  tab.click("Just the unfinished")
+  first_page = rows(tab)
+  expect first_page == List.filled_by(25, i => "Pocket watch no. {i + 2} Unfinished")
+  tab.click("Next page")
+  tab.press_in("Remove Pocket watch no. 27", "enter")
+  expect rows(tab) == first_page and tab.is_checked("Just the unfinished")
+  expect tab.is_focused("Remove Pocket watch no. 26")
+
+  // The second page is there again, but it's no longer the one that was asked for.
+  open_tab("/?dial=tower-1").click("Hint")
+  expect rows(tab)[0] == "Tower clock no. 1 Unfinished"
+}
+
+test "a page that isn't emptied stays, and takes up the next page's first entry" {
+  tab = open_logbook_of(List.filled(51, unfinished))
+  tab.click("Next page")
+  tab.press_in("Remove Pocket watch no. 50", "enter")
+  expect rows(tab)[0] == "Pocket watch no. 26 Unfinished"
+  expect tab.is_focused("Remove Pocket watch no. 51")
+}
+
+test "the page and the focus stay in the logbook when another tab empties its last page" {
+  tab = open_logbook_of(List.filled(26, unfinished))
+  tab.click("Next page")
+  tab.focus("Remove Pocket watch no. 26")
+  tab.store(:local, "logbook/pocket-26", `{"mark":{"unfinished":0},"stamp":200,"is_removed":true}`)
+  expect rows(tab).size == 25 and tab.count(css("dialog :focus")) == 1
+  tab.store(:local, "logbook/pocket-26", `{"mark":{"unfinished":0},"stamp":201}`)
+  expect rows(tab).size == 25
+}
+
+// Stet itself drops the second press.
+test "a held Enter or a double click does nothing to the entry that moves up" {
+  tab = open_logbook_of([unfinished, each(unfinished, answered), unfinished])
+  others = rows(tab)[1..].list()
+  if each(true, false) {
+    tab.focus("Remove Pocket watch no. 1")
+    tab.key_down("enter")
+    tab.key_repeat("enter")
+  } else {
+    tab.double_click("Remove Pocket watch no. 1")
+  }
+
+  expect rows(tab) == others and dial_name(tab) == "Tower clock no. 1"
 }

@@ -52,8 +52,20 @@ view Entries(on.choose: Ticket) {
   live lines = book.lines(logbook.book, @is_only_unfinished)
   live table = data_table.table(@lines, line => line.ticket.code(), @columns)
 
+  // The focus goes to whichever entry is then in its place, or else the last.
+  fn remove(ticket: Ticket) {
+    place = @lines.find_where(line => line.ticket == ticket) else return
+    logbook.remove(ticket)
+    Window.focus(match @lines.get(place) else @lines.last() {
+      some(line) if line.mark.is_finished() => "open-{line.ticket.code()}"
+      some(line) => "remove-{line.ticket.code()}"
+      none => "only-unfinished"
+    })
+  }
+
   <label>
     <input
+      id="only-unfinished"
       type="checkbox"
       checked={edit @is_only_unfinished}
       on.change={@table.show(@table.shown_query.with_page(1))}
@@ -74,17 +86,18 @@ view Entries(on.choose: Ticket) {
   >
     view cell(line, field) {
       if field == "name" {
-        <button class="link row-link" on.click={on.choose(line.ticket)}>
+        <button id="open-{line.ticket.code()}" class="link row-link" on.click={on.choose(line.ticket)}>
           {line.ticket.title()}
         </button>
       } else if field == "badge" {
         <MarkBadge mark={line.mark}/>
       } else if not line.mark.is_finished() {
         <button
+          id="remove-{line.ticket.code()}"
           class="ghost icon remove"
           aria-label="Remove {line.ticket.title()}"
           title="Remove"
-          on.click={logbook.remove(line.ticket)}
+          on.click={remove(line.ticket)}
         >
           <Icon name={icons.trash_2}/>
         </button>
