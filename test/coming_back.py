@@ -38,6 +38,22 @@ with browser() as open_tab:
     tab.expect_text(TOTALS, "32 62")
     tab.close()
 
+    # It doesn't bring back an entry that was removed while it was away.
+    tab = open_tab()
+    tab.visit("/?dial=pocket-1")
+    tab.draw(600, 2850)
+    tab.expect_text("footer .mark", "Unfinished")
+    tab.visit("/?dial=tower-1")
+    for label in ["Logbook", "Remove Pocket watch no. 1"]:
+        tab.click(label)
+    tab.expect_text("tbody .mark", "")
+    go_back(tab)
+    tab.expect_text("footer .mark", "")
+    tab.reload()
+    tab.expect_text(TOTALS, "32 62")
+    tab.expect_text("footer .mark", "")
+    tab.close()
+
     # If its own save failed, it doesn't go back to an older one.
     tab = open_tab()
     tab.visit("/?dial=pocket-1")

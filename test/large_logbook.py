@@ -52,3 +52,7 @@ with browser() as open_tab:
     time_script(tab, "Filtering", "document.querySelector('[type=checkbox]').click()")
     time_script(tab, "Opening", clicking("Tower clock no. 5"))
     tab.expect("document.querySelectorAll('.ledger li').length", 6)
+    tab.click("Logbook")
+    time_script(tab, "Removing", clicking("Remove Tower clock no. 5"))
+    tab.expect_text("footer .mark", "")
+    tab.expect_text(".counts dd", " ".join([f"{len(solved):,} solved {unaided:,} unaided"] * 4))

@@ -1,5 +1,5 @@
 #!/usr/bin/env -S python3 -B
-"""Tabs that write in the logbook at the same moment lose none of each other's entries or hints."""
+"""Tabs that write in the logbook at the same moment lose no entry, hint, mark or removal."""
 import time
 
 from support.chromium import browser, clicking
@@ -16,6 +16,12 @@ def run_together(*jobs):
 
 def step(label):
     return f"{clicking(label)}; await new Promise(go => setTimeout(go));"
+
+
+def remove(code):
+    """Another tab may have got there first."""
+    return (f"document.getElementById('remove-{code}')?.click();"
+            "await new Promise(go => setTimeout(go));")
 
 
 HINT_MANY_DIALS = f"""
@@ -53,4 +59,42 @@ with browser() as open_tab:
         for tab in [drawing, hinting]:
             tab.expect_text("footer .mark", "2 hints")
         for tab in [drawing, hinting]:
+            tab.close()
+
+    # Two tabs remove entries, some of them the same, while a third saves a dial over and over.
+    drawing = open_tab()
+    drawing.visit("/?dial=pocket-1")
+    drawing.draw(600, 2850)
+    drawing.read("""for (let serial = 1; serial <= 20; serial++)
+        localStorage[`logbook/tower-${serial}`] = `{"mark":{"unfinished":0},"stamp":${serial}}`""")
+    removing = [open_tab(beside=drawing), open_tab(beside=drawing)]
+    for tab in removing:
+        tab.visit("/")
+        tab.click("Logbook")
+        tab.expect("document.querySelectorAll('tbody tr').length", 21)
+    run_together((drawing, (step("Undo") + step("Redo")) * 10),
+                 (removing[0], "".join(remove(f"tower-{serial}") for serial in range(2, 15))),
+                 (removing[1], "".join(remove(f"tower-{serial}") for serial in range(20, 7, -1))))
+    for tab in removing:
+        tab.expect_text(".row-link", "Pocket watch no. 1 Tower clock no. 1")
+    drawing.reload()
+    drawing.click("Logbook")
+    drawing.expect_text(".row-link", "Pocket watch no. 1 Tower clock no. 1")
+    for tab in [drawing, *removing]:
+        tab.close()
+
+    # One tab finishes a dial just as another removes it.
+    for _ in range(4):
+        answering = open_tab()
+        other = open_tab(beside=answering)
+        for tab in [answering, other]:
+            tab.visit("/?dial=pocket-1")
+        answering.draw(600, 2850)
+        other.click("Logbook")
+        other.expect_text("tbody .mark", "Unfinished")
+        run_together((answering, step("Answer")), (other, remove("pocket-1")))
+        other.expect("JSON.parse(localStorage['logbook/pocket-1']).mark", "answer_seen")
+        for tab in [answering, other]:
+            tab.expect_text("footer .mark", "Answer seen")
+        for tab in [answering, other]:
             tab.close()

@@ -1,7 +1,8 @@
 // Which mark a dial gets, in one tab or several.
 import test_tabs { BrowserTab, css, open_blank_tab, open_tab }
 import ./playing {
-  ask_for, draw, entries, mark, open_pocket_watch, solve_pocket_watch, solved_count, tap_at, totals,
+  ask_for, draw, entries, mark, open_pocket_watch, remove_entry, solve_pocket_watch, solved_count,
+  tap_at, totals,
 }
 
 with test_tabs
@@ -119,7 +120,7 @@ test "an entry that's saved as removed isn't shown, and a later move is stamped 
   expect entries(tab) == ["Pocket watch no. 1 Unfinished"]
 }
 
-type Deed = crack | other_crack | solve | hint | answer | open | follow_link | reload
+type Deed = crack | other_crack | solve | hint | answer | remove | open | follow_link | reload
 type Deeds = List<(Bool, Deed)> where it.size <= 6
 
 // The ticket's rules for one dial, with its cracks known by their shards' totals.
@@ -151,18 +152,28 @@ fn take_turn(tab: BrowserTab, deed: Deed, edit model: Model) {
       model.change(["Unaided", "1 hint", "2 hints"][model.furthest_hint], "32 32 32")
     }
     :hint => {
+      has_hint_left = tab.is_enabled("Hint")
       tab.press("h")
       model.furthest_hint = max(model.furthest_hint, hints_shown(tab))
-      model.change("Unfinished", copy model.kept)
+      kept = if model.mark == "" { totals(tab) } else { copy model.kept }
+      if has_hint_left { model.change("Unfinished", kept) }
     }
     :answer => {
       tab.click("Answer")
       model.change("Answer seen", "94")
     }
+    :remove => {
+      before = (totals(tab), hints_shown(tab))
+      if model.mark == "Unfinished" { remove_entry(tab, "Pocket watch no. 1") }
+      model.change("", "94")
+      expect (totals(tab), hints_shown(tab)) == before
+    }
     :open => {
+      own_hints = hints_shown(tab)
       ask_for(tab, "Pocket watch", "1")
       expect totals(tab) == model.kept
-      if model.is_open() { expect hints_shown(tab) == model.furthest_hint }
+      if model.mark == "" { expect hints_shown(tab) == own_hints }
+      if model.mark == "Unfinished" { expect hints_shown(tab) == model.furthest_hint }
     }
     :follow_link => {
       for code in ["tower-1", "pocket-1"] { tab.visit("/?dial={code}") }
