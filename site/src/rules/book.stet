@@ -2,7 +2,7 @@
 import fields
 import ./days { Day }
 import ./dealer { Level, Ticket }
-import ./entry { Entry, Mark }
+import ./entry { Entry, Mark, removed }
 
 // It has the removed entries too, which `listed` and `lines` leave out.
 pub type Book = Map<Ticket, Entry>
@@ -66,6 +66,13 @@ pub fn days_won(book: Book) -> Set<Day> {
   }
 
   won
+}
+
+// Whichever entry is removed, the player loses no day of the streak.
+pub proof fn removal_keeps_days_won(book: Book, next: Book, ticket: Ticket, stamp: Int, day: Day) {
+  require book.get(ticket) is some(known) and next.get(ticket) == removed(known, stamp)
+  require every other: Ticket { other == ticket or next.get(other) == book.get(other) }
+  claim days_won(next).has(day) == days_won(book).has(day)
 }
 
 pub data Line { ticket: Ticket, mark: Mark, stamp: Int }

@@ -116,24 +116,58 @@ pub fn joined(known: Entry, saved: Entry) -> Entry {
   Entry { ..later, mark: :unfinished(max(known_hints, saved_hints)) }
 }
 
-// A dial's entry after some moves, in any tabs.
-spec fn played(moves: [Move]) -> Entry? {
-  last = moves.last() else return none
-  after(played(moves[..moves.size - 1]), last)
+// A removal stands against every earlier copy of the entry, whichever of the two was saved last.
+// But it never costs a mark that another tab has just earned.
+pub proof fn removal_stands(entry: Entry, other: Entry, stamp: Int) {
+  require not entry.mark.is_finished() and other.stamp < stamp
+
+  spec gone = removed(entry, stamp)
+  claim every both in [joined(gone, other), joined(other, gone)] {
+    if other.mark.is_finished() {
+      both.mark == other.mark and not both.is_removed
+    } else {
+      both.is_removed
+    }
+  }
 }
 
-// However a dial is played, it's only ever "Unaided" for a win that no hint or answer came before.
-pub proof fn unaided_means_no_help(moves: [Move]) {
-  spec mark = played(moves)?.mark else :unfinished(0)
+// And the next move stands against every copy of the removal.
+pub proof fn move_enters_again(gone: Entry, move: Move) {
+  require gone.stamp < move.stamp
+
+  spec back = after(gone, move)
+  claim not joined(back, gone).is_removed and not joined(gone, back).is_removed
+}
+
+pub type Step = move(Move) | removal(stamp: Int)
+
+spec fn is_unhelped(step: Step) -> Bool {
+  if step is :move(move) { move.hints == 0 and move.act != :answer } else { true }
+}
+
+// A dial's entry after some moves and removals, in any tabs.
+spec fn played(steps: [Step]) -> Entry? {
+  last = steps.last() else return none
+  known = played(steps[..steps.size - 1])
+  match last {
+    :move(move) => after(known, move)
+    :removal(stamp) => removed(try known, stamp)
+  }
+}
+
+// However a dial is played or removed, it's only ever "Unaided" for a win that no hint or answer
+// came before.
+pub proof fn unaided_means_no_help(steps: [Step]) {
+  spec mark = played(steps)?.mark else :unfinished(0)
   claim if mark == :unfinished(0) {
-    every move in moves { move.hints == 0 and move.act != :answer }
+    every step in steps { is_unhelped(step) }
   }
 
   claim if mark.is_unaided() {
-    any i, win in moves {
-      win.act == :win and every move in moves[..i + 1] { move.hints == 0 and move.act != :answer }
+    any i, last in steps {
+      last is :move(win) and win.act == :win and every step in steps[..i + 1] { is_unhelped(step) }
     }
   }
 
-  if moves.size > 0 { unaided_means_no_help(moves[..moves.size - 1]) }
+  if steps.size > 0 { unaided_means_no_help(steps[..steps.size - 1]) }
 }

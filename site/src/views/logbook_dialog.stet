@@ -86,7 +86,11 @@ view Entries(on.choose: Ticket) {
   >
     view cell(line, field) {
       if field == "name" {
-        <button id="open-{line.ticket.code()}" class="link row-link" on.click={on.choose(line.ticket)}>
+        <button
+          id="open-{line.ticket.code()}"
+          class="link row-link"
+          on.click={on.choose(line.ticket)}
+        >
           {line.ticket.title()}
         </button>
       } else if field == "badge" {
