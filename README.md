@@ -2,7 +2,7 @@
 
 A puzzle for the browser. Draw cracks across a clock so that every shard adds up to the same total. A crack may pass between the letters of a numeral, so IX can become an I and an X, worth eleven together. Every dial needs a split that gains, as that one does.
 
-Drag from rim to rim, or tap both ends, and the totals follow as you aim. Drag a crack's pin to move it. With a keyboard, tab to the dial and use the arrows and Enter. There are four levels, from a pocket watch (2 cracks, 3 shards) to a tower clock (4 cracks, 6 or 7 shards), with 9,999 numbered dials in each. Each new tab deals one at random, and "Copy link" shares it. The logbook marks each dial that you've played, and opens any of them again. "Today's dial" is the same for everyone, and solving one each day keeps up a streak.
+Drag from rim to rim, or tap both ends, and the totals follow as you aim. Drag a crack's pin to move it. With a keyboard, tab to the dial and use the arrows and Enter. There are four levels, from a pocket watch (2 cracks, 3 shards) to a tower clock (4 cracks, 6 or 7 shards), with 9,999 numbered dials in each. Each new tab deals one at random, and "Copy link" shares it. The logbook marks each dial that you've played, and opens any of them again. An unfinished one can be removed from it. "Today's dial" is the same for everyone, and solving one each day keeps up a streak.
 
 It's written in Stet, whose pages are experimental. It has only been tried in Chromium. It can't be played without sight: the gaps and sums have words, but where the hints and the pins are is only drawn.
 
@@ -109,11 +109,13 @@ The rules treat each letter as a wedge of the rim, and each crack as its two end
 - It's restored just when its cracks are allowed on its dial and end at gaps, and the dial has that many hints. It then has just those cracks. Saving it, and choosing between it and a link, are only tested.
 
 **The logbook**
-- No move changes a finished entry's mark, or the cracks that won it. On an unfinished one, a win is marked with the furthest hint, Answer makes it "Answer seen", and a hint leaves its cracks alone.
-- After any run of moves on a dial, it's "Unaided" only if it was won with no hint or Answer before. That the page makes those moves, and saves them, is only tested.
+- No move changes a finished entry's mark, or the cracks that won it. On an unfinished one, a win is marked with the furthest hint, Answer makes it "Answer seen", and a hint leaves its cracks alone, unless it was removed.
+- After any run of moves and removals on a dial, it's "Unaided" only if it was won with no hint or Answer before. That the page makes those moves, and saves them, is only tested.
 - When a tab's entry is put together with the saved one, a saved finished mark stands, a finished one beats an unfinished one, and no hint is lost between two unfinished ones.
+- A removal takes out an unfinished entry and its cracks, keeps its hints, and leaves a finished one as it is. It changes no day won. That the page changes no other entry and no count is only tested.
+- When two tabs' entries are put together, a removal beats any earlier unfinished copy, and never a finished one. Any later move enters the dial again.
 - The lists from before the logbook finish just the dials that they name, "Solved" before "Answer seen", and change no finished entry.
-- The list has each entry once, or just the unfinished, with the latest first. That goes by a stamp, which each move sets above all the others, short of the largest Int. The levels' counts are only tested.
+- The list has each entry once, or just the unfinished, with the latest first and none that's removed. That goes by a stamp, which each move sets above all the others, short of the largest Int. The levels' counts are only tested.
 - An unfinished or won entry opens with its cracks just when those are allowed and end at gaps. Otherwise the dial stays as it was dealt.
 - A typed number that's accepted is the one that was typed. Which are refused, and why, is only tested.
 - The first day is no. 1, and each day has the next number, with 1 after 9999. A day is won just when a dial with its number was won on it. The streak is the whole run of those that ends today or yesterday. Working out the day from the clock and the time zone is only tested.
@@ -133,8 +135,8 @@ That a face is given twelve numbers whose numerals fit is checked each time one 
 - The layout: that the dial fits 56 sizes of window, and holds still under the pointer in seven.
 - The game's state. After every event in a page test, the cracks that are shown have to be allowed and end at gaps, and a half-drawn crack has to fit the dial as it is now.
 - The page: what a press picks, dragging, tapping, interrupted touches, keys, advice, undo, hints, links, the count of solved dials, and the words and figures that it shows. Generated games check that the list of shards loses no letter, adds up, and shows a win just when there is one, that Undo and Redo retrace every step, and that a reload changes no dial, crack, hint or count.
-- The logbook on the page: marks, order, counts, opening, the keyboard, a phone, time zones and midnight. Generated games in two tabs are compared with a plain model of an entry.
-- That tabs which write at the same moment lose no entry or hint, that 5,000 entries stay quick, that the game goes on when any part of Web Audio throws an error, and that a page from the browser's cache catches up. The scripts in test/ check those in Chromium, and need Python 3.
+- The logbook on the page: marks, order, counts, opening, removing, the keyboard and the focus, a phone, time zones and midnight. Generated games in two tabs are compared with a plain model of an entry.
+- That tabs which write at the same moment lose no entry, hint or removal, that 5,000 entries stay quick, that the game goes on when any part of Web Audio throws an error, and that a page from the browser's cache catches up. The scripts in test/ check those in Chromium, and need Python 3.
 
 No test listens to the sound or judges the letters' shapes, and the page hasn't been tried with a screen reader.
 
@@ -152,4 +154,4 @@ No test listens to the sound or judges the letters' shapes, and the page hasn't 
 
 A link holds only a level and a number, so a change to the dealer, the designer, the letters' widths or Stet's random numbers could change which dial it opens. Run slow/every_link.sh after any of those.
 
-The page uses Stet's look, icons, dialog, toasts, shortcuts and undo, and extra/data_table for the logbook's entries. The shards' sums aren't such a table, since they're a key to the drawing, with a few rows and nothing to sort or filter. The logbook has a key of local storage for each dial, and not `storage.records`, since a mark has to be settled from the latest entry at the moment of a win, and records load and save a little later. In Chromium, an entry for each of the 39,996 dials fits, and the logbook then opens in about a tenth of a second.
+The page uses Stet's look, icons, dialog, toasts, shortcuts and undo, and extra/data_table for the logbook's entries. The shards' sums aren't such a table, since they're a key to the drawing, with a few rows and nothing to sort or filter. The logbook has a key of local storage for each dial, and not `storage.records`, since a mark has to be settled from the latest entry at the moment of a win, and records load and save a little later. A removed entry keeps its key, with a flag, so that no tab mistakes it for one that has yet to be saved. In Chromium, an entry for each of the 39,996 dials fits, and the logbook then opens in about a tenth of a second.
