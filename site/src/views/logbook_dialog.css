@@ -18,6 +18,9 @@ dd { color: var(--muted-foreground) }
 dd b { color: var(--brass); font-size: 1.15rem }
 .logbook .row-link { color: var(--brass); text-align: start }
 
+/* The table's edge would cut off a ring outside the button. */
+.remove { outline-offset: -2px }
+
 @media (width < 34rem) {
   .logbook { padding: 1rem }
   .counts { grid-template-columns: repeat(2, minmax(0, 1fr)) }
