@@ -78,7 +78,7 @@ There are two limits to that. A hint from before the logbook was kept only by it
 
 ## What's proved
 
-The rules treat each letter as a wedge of the rim, and each crack as its two ends. These hold for every call that returns. No proof says what the page draws.
+The proofs are about the game's rules, which treat each letter as a wedge of the rim, and each crack as its two ends. They don't say that a step always finishes. The page around the rules is only tested: what it draws, what it saves, and that it gives each rule the right dial, hints and time.
 
 **The face**
 - Its letters spell its twelve numbers in order, in the usual Roman way.
@@ -87,9 +87,9 @@ The rules treat each letter as a wedge of the rim, and each crack as its two end
 **Cracks**
 - The player's cracks never exceed the limit, never end in a letter's wedge, and never leave a piece with no letter. No crack is drawn twice. If three all cross, any other keeps within one of their six slices.
 - Three cracks that all cross, miss the letters and leave one in each slice are allowed, wherever their ends are, if the limit permits three. They make six shards.
-- A change is refused just when it would break one of those rules, and then nothing changes. The reason that's given for it is true, though its wording is only tested.
+- The rules refuse a change just when it would break one of those, and then nothing changes. The reason that's given is true, though its wording is only tested. The page also takes no new crack on a solved dial.
 - Mending a crack is always allowed, so allowed cracks can be drawn in any order.
-- Here a piece is a side of each crack, such that every two of those sides overlap, except for a chip between three that all cross. That the drawn pieces are those is only tested.
+- The proofs know a piece only by which side of each crack it's on. That those are the pieces that real cracks would make is only tested.
 
 **Shards and totals**
 - The whole of each letter is on one side of every crack, and the letter is on exactly one shard.
@@ -106,17 +106,18 @@ The rules treat each letter as a wedge of the rim, and each crack as its two end
 - The code in a link reads back as its own level and number.
 
 **A kept game**
-- It's restored just when its cracks are allowed on its dial and end at gaps, and the dial has that many hints. It then has just those cracks. Saving it, and choosing between it and a link, are only tested.
+- It's restored just when its cracks are allowed on its dial and end at gaps, and it has taken no more hints than the dial has. It then has just those cracks. Choosing between it and a link is only tested.
 
 **The logbook**
-- No move changes a finished entry's mark, or the cracks that won it. On an unfinished one, a win is marked with the furthest hint, Answer makes it "Answer seen", and a hint leaves its cracks alone, unless it was removed.
-- After any run of moves and removals on a dial, it's "Unaided" only if it was won with no hint or Answer before. That the page makes those moves, and saves them, is only tested.
-- When a tab's entry is put together with the saved one, a saved finished mark stands, a finished one beats an unfinished one, and no hint is lost between two unfinished ones.
-- A removal takes out an unfinished entry and its cracks, keeps its hints, and leaves a finished one as it is. It changes no day won. That the page changes no other entry and no count is only tested.
-- When two tabs' entries are put together, a removal beats any earlier unfinished copy, and never a finished one. Any later move enters the dial again.
-- The lists from before the logbook finish just the dials that they name, "Solved" before "Answer seen", and change no finished entry.
-- The list has each entry once, or just the unfinished, with the latest first and none that's removed. That goes by a stamp, which each move sets above all the others, short of the largest Int. The levels' counts are only tested.
-- An unfinished or won entry opens with its cracks just when those are allowed and end at gaps. Otherwise the dial stays as it was dealt.
+- No move changes a finished entry's mark, or the cracks that won it. A move is a change of cracks, a hint or Answer.
+- On an unfinished entry, a win is marked with the furthest hint, and Answer makes it "Answer seen". A hint leaves its cracks alone, unless it was removed.
+- However a dial is played and removed, one step after another, it's "Unaided" only if no hint or Answer was recorded before the win.
+- When a tab's copy of an entry differs from the saved one, a saved finished mark stands. Otherwise a finished copy beats an unfinished one, even one that has more hints or was removed.
+- Of two unfinished copies, the furthest hint is kept, and the later copy gives the cracks and says whether it's removed. So a removal beats any earlier copy, and any later move enters the dial again.
+- A removal takes an unfinished entry off the list, drops its cracks and keeps its hints. It leaves a finished one as it is, and changes no day won. It's only tested that the mark beside the dial's name goes too, and that no other entry changes.
+- Dials that were solved before the logbook are "Solved", and others that were answered are "Answer seen". That changes no other dial, and no finished entry.
+- The list has each entry once, or just the unfinished, with the latest first and none that's removed. The levels' counts are only tested.
+- An unfinished or won entry opens with its cracks just when those are allowed and end at gaps. Otherwise the dial opens uncracked. That it opens with the right hints is only tested.
 - A typed number that's accepted is the one that was typed. Which are refused, and why, is only tested.
 - The first day is no. 1, and each day has the next number, with 1 after 9999. A day is won just when a dial with its number was won on it. The streak is the whole run of those that ends today or yesterday. Working out the day from the clock and the time zone is only tested.
 
