@@ -25,7 +25,7 @@ It's rare. A total was partly or wholly covered after 6 of about 5,500 random tr
 README.md allows each of these, but a player could mind. I saw them all.
 
 - **A link can cost a half-done dial its cracks.** Draw three cracks on tower clock 1 and close the tab. Its link opens it uncracked, marked "Unfinished". One crack there replaces the three in the logbook, with no warning, and Undo doesn't bring them back.
-- **A hint or a crack that can't be saved is lost without a word.** With local storage full, take a hint on pocket watch 1 and draw a crack. It's marked "Unfinished", and there's no warning. Free the storage, close the tab and solve it in another, and it's "Unaided". Answer does warn, but a reload then calls the answer "A clean break!", and drawing it again is "Unaided".
+- **A hint or a crack that can't be saved is lost without a word.** With local storage full, take a hint on pocket watch 1 and draw a crack. It's marked "Unfinished", and there's no warning. Free the storage, close the tab and solve it in another, and it's "Unaided". Answer does warn, but a reload then calls the answer "A clean break!", and once there's room, drawing it again is "Unaided".
 - **A removed dial's hints count, though nothing shows them.** Take a hint on pocket watch 1, remove it, and solve it in a new tab, where it has no mark and no star. It's "1 hint". The ticket doesn't say which is wanted.
 - **A finished mark can change.** When one tab won a dial in the same millisecond as another pressed Answer, "Unaided" turned into "Answer seen" in 8 tries of 10, and the reverse happened in the other 2. That took a script, so it's unlikely to hurt anyone.
 - **A hint from before the logbook doesn't count in another tab,** where a win is "Unaided" while the first tab still shows the star.
