@@ -40,3 +40,28 @@ Except for the search of every Answer, this was all on the built site in Chromiu
 - **Remove:** double clicks, double taps and held keys, on first, last and only rows and at the ends of pages; 320 wide; the focused row removed by another tab; shortcuts while the logbook is open.
 - **Storage:** full, blocked, an entry cut short, a stamp far in the future, and all 39,996 entries with two tabs open. With those, the page loaded in 0.8 s, and a removal took under 0.1 s.
 - **The rest:** midnight in five time zones and the day after no. 9999, odd typed numbers, a drag let go off the dial, and Undo, which goes back 1,000 steps.
+
+## 9 January 2027, a second look, at c88e165
+
+I found no new bug. The code hasn't changed since the review above, so its bug is still open.
+
+### For the owner to decide
+
+I saw each of these. README.md allows the first two, and doesn't cover the others.
+
+- **A day's dial that's solved early looks done, but the streak is lost.** On 9 January, solve pocket watches 9 and 10, as you might if a friend further east sent their link of the day. On the 10th, "Today's dial" opens no. 10 solved, with "Unaided" and "This is today's dial". The day isn't won, even if you mend it and solve it again, and on the 11th the streak is 0. Nothing on the page says that the day now needs another level's dial.
+- **A wider font can hide the ends of a tag's sum.** With only the DejaVu fonts installed, open `?dial=pocket-6151`. Draw two cracks that cut out a strip holding just the first I of the XIII and the I of the XIV (ticks 1334 to 1974, and 1382 to 1926). The pale text of "10 + 2 + 5 = 17" runs off its dark tag onto the pale shard, so it's easily read as "0 + 2 + 5 = 1". The list beside the dial is right. README.md vouches only for Liberation Serif's sizes, and I had no phone's fonts to try.
+- **Large text overflows the buttons on a phone.** At 360 wide, with the browser's font size at 24, the labels run into the buttons beside them, and the end of "New dial" can't be read on a solved dial.
+- **A tab left open from before Remove was added still lists a removed entry.** Merely being open, it doesn't bring the entry back in other tabs.
+
+### What I tried
+
+This was all on the built site in Chromium.
+
+- **Every dial, in the page's own JavaScript,** which the tests only sample. I opened all 39,996 by number and pressed Answer. Their numerals, goals and answers match the digests in slow/every_link.sh, and a separate model agrees that each Answer misses the letters, gains by splitting and makes equal shards. No level has a face twice. The slowest took 0.6 s to open, on a busy machine.
+- **The drawing, 320 wide:** about 4,100 random cracks, 345 random Answers, and the 500 Answers with the longest tags. The figures on each shard added up to its total in the list, and no tag's text left the window. At worst, a tag covered a sixth of a letter.
+- **Presses that land twice:** double clicks and taps on an entry that lies over Hint, Answer or New dial, and Enter held on seven of the buttons. None pressed what was beneath, and a held Enter acted once. A double click on Hint does take two hints.
+- **Interrupted cracks:** a second finger, a long press, a pin dragged off the dial, a dialog opened in mid-drag, and a phone turned between two taps. Shortcuts also worked after the focused button was disabled.
+- **Links:** the site in a subfolder or as index.html, with a fragment, extra or repeated parameters, a bad escape or a full stop at the end, and Copy link after New dial.
+- **Upgrades:** a game and progress saved by the build from before the logbook, and a tab of the build from before Remove beside a current one. Nothing was lost.
+- **The rest:** the logbook's pager, mute after Back, forced colors, and a light theme.
