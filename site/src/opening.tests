@@ -2,7 +2,7 @@
 import test_tabs { BrowserTab, css, open_tab, role }
 import ./playing {
   ask_for, choose_entry, dial_name, draw, entries, level_counts, mark, open_pocket_watch,
-  open_with_earlier, solve_pocket_watch, status, tap_at, totals,
+  open_with_earlier, remove_entry, solve_pocket_watch, status, tap_at, totals,
 }
 
 with test_tabs
@@ -44,6 +44,39 @@ test "an unfinished entry comes back from a tab that was closed, as one step for
   tab.reload()
   expect (dial_name(tab), totals(tab), stars(tab)) == ("Tower clock no. 1", "228 112", 1)
   expect entries(tab) == listed
+}
+
+test "a link opens an unfinished dial with its cracks, unless the tab has its own game of it" {
+  set_time_limit(120s)
+  first = open_tab("/?dial=tower-1")
+  for (from, to) in [(1200, 2100), (300, 900), (2400, 3000)] { draw(first, from, to) }
+  saved = first.stored(:local, "logbook/tower-1")
+  first.close()
+
+  mending = open_tab("/?dial=tower-1")
+  expect (totals(mending), mark(mending)) == ("148 36 112 44", "Unfinished")
+  expect mending.stored(:local, "logbook/tower-1") == saved
+  mending.click("Mend all")
+  other = open_tab("/?dial=tower-1")
+  expect totals(other) == "340"
+  mending.click("Undo")
+  other.reload()
+  expect totals(mending) == "148 36 112 44" and totals(other) == "340"
+}
+
+test "a link brings an unfinished dial's hints, and nothing of a removed or finished one" {
+  set_time_limit(120s)
+  first = open_pocket_watch()
+  first.click("Hint")
+  draw(first, 600, 2850)
+  second = open_pocket_watch()
+  expect (totals(second), stars(second)) == ("32 62", 1)
+  remove_entry(second, "Pocket watch no. 1")
+  third = open_pocket_watch()
+  expect (totals(third), stars(third), mark(third)) == ("94", 0, "")
+  solve_pocket_watch(third)
+  fourth = open_pocket_watch()
+  expect (totals(fourth), stars(fourth), mark(fourth)) == ("94", 0, "1 hint")
 }
 
 test "an entry has the cracks that were last changed, even by Undo, and not a hinting tab's" {
