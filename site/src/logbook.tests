@@ -177,7 +177,8 @@ fn take_turn(tab: BrowserTab, deed: Deed, edit model: Model) {
     }
     :follow_link => {
       for code in ["tower-1", "pocket-1"] { tab.visit("/?dial={code}") }
-      expect totals(tab) == "94" and hints_shown(tab) == 0
+      expect (totals(tab), hints_shown(tab))
+        == if model.mark == "Unfinished" { (model.kept, model.furthest_hint) } else { ("94", 0) }
     }
     :reload => {
       before = (totals(tab), hints_shown(tab), tab.stored(:local, "logbook/pocket-1"))
