@@ -43,6 +43,7 @@ So long as the browser can save, these always hold.
 - A finished dial's mark never changes. "Unaided" means that no hint or answer for that dial was shown before it was solved, in any tab.
 - No tab loses another's entries, and every count agrees with the logbook.
 - A reload changes neither the tab's game nor the logbook.
+- However a new tab comes to an unfinished dial, it has the cracks that the logbook kept.
 - A removed entry stays out, in every tab and after a reload, until its dial is played again.
 - Removing an entry changes no other entry, no level's counts and not the streak.
 
@@ -59,7 +60,7 @@ There are two limits to that. A hint from before the logbook was kept only by it
 - An unfinished entry opens with its hints, and its cracks as they were last changed in any tab. A solved one opens with the cracks that first won it, and doesn't ring. Others open uncracked, and so does one whose kept cracks aren't allowed.
 - The logbook also takes a level and a whole number from 1 to 9999, in digits. That opens as its entry does, or uncracked. Anything else is refused, with the reason.
 - Opening becomes the tab's game, and is one step for Undo, even if that dial was in play already. It changes no entry, and nor does undoing or redoing it. Like a link, it doesn't change the level that a new tab deals.
-- Links and New dial take no cracks or hints from the logbook.
+- A dial that comes by a link, or is dealt, opens as its entry does if that's unfinished, and changes no entry. If it's finished or removed, it opens uncracked, with no hints but the tab's own. A tab's own kept game of that dial comes first, even if it's uncracked.
 
 **Removing an entry**
 - Each unfinished entry has a Remove button, named for its dial. It takes the entry out at once, in every tab. It asks no question, opens no dial, and isn't a step for Undo. If the browser can't save that, the entry stays, and the page says so.

@@ -7,10 +7,11 @@ import ./advice { Remark }
 import ./logbook
 import ./progress
 import ./rules/aim as aims { Aim }
+import ./rules/book
 import ./rules/cracks { Crack }
 import ./rules/dealer { Level, Ticket }
 import ./rules/dial { Dial }
-import ./rules/entry { Act }
+import ./rules/entry { Act, Entry }
 import ./rules/face { Tick }
 import ./rules/hints
 import ./rules/kept { Kept }
@@ -22,15 +23,23 @@ import ./today
 // `sitting` goes up at each such step, which tells it from a change to the cracks.
 pub type Round { ticket: Ticket, dial: Dial, sitting: Int = 0 }
 
-fn Round.new(ticket: Ticket) -> Round { Round { ticket, dial: dealer.deal(ticket) } }
-
 // Each tab keeps its own game. If the browser can't save it, play goes on without a word.
 live tab_game = storage.slot<Kept?>("game", none, area: :session, shows_notice: false)
 
-// The game that the page opens with.
+// A game as it comes into play.
 type Opening { round: Round, hints_taken: Int = 0 }
 
-var opening = resumed() else Opening { round: Round(linked_ticket() else random_ticket()) }
+// The dial as its entry has it, or else uncracked.
+fn Opening.new(ticket: Ticket, entry: Entry?) -> Opening {
+  dealt = dealer.deal(ticket)
+  known = entry else return Opening { round: Round { ticket, dial: dealt } }
+  Opening {
+    round: Round { ticket, dial: openings.cracked(ticket, known, dealt) },
+    hints_taken: openings.hints_shown(known, dealt),
+  }
+}
+
+var opening = resumed() else first_game(linked_ticket() else random_ticket())
 var round = @opening.round
 pub var history = undo.History<Round>.new()
 pub var aim: Aim? = none
@@ -217,30 +226,23 @@ pub fn new_dial() { deal(@ticket.level) }
 
 fn deal(level: Level) {
   serial = dealer.other_serial(@ticket.serial, Random.below(dealer.last_serial - 1))
-  switch_to(Round(Ticket { level, serial }))
+  dealt = Ticket { level, serial }
+  switch_to(Opening(dealt, if_unfinished(logbook.look_up(dealt))))
 }
 
 // Opens a dial as its entry in the logbook has it.
-pub fn open(chosen: Ticket) {
-  var next = Round(chosen)
-  if logbook.look_up(chosen) is some(entry) {
-    next.dial = openings.cracked(chosen, entry, next.dial)
-    edit taken = @hint_counts.get_or_insert(chosen, 0)
-    taken = max(taken, openings.hints_shown(entry, next.dial))
-  }
-
-  switch_to(next)
-}
+pub fn open(chosen: Ticket) { switch_to(Opening(chosen, logbook.look_up(chosen))) }
 
 pub fn open_todays() {
   today.refresh()
   open(Ticket { level: @ticket.level, serial: today.serial })
 }
 
-fn switch_to(next: Round) {
+fn switch_to(next: Opening) {
   drop_aim()
   @history.record(@round)
-  @round = Round { ..next, sitting: @round.sitting + 1 }
+  @round = Round { ..next.round, sitting: @round.sitting + 1 }
+  @hint_counts[@ticket] = max(@hints_taken, next.hints_taken)
   @cursor = none
 
   // Otherwise a reload would go back to the dial that a link named.
@@ -270,8 +272,21 @@ fn log(act: Act) { logbook.record(@ticket, act, @dial.cracks, @hints_taken) }
 
 // The tab's own game, unless the address links to something else.
 fn resumed() -> Opening? {
+  own_game(try if router.query("dial") is none { @tab_game.value?.ticket } else { linked_ticket() })
+}
+
+fn first_game(first: Ticket) -> Opening {
+  own_game(first) else Opening(first, if_unfinished(book.listed(logbook.book, first)))
+}
+
+// A dial that's linked or dealt takes up its entry only if that's unfinished.
+fn if_unfinished(entry: Entry?) -> Entry? {
+  if (try entry).mark.is_finished() { none } else { entry }
+}
+
+fn own_game(wanted: Ticket) -> Opening? {
   kept = try @tab_game.value
-  if router.query("dial") is not none and linked_ticket() != kept.ticket { return none }
+  if kept.ticket != wanted { return none }
   restored = try kept.restore(dealer.deal(kept.ticket))
   Opening { round: Round { ticket: kept.ticket, dial: restored }, hints_taken: kept.hints_taken }
 }

@@ -30,7 +30,7 @@ test "an unaided win stays so, through a hint, the answer and a reload" {
 
 test "the mark gives the furthest hint in any tab, unless the answer was seen in one" {
   set_time_limit(120s)
-  (first, second) = (open_pocket_watch(), open_pocket_watch())
+  (first, second, third) = (open_pocket_watch(), open_pocket_watch(), open_pocket_watch())
   is_answered = each(false, true)
   if is_answered {
     first.click("Answer")
@@ -38,7 +38,6 @@ test "the mark gives the furthest hint in any tab, unless the answer was seen in
     for tab in [first, first, second] { tab.click("Hint") }
   }
 
-  third = open_pocket_watch()
   expect third.count(css(".split")) == 0
   solve_pocket_watch(third)
   for tab in [first, second, third] {

@@ -31,7 +31,7 @@ test "an unfinished entry comes back from a tab that was closed, as one step for
   first.close()
 
   tab = open_tab("/?dial=tower-1")
-  expect (totals(tab), stars(tab), mark(tab)) == ("340", 0, "Unfinished")
+  expect (totals(tab), stars(tab), mark(tab)) == ("228 112", 1, "Unfinished")
   tab.visit("/?dial=pocket-1")
   solve_pocket_watch(tab)
   listed = entries(tab)
@@ -91,8 +91,8 @@ test "an entry has the cracks that were last changed, even by Undo, and not a hi
 }
 
 test "undoing an opening of the dial in play leaves its entry as it was" {
-  draw(open_pocket_watch(), 600, 2850)
   tab = open_pocket_watch()
+  draw(open_pocket_watch(), 600, 2850)
   before = tab.stored(:local, "logbook/pocket-1")
   tap_at(tab, 0)
   choose_entry(tab, "Pocket watch no. 1")

@@ -6,14 +6,14 @@ import ./playing {
 
 with test_tabs
 
-test "a reload brings back the cracks and the hint, and a new tab has neither" {
-  tab = open_pocket_watch()
+test "a reload brings back the cracks and the hint, and another tab keeps its own game" {
+  (tab, other) = (open_pocket_watch(), open_pocket_watch())
   draw(tab, 600, 2850)
   tab.click("Hint")
   tab.reload()
   expect totals(tab) == "32 62" and tab.attribute(css(".split"), "transform") == "rotate(207.6)"
 
-  other = open_pocket_watch()
+  other.reload()
   expect totals(other) == "94" and other.count(css(".split")) == 0
   draw(other, 0, 1800)
 
