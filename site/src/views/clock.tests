@@ -1,6 +1,6 @@
 // These read the drawing back. Tick 0 is at -15°, and ten ticks make a degree.
 import test_tabs { BrowserTab, css, open_tab }
-import ../playing { draw, open_pocket_watch, point_at, press_at }
+import ../playing { draw, open_pocket_watch, point_at, press_at, totals }
 
 with test_tabs
 
@@ -64,4 +64,30 @@ test "while a crack is aimed, a tag leaves its shard's letters and notches in si
   point_at(tab, 300)
   tag = tab.bounding_box(css(".tag"))
   expect not tab.bounding_boxes(css(".notch, .letter")).any(box => box.overlaps(tag))
+}
+
+fn drawn_on(code: Str, cracks: [(Int, Int)]) -> BrowserTab {
+  tab = open_tab("/?dial={code}")
+  tab.set_reduced_motion(true)
+  for (from, to) in cracks { draw(tab, from, to) }
+  tab
+}
+
+fn are_two_tags_clear(tab: BrowserTab, width: Int) -> Bool {
+  tab.resize(width, 800)
+  [one, other] = tab.bounding_boxes(css(".tag text")) else return false
+  not one.overlaps(other)
+    and tab.bounding_boxes(css(".tag")).all(box => 0.0 <= box.x <= F64(width) - box.width)
+}
+
+test "on tower clock 694, the tags of two thin shards can both be read whole" {
+  tab = drawn_on("tower-694", [(1130, 2174), (2100, 3510), (2222, 3462)])
+  expect totals(tab) == "83 64 160 2 1" and tab.texts(css(".tag text")) == ["1 + 1 = 2", "1"]
+  expect are_two_tags_clear(tab, each(1280, 320))
+}
+
+test "on tower clock 7175, the tag of an L doesn't cover that of the shard round it" {
+  tab = drawn_on("tower-7175", [(3106, 3178), (3000, 3226)])
+  expect totals(tab) == "293 11 50" and tab.texts(css(".tag text")) == ["10 + 1 = 11", "50"]
+  expect are_two_tags_clear(tab, each(1280, 320))
 }
