@@ -1,14 +1,12 @@
 // The shards, with their letters and their arithmetic.
-import ../drawing/geometry
+import ../drawing/geometry { Point }
 import ../drawing/glyphs
-import ../drawing/labels { Label }
+import ../drawing/labels
 import ../drawing/pieces { Piece }
+import ../drawing/tags { Tag }
 import ../rules/shards { Run }
 
 const values_radius = 326.0
-
-// A tag lies between the letters and the notches, until its shard drifts.
-const tag_radius = 479.0
 
 // `spread` is from 0, when the shards fit together, to 1. All the undersides are drawn first, so
 // that none lies on top of a neighbor.
@@ -30,12 +28,18 @@ pub view Shards(pieces: List<Piece>, spread: F64) {
 }
 
 pub view Labels(pieces: List<Piece>, spread: F64, target: Int) {
+  placed = tags.place(pieces, spread)
+
   for i, piece in pieces key i {
     label = piece.label else continue
     total = piece.shard.total()
     <Drifting piece={piece} spread={spread}>
       <g class="label" class.on-target={total == target}>
-        <LabelView label={label} total={total}/>
+        if label is :written(at, scale, lines) {
+          <Writing at={at} scale={scale} lines={lines} total={total}/>
+        } else if placed.first_where(tag => tag.index == i) is some(tag) {
+          <TagView tag={tag} drift={piece.drift.times(spread)}/>
+        }
       </g>
     </Drifting>
   }
@@ -73,28 +77,23 @@ view RunView(run: Run) {
   </g>
 }
 
-view LabelView(label: Label, total: Int) {
-  match label {
-    :written(at, scale, lines) => {
-      top = -labels.height(lines) / 2.0
-      <g transform="translate({at.x.round()} {at.y.round()}) scale({scale.to_fixed(2)})">
-        for i, line in lines key i {
-          <text class="sum" y={top + (F64(i) + 0.5) * labels.line_height}>{line}</text>
-        }
-        <text class="total" y={-top - labels.total_height / 2.0}>{total}</text>
-      </g>
+view Writing(at: Point, scale: F64, lines: List<Text>, total: Int) {
+  top = -labels.height(lines) / 2.0
+
+  <g transform="translate({at.x.round()} {at.y.round()}) scale({scale.to_fixed(2)})">
+    for i, line in lines key i {
+      <text class="sum" y={top + (F64(i) + 0.5) * labels.line_height}>{line}</text>
     }
-    :tag(tick, text) => <Tag tick={tick} text={text}/>
-  }
+    <text class="total" y={-top - labels.total_height / 2.0}>{total}</text>
+  </g>
 }
 
-view Tag(tick: F64, text: Str) {
-  at = geometry.at(tick, tag_radius)
-  angle = geometry.degrees(tick) + if at.y > 0.0 { 180.0 } else { 0.0 }
-  width = labels.text_width(text) * 1.15 + 30.0
+// This is drawn on its shard, which has already moved by `drift`.
+view TagView(tag: Tag, drift: Point) {
+  (at, width, half) = (tag.at.minus(drift), tag.width(), tags.height / 2.0)
 
-  <g class="tag" transform="translate({at.x.round()} {at.y.round()}) rotate({angle.round()})">
-    <rect x={-width / 2.0} y="-24" width={width} height="48" rx="24"/>
-    <text>{text}</text>
+  <g class="tag" transform="translate({at.x.round()} {at.y.round()}) rotate({tag.degrees.round()})">
+    <rect x={-width / 2.0} y={-half} width={width} height={tags.height} rx={half}/>
+    <text>{tag.text}</text>
   </g>
 }
