@@ -25,6 +25,7 @@ SPEC.md leaves the rest open, so these were decided here.
 - Cracks may cross or share an end. One that would leave a shard with no letter is refused, since that shard could never match the others.
 - Three cracks that all cross each other meet at one point, wherever their ends are. They make six shards, with no chip between them. No other crack may cross any of the three, in whatever order they're drawn or moved.
 - Numerals from four to eight o'clock stand upright, unlike those on most clocks, so that IX never looks like XI.
+- A shard that's too thin to write on has its sum on a tag, which lies on its rim. If any two tags would touch, they all hang round the outside of the clock instead, each tied to its shard by a string. Once the shards have stopped, no shard's arithmetic covers another's.
 - A link always opens the same dial, with the same answer. So Answer never has three cracks that meet, though a player's may.
 - A link that names no dial, even an empty one, deals a new dial. The page says so until the player's next step, and a reload keeps that dial without the message.
 - Undo takes back any change to the cracks, and also a new dial, another level or a dial that was opened. It doesn't take back a hint or a mark.
@@ -134,6 +135,7 @@ That a face is given twelve numbers whose numerals fit is checked each time one 
 - That a link opens the dial that it always has. The tests fix the numerals, goal and answer of about a hundred dials at each level, and slow/every_link.sh fixes all of them. Those run as native code, and the page's own tests fix a few.
 - That the pieces are those of real cracks. They're compared with straight chords, less the chip where three all cross, for every set of up to four cracks between eight places.
 - The drawing: that letters stay inside their wedges and their own shards, that the shards cover the face once, and that they don't drift over each other's letters. Three cracks that all cross pass through one point, and cracks cross only at the corners of shards. Hints and the chisel stay between the letters as those drift. A written total stays within its shard, at Liberation Serif's sizes, and a tag is drawn over the notches and pins.
+- The tags, on generated cracks: that none covers another shard's arithmetic or leaves the drawing, however far the shards drift. On unsolved dials and on tower clocks' Answers, one that hangs hides no letter, and its string crosses no other. A tag's width is reckoned from Liberation Serif, so a much wider font can run over its ends.
 - The layout: that the dial fits 56 sizes of window, and holds still under the pointer in seven.
 - The game's state. After every event in a page test, the cracks that are shown have to be allowed and end at gaps, and a half-drawn crack has to fit the dial as it is now.
 - The page: what a press picks, dragging, tapping, interrupted touches, keys, advice, undo, hints, links, the count of solved dials, and the words and figures that it shows. Generated games check that the list of shards loses no letter, adds up, and shows a win just when there is one, that Undo and Redo retrace every step, and that a reload changes no dial, crack, hint or count.
@@ -148,7 +150,7 @@ No test listens to the sound or judges the letters' shapes, and the page hasn't 
 |-|-|
 | rules/ | Numerals, cracks, shards, dealing, what a tab keeps, the logbook and the days, as plain functions with the claims |
 | rules/proofs/ | The longer proofs, such as why counting pieces is enough to find a blank one |
-| drawing/ | The shapes of letters, cracks and shards, and where labels go |
+| drawing/ | The shapes of letters, cracks and shards, and where labels and tags go |
 | views/ | The markup, with a style sheet beside each view |
 | game.stet, pointer.stet, keyboard.stet | The state, and the two ways to change it |
 | logbook.stet, progress.stet, today.stet | What all tabs share, and which day it is |

@@ -1,7 +1,9 @@
 import random
 import ../rules/cracks { Crack }
+import ../rules/dealer { Serial, Ticket }
 import ../rules/puzzle { Puzzle }
 import ../rules/samples { crack, drawn_cracks, random_face }
+import ./glyphs
 
 // Allowed cracks whose ends are crowded at one or two places, so that they make thin shards.
 fn crowded_cracks(puzzle: Puzzle, seed: Int) -> List<Crack> {
@@ -82,4 +84,51 @@ test "each thin shard's tag is in the drawing, and covers no other arithmetic" (
       expect tag.points().all(point => max(point.x.abs(), point.y.abs()) <= 620.0)
     }
   }
+}
+
+fn do_cross(one: (Point, Point), other: (Point, Point)) -> Bool {
+  [(one, other), (other, one)].all((((from, to), (left, right))) => {
+    to.minus(from).cross(left.minus(from)) * to.minus(from).cross(right.minus(from)) < 0.0
+  })
+}
+
+// Each tag is on its own shard, or else hangs by a string from it, clear of every letter.
+fn expect_plain_owners(all: [Piece], spread: F64) {
+  tags = place(all, spread)
+  letters = all.flat_map(piece => {
+    corners = piece.shard.runs.flat_map(run => run.letters).flat_map(glyphs.polygons)
+    corners.flat_map(polygon => polygon.map(point => point.plus(piece.drift.times(spread))))
+  })
+
+  for tag in tags {
+    some(:tag(tick, _)) = all[tag.index].label else panic("it has a tag")
+    on_shard = geometry.at(tick, 479.0).plus(all[tag.index].drift.times(spread))
+    expect (tag.knot else tag.at) == on_shard
+    knot = tag.knot else continue
+    expect not letters.any(point => {
+      tag.covers(point) or point.distance_to_segment(knot, tag.eyelet()) < 5.0
+    })
+
+    for other in tags.filter(other => other.index != tag.index) {
+      expect not do_cross((knot, tag.eyelet()), (other.knot else other.at, other.eyelet()))
+      expect not other.covers(knot) and not other.covers(tag.eyelet())
+    }
+  }
+}
+
+// Only a solved dial drifts all the way.
+test "on an unsolved dial, it's plain whose each tag is" (seed: Int) {
+  set_time_limit(120s)
+  all = broken_face(seed)
+  for spread in spreads[..3] { expect_plain_owners(all, spread) }
+}
+
+test "on a tower clock's answer, it's plain whose each tag is" (serial: Serial) {
+  set_time_limit(120s)
+  dial = dealer.deal(Ticket { level: :tower, serial })
+  expect_plain_owners(pieces.pieces(dial.puzzle, dial.solution), 1.0)
+}
+
+test "tags that crowd the place where the ticks start over are pushed apart both ways" {
+  expect spaced([10.0, 1800.0, 3590.0], [50.0, 50.0, 50.0]) == [50.0, 1800.0, 3550.0]
 }

@@ -43,7 +43,7 @@ test "a shard that's too thin to write on has its sum on a tag" {
 
   // This takes the I of VI, and the I that stands next to it.
   draw(tab, 766, 1200)
-  expect tab.texts(css(".tag text")) == ["1 + 1 = 2"]
+  expect tab.texts(css(".tag text")) == ["1 + 1 = 2"] and tab.count(css(".string")) == 0
 }
 
 test "a tag is drawn over the notches, the pins and the hints" {
@@ -77,6 +77,7 @@ fn are_two_tags_clear(tab: BrowserTab, width: Int) -> Bool {
   tab.resize(width, 800)
   [one, other] = tab.bounding_boxes(css(".tag text")) else return false
   not one.overlaps(other)
+    and tab.count(css(".label:has(.tag) .string")) == 2
     and tab.bounding_boxes(css(".tag")).all(box => 0.0 <= box.x <= F64(width) - box.width)
 }
 

@@ -32,7 +32,9 @@ text {
 .total { fill: #1f1812; font-size: 68px; font-weight: 700 }
 .on-target .total { fill: #11693a; text-decoration: underline double 2px }
 
-.tag rect { fill: #2a2119; stroke: #f8f1e0; stroke-width: 2 }
+.string path { stroke: #2a2119; stroke-width: 6 }
+.string .casing { stroke: #f8f1e0; stroke-width: 11 }
+.tag rect, .string circle { fill: #2a2119; stroke: #f8f1e0; stroke-width: 2 }
 .tag text { fill: #f8f1e0; font-size: 30px; font-weight: 700 }
 .on-target .tag rect { fill: #11693a }
 

@@ -92,6 +92,15 @@ view Writing(at: Point, scale: F64, lines: List<Text>, total: Int) {
 view TagView(tag: Tag, drift: Point) {
   (at, width, half) = (tag.at.minus(drift), tag.width(), tags.height / 2.0)
 
+  if tag.knot is some(knot) {
+    tied = knot.minus(drift)
+    line = geometry.line_path([tied, tag.eyelet().minus(drift)])
+    <g class="string">
+      <path class="casing" d={line}/>
+      <circle cx={tied.x.round()} cy={tied.y.round()} r="11"/>
+      <path d={line}/>
+    </g>
+  }
   <g class="tag" transform="translate({at.x.round()} {at.y.round()}) rotate({tag.degrees.round()})">
     <rect x={-width / 2.0} y={-half} width={width} height={tags.height} rx={half}/>
     <text>{tag.text}</text>
