@@ -111,3 +111,45 @@ test "a win counts for the player's own day" {
   draw_all(tab, cracks_of_60)
   expect mark(tab) == "Unaided" and streak(tab) == "0 days"
 }
+
+fn standing(tab: BrowserTab) -> Text { tab.texts(css(".standing")).join("") }
+
+test "a day's dial that's finished says that it can't win today, and which still can" {
+  set_time_limit(120s)
+  tab = open_in("Pacific/Honolulu")
+  ask_for(tab, "Pocket watch", "60")
+  draw_all(tab, cracks_of_60)
+  expect standing(tab) == ""
+  wait(1h)
+  tab.click("Today's dial")
+  expect (totals(tab), mark(tab), streak(tab)) == ("35 35 35", "Unaided", "0 days")
+  expect standing(tab)
+    == "This dial can't win today, but today's mantel clock, station clock or tower clock can."
+  for (level, others) in [
+    ("Mantel clock", "but today's station clock or tower clock can"),
+    ("Station clock", "but today's tower clock can"),
+    ("Tower clock", "and none of today's others can"),
+  ] {
+    ask_for(tab, level, "60")
+    expect standing(tab) == ""
+    tab.click("Answer")
+    expect standing(tab) == "This dial can't win today, {others}." and streak(tab) == "0 days"
+  }
+}
+
+test "once today is won, each of its dials says so, until midnight" {
+  set_time_limit(120s)
+  tab = open_pocket_watch()
+  tab.click("Today's dial")
+  expect standing(tab) == ""
+  draw_all(tab, cracks_of_60)
+  expect standing(tab) == "Today is won." and streak(tab) == "1 day"
+  ask_for(tab, "Tower clock", "60")
+  expect standing(tab) == "Today is won."
+  tab.click("Answer")
+  expect standing(tab) == "Today is won."
+  wait(15h)
+  expect standing(tab) == ""
+  tab.click("Today's dial")
+  expect (dial_name(tab), standing(tab), streak(tab)) == ("Tower clock no. 61", "", "1 day")
+}
