@@ -153,3 +153,35 @@ test "once today is won, each of its dials says so, until midnight" {
   tab.click("Today's dial")
   expect (dial_name(tab), standing(tab), streak(tab)) == ("Tower clock no. 61", "", "1 day")
 }
+
+// What may have become of one of today's dials. Today is day 59.
+table Fate  | entry: Str                  | is_finished: Bool {
+  untouched | ""                          | false
+  begun     | `{"mark":{"unfinished":1}}` | false
+  removed   | `{"mark":{"unfinished":0},"is_removed":true}` | false
+  won_today | `{"mark":{"won":[1,59]}}`   | true
+  won_early | `{"mark":{"won":[0,58]}}`   | true
+  won_ahead | `{"mark":{"won":[0,60]}}`   | true
+  solved    | `{"mark":"solved_earlier"}` | true
+  answered  | `{"mark":"answer_seen"}`    | true
+}
+
+test "whatever became of today's four dials, the page agrees with the streak" (
+  fates: (Fate, Fate, Fate, Fate),
+  in_play: Level,
+) {
+  set_time_limit(120s)
+  tab = open_tab("/?dial={in_play.name}-60")
+  all = [fates.0, fates.1, fates.2, fates.3]
+  for i, level in Level.all { tab.store(:local, "logbook/{level.name}-60", all[i].entry) }
+
+  (said, is_counted) = (standing(tab), streak(tab) == "1 day")
+  is_spent = not is_counted and all[Int(in_play)].is_finished
+  expect is_counted == all.has(:won_today) and (said == "Today is won.") == is_counted
+  expect said.contains("can't win today") == is_spent
+    and said.is_empty() != (is_counted or is_spent)
+  expect said.contains("none") == (is_spent and all.all(fate => fate.is_finished))
+  for i, level in Level.all {
+    expect said.contains(level.name) == (is_spent and not all[i].is_finished)
+  }
+}
