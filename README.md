@@ -77,6 +77,7 @@ There are two limits to that. A hint from before the logbook was kept only by it
 - 1 January 2027 is no. 1 at every level, each day has the next number, and 1 follows 9999. The day is the player's own, by their time zone.
 - "Today's dial" opens that number at the level in play, as if it were typed. Midnight never changes the dial in play.
 - A day is won when one of its four dials is first solved on that very day, with or without hints, but not after Answer. The streak is the days won in a row, ending today or yesterday.
+- While any of today's four dials is in play, the page says that today is won just when the streak counts it. If it isn't won and this dial is finished, even by Answer, the page says that this dial can't win today, and names the levels whose dials still can, or says that none can.
 
 ## What's proved
 
@@ -122,6 +123,7 @@ The proofs are about the game's rules, which treat each letter as a wedge of the
 - An unfinished or won entry opens with its cracks just when those are allowed and end at gaps. Otherwise the dial opens uncracked. That it opens with the right hints is only tested.
 - A typed number that's accepted is the one that was typed. Which are refused, and why, is only tested.
 - The first day is no. 1, and each day has the next number, with 1 after 9999. A day is won just when a dial with its number was won on it. The streak is the whole run of those that ends today or yesterday. Working out the day from the clock and the time zone is only tested.
+- Today is called won just when it's a day won. Otherwise, the dial in play is said to be unable to win it just when solving it wouldn't, and the levels that are then named are just those where solving today's dial would. The wording is only tested.
 
 ## What's checked as it runs
 

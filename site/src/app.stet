@@ -5,6 +5,7 @@ import ./game
 import ./keyboard { Shortcut }
 import ./today
 import ./views/clock { ClockView }
+import ./views/day_standing { DayStanding }
 import ./views/dial_footer { DialFooter }
 import ./views/examples { Examples }
 import ./views/goal { Goal }
@@ -55,6 +56,7 @@ view Page() {
     <div class="desk">
       <Status/>
       <Tools on.logbook={show_logbook()}/>
+      <DayStanding/>
       <Ledger/>
       <DialFooter/>
       if game.dial.cracks.is_empty() and game.aim is none {

@@ -2,7 +2,7 @@
 import fields
 import ./days { Day }
 import ./dealer { Level, Ticket }
-import ./entry { Entry, Mark, removed }
+import ./entry { Entry, Mark, Move, after, removed }
 
 // It has the removed entries too, which `listed` and `lines` leave out.
 pub type Book = Map<Ticket, Entry>
@@ -73,6 +73,40 @@ pub proof fn removal_keeps_days_won(book: Book, next: Book, ticket: Ticket, stam
   require book.get(ticket) is some(known) and next.get(ticket) == removed(known, stamp)
   require every other: Ticket { other == ticket or next.get(other) == book.get(other) }
   claim days_won(next).has(day) == days_won(book).has(day)
+}
+
+// `spent` is for a dial that's finished without having won the day. It has the levels whose dials
+// aren't finished.
+pub type Standing = open | won | spent(others: List<Level>)
+
+// Where a player stands who has this level's dial of the day in play.
+pub fn standing(book: Book, level: Level, day: Day) -> Standing {
+  claim (result is :won) == days_won(book).has(day)
+
+  if days_won(book).has(day) { return :won }
+  unfinished = Level.all.filter(other => not is_finished(book, of_day(other, day)))
+  if unfinished.has(level) { :open } else { :spent(unfinished) }
+}
+
+fn of_day(level: Level, day: Day) -> Ticket { Ticket { level, serial: days.serial_on(day) } }
+
+fn is_finished(book: Book, ticket: Ticket) -> Bool {
+  book.get(ticket) is some(entry) and entry.mark.is_finished()
+}
+
+// Nobody is sent to a dial that won't win the day, or turned away from one that would. `next` is
+// the book once the dial at level `tried` has been solved.
+pub proof fn standing_is_true(book: Book, next: Book, level: Level, tried: Level, win: Move) {
+  spec ticket = Ticket { level: tried, serial: days.serial_on(win.day) }
+  require win.act == :win and next.get(ticket) == after(book.get(ticket), win)
+  require every other: Ticket { other == ticket or next.get(other) == book.get(other) }
+
+  spec wins_day = days_won(next).has(win.day)
+  claim match standing(book, level, win.day) {
+    :won => wins_day
+    :open => tried != level or wins_day
+    :spent(others) => not others.has(level) and wins_day == others.has(tried)
+  }
 }
 
 pub data Line { ticket: Ticket, mark: Mark, stamp: Int }
