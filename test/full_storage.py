@@ -1,5 +1,7 @@
 #!/usr/bin/env -S python3 -B
 """Local storage is full, while the tab can still keep its own game."""
+import itertools
+
 from support.chromium import browser
 
 FILL = """
@@ -46,3 +48,44 @@ with browser() as open_tab:
     expect_answer_seen(other)
     for done in [tab, other]:
         done.close()
+
+    # Whatever came before an Answer that wasn't saved, and wherever the tab goes after it, the tab
+    # knows of it, and its next move with room tells every other.
+    for earlier, journey in itertools.product(["untouched", "begun", "won"], [
+        ["reload"],
+        ["reload", "Mend all", "reload", "Hint"],
+        ["New dial", "reload"],
+        ["/?dial=tower-1", "Hint", "/?dial=pocket-1"],
+    ]):
+        print(earlier, journey, flush=True)
+        mark = "Unaided" if earlier == "won" else "Answer seen"
+        tab = open_tab()
+        tab.visit("/?dial=pocket-1")
+        if earlier == "begun":
+            tab.draw(0, 1800)
+        elif earlier == "won":
+            solve(tab)
+            tab.click("Mend all")
+        tab.read(FILL)
+        tab.click("Answer")
+        for step in journey:
+            if step == "reload":
+                tab.reload()
+            elif step.startswith("/"):
+                tab.visit(step)
+            else:
+                tab.click(step)
+        tab.click("Logbook")
+        tab.expect_text("tr:has(#open-pocket-1) .mark", mark)
+        tab.click("Close")
+        tab.read(FREE)
+        for label in ["Mantel clock", "Hint"]:
+            tab.click(label)
+        tab.expect_text("footer .mark", "Unfinished")
+        other = open_tab(beside=tab)
+        tab.close()
+        other.visit("/?dial=pocket-1")
+        solve(other)
+        other.expect_text("footer .mark", mark)
+        other.expect_text(".advice", "That's one way. All 3 shards make 32.")
+        other.close()
