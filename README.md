@@ -55,7 +55,8 @@ There are two limits to that. A hint from before the logbook was kept only by it
 - It's "Unfinished" until it's first solved or Answer is pressed. Then it's "Unaided", "1 hint", "2 hints" and so on, or "Answer seen". The mark gives the furthest hint reached in any tab or visit.
 - Dials that were solved before there was a logbook are "Solved", and others that were answered are "Answer seen".
 - The entry with the latest change to its cracks, hint or Answer is first, even if it's finished. Undoing or redoing a crack is such a change. Entries from before the logbook are last, by level and number, until they're played again.
-- An entry that can't be saved lasts for the visit, and is tried again at each move. The page says so if it's a win. An entry that can't be read is left out.
+- An entry that can't be saved lasts for the visit, and is tried again at each move. The page warns at the first such move of a visit, and play goes on. It doesn't warn of another crack or hint until an entry has been saved again, but a win always warns, and Answer may. An entry that can't be read is left out.
+- If Answer can't be saved, a tab that can keep its game also keeps that Answer was shown, through a reload or a change of dial. It saves that at its next move for which there's room, on any dial. Other tabs can't know until then, so a win in one of those can still be "Unaided", and closing the tab first loses it for good. After a reload, that entry has the place in the list of its last saved move, or else is last.
 
 **Opening a dial**
 - An unfinished entry opens with its hints, and its cracks as they were last changed in any tab. A solved one opens with the cracks that first won it, and doesn't ring. Others open uncracked, and so does one whose kept cracks aren't allowed.

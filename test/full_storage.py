@@ -5,9 +5,9 @@ import itertools
 from support.chromium import browser
 
 FILL = """
-    for (let size = 1 << 22, text = ''; size >= 1; size >>= 1)
-        try { for (;;) text = localStorage.filler = text + 'x'.repeat(size) } catch {}"""
-FREE = "localStorage.removeItem('filler')"
+    for (let size = 1 << 22; size >= 1; size >>= 1)
+        try { localStorage[`filler ${size}`] = 'x'.repeat(size) } catch {}"""
+FREE = "Object.keys(localStorage).forEach(key => key.startsWith('filler') && delete localStorage[key])"
 WARNINGS = """document.body.textContent.split("couldn't").length - 1"""
 
 

@@ -95,6 +95,7 @@ task keep_game {
   restart on @to_keep
 
   @tab_game.set(@to_keep)
+  progress.keep_unsaved_answers()
 }
 
 // Otherwise a reload would deal yet another dial.
@@ -108,6 +109,7 @@ task watch_for_return {
 }
 
 fn catch_up() {
+  progress.read_again()
   @tab_game.read_again()
   if @tab_game.has_failed or @tab_game.value == @to_keep { return }
   if resumed() is some(latest) {
@@ -191,8 +193,8 @@ pub fn take_hint() {
 
 pub fn show_answer() {
   drop_aim()
-  log(:answer)
   progress.keep_answered(@ticket)
+  log(:answer)
   @history.record(@round)
   @round.dial.show_solution()
   sound.snap()

@@ -20,6 +20,9 @@ var entries: Book =
 // The entries that the browser wouldn't save. Each move tries them again.
 var unsaved = Set<Ticket>()
 
+// Whether the player has been warned of a move, since an entry was last saved.
+var has_warned = false
+
 pub live book = books.with_earlier(@entries, progress.solved, progress.answered)
 
 live other_tabs =
@@ -33,10 +36,22 @@ pub fn record(ticket: Ticket, act: Act, cracks: [Crack], hints: Size) {
     entry.after(@book.get(ticket), Move { act, cracks, hints, day: today.day, stamp })
   @unsaved.add(ticket)
   for waiting in copy @unsaved { sync(waiting) }
+  progress.save_answers()
+  if @unsaved.has(ticket) { warn(ticket, act) }
+}
 
-  if @unsaved.has(ticket) and act == :win {
+fn warn(ticket: Ticket, act: Act) {
+  has_own_notice = act == :answer and progress.is_answer_unsaved(ticket)
+  if act == :win {
     toasts.show("This browser couldn't save that win.", kind: :warning)
+  } else if not @has_warned and not has_own_notice {
+    toasts.show(
+      "This browser couldn't save that move. You can play on, but your moves may be lost.",
+      kind: :warning,
+    )
   }
+
+  @has_warned = true
 }
 
 // Unlike a move, a removal doesn't happen at all unless it's saved.
@@ -83,7 +98,9 @@ fn sync(ticket: Ticket) {
 fn key(ticket: Ticket) -> Text { prefix + ticket.code() }
 
 fn save(ticket: Ticket, latest: Entry) -> Bool {
-  Storage.set(:local, key(ticket), json.encode(latest))
+  is_saved = Storage.set(:local, key(ticket), json.encode(latest))
+  if is_saved { @has_warned = false }
+  is_saved
 }
 
 fn saved(ticket: Ticket) -> Entry? { json.try_decode<Entry>(try Storage.get(:local, key(ticket))) }

@@ -1,6 +1,6 @@
 // What the page says when the browser can't save.
 import test_tabs { BrowserTab, css, wait }
-import ./playing { open_pocket_watch }
+import ./playing { mark, open_pocket_watch, status }
 
 with test_tabs
 
@@ -63,4 +63,14 @@ test "a move that isn't saved warns once, and then only a win or Answer does unt
 
     if is_move { has_warned = is_full }
   }
+}
+
+test "a tab that keeps its game once there's room also keeps an Answer from before that" {
+  tab = open_pocket_watch()
+  tab.set_storage_full(true)
+  for button in ["Answer", "New dial"] { tab.click(button) }
+  tab.set_storage_full(false)
+  tab.click("Undo")
+  tab.reload()
+  expect (mark(tab), status(tab)) == ("Answer seen", "That's one way. All 3 shards make 32.")
 }
