@@ -1,9 +1,9 @@
 #!/usr/bin/env -S python3 -B
-"""Labels fit their controls on a narrow screen, whatever the browser's font size."""
+"""Every label fits its control, from 320 wide and at font sizes from 16 to 24."""
 from support.chromium import browser
 
-# Gives the label of each of these controls that isn't whole inside it, or is out of the window.
-MISFITS = """[...document.querySelectorAll(%r)].filter(control => {
+# Gives the label of each control that isn't whole inside it, or is out of the window.
+MISFITS = """[...document.querySelectorAll('button, select, summary, label')].filter(control => {
     const box = control.getBoundingClientRect();
     if (box.width <= 1) return false;
     if (box.left < 0 || box.right > document.documentElement.clientWidth) return true;
@@ -41,6 +41,22 @@ CLOSE_IS_AT_TOP_RIGHT = """(() => {
     return close.top < title.bottom && close.top - header.top < close.height / 2
         && close.left >= title.right && Math.abs(close.right - header.right) < 1 })()"""
 
+LABEL_SIZES = """[...document.querySelectorAll('.levels button, .tools button')]
+    .map(button => parseFloat(getComputedStyle(button).fontSize))"""
+
+# Many pages of the longest names and marks, and a streak of about 1,000 days.
+FILL = """
+    const today = Math.floor(Date.now() / 86400000) - 20819;
+    for (let i = 0; i < 1000; i++) {
+        const day = today + 1 - i, serial = (day % 9999 + 9999) % 9999 + 1;
+        localStorage[`logbook/tower-${serial}`] = JSON.stringify({mark: {won: [0, day]}});
+        localStorage[`logbook/station-${9999 - i}`] =
+            JSON.stringify({mark: i % 2 ? 'answer_seen' : {unfinished: 0}, stamp: 1000 - i});
+    }"""
+
+WINDOWS = [(320, 568), (340, 640), (390, 844), (412, 915), (480, 800), (568, 320), (640, 360),
+           (844, 390), (1280, 800)]
+
 
 def set_up(tab, width, height, font_size):
     tab.send("Emulation.setDeviceMetricsOverride", width=width, height=height,
@@ -50,31 +66,47 @@ def set_up(tab, width, height, font_size):
                [width, f"{font_size}px"])
 
 
-def check(tab, controls):
-    tab.expect("document.getAnimations().every(it => !it.effect.target.closest('dialog'))", True)
-    for script in [MISFITS % controls, SCROLLS_SIDEWAYS]:
+def check(tab):
+    tab.read("document.getAnimations().forEach(it => it.effect.target.closest('dialog') && it.finish())")
+    for script in [MISFITS, SCROLLS_SIDEWAYS]:
         assert (found := tab.read(script)) == [], found
 
 
+def check_logbook(tab):
+    tab.click("Logbook")
+    tab.expect("!!document.querySelector('dialog[open]')", True)
+    check(tab)
+    assert tab.read(CLOSE_IS_AT_TOP_RIGHT), "Close isn't at the top right."
+    tab.click("Close")
+
+
+def check_sizes(tab, windows, font_sizes):
+    for width, height in windows:
+        shares = []
+        for font_size in font_sizes:
+            print(width, height, font_size, flush=True)
+            set_up(tab, width, height, font_size)
+            shares.append([round(size / font_size, 2) for size in tab.read(LABEL_SIZES)])
+            assert len(shares[0]) == 12 and shares[-1] == shares[0], "Labels don't grow in step."
+            check(tab)
+            check_logbook(tab)
+            tab.click("How to play")
+            tab.expect("!!document.querySelector('dialog[open]')", True)
+            check(tab)
+            tab.click("Get cracking")
+
+
 with browser() as open_tab:
-    tab = open_tab()
-    tab.send("Emulation.setTouchEmulationEnabled", enabled=True)
-    tab.visit("/?dial=pocket-1")
-    tab.expect("matchMedia('(pointer: coarse)').matches", True)
-    tab.click("Answer")
-    for width in [320, 360]:
-        label_sizes = []
-        for font_size in [16, 20, 24]:
-            print(width, font_size, flush=True)
-            set_up(tab, width, 640, font_size)
-            check(tab, ".levels button, .tools button")
-            label_sizes.append(tab.read("""[...document.querySelectorAll('.levels button, .tools button')]
-                .map(button => parseFloat(getComputedStyle(button).fontSize) / %d)""" % font_size))
-            assert len(label_sizes[-1]) == 12
-            assert all(abs(now - first) < 0.01 for now, first in zip(label_sizes[-1], label_sizes[0]))
-            tab.click("Logbook")
-            tab.expect_text(".streak b", "0 days")
-            check(tab, "dialog select")
-            assert tab.read(CLOSE_IS_AT_TOP_RIGHT)
-            tab.click("Close")
-    tab.close()
+    for is_touch in [True, False]:
+        tab = open_tab()
+        tab.send("Emulation.setTouchEmulationEnabled", enabled=is_touch)
+        tab.send("Emulation.setScrollbarsHidden", hidden=is_touch)
+        tab.visit("/?dial=pocket-1")
+        tab.expect("matchMedia('(pointer: coarse)').matches", is_touch)
+        tab.click("Answer")
+        check_sizes(tab, [(320, 640), (360, 640)], [16, 20, 24])
+
+        tab.read(FILL)
+        tab.reload()
+        check_sizes(tab, WINDOWS, [16, 17, 19, 21, 24])
+        tab.close()
