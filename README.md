@@ -35,6 +35,7 @@ SPEC.md leaves the rest open, so these were decided here.
 - A kept game that can't be read, or whose cracks its dial doesn't allow, is dropped. If the browser can't save, play goes on.
 - When sound can't start or play, the game carries on silently.
 - A key that's held acts once, except for the arrows, Undo and Redo.
+- From 320 wide, at font sizes from 16 to 24, each control's label fits inside it, whole, and grows with the font size. Controls take more rows to make room, and the logbook's Close stays at its top right.
 - The list of shards says nothing of how far a face is from the target until there's a crack.
 
 ### The logbook
@@ -139,7 +140,7 @@ That a face is given twelve numbers whose numerals fit is checked each time one 
 - That the pieces are those of real cracks. They're compared with straight chords, less the chip where three all cross, for every set of up to four cracks between eight places.
 - The drawing: that letters stay inside their wedges and their own shards, that the shards cover the face once, and that they don't drift over each other's letters. Three cracks that all cross pass through one point, and cracks cross only at the corners of shards. Hints and the chisel stay between the letters as those drift. A written total stays within its shard, at Liberation Serif's sizes, and a tag is drawn over the notches and pins.
 - The tags, on generated cracks: that none covers another shard's arithmetic or leaves the drawing, however far the shards drift. On unsolved dials and on tower clocks' Answers, one that hangs hides no letter, and its string crosses no other. A tag's width is reckoned from Liberation Serif, so a much wider font can run over its ends.
-- The layout: that the dial fits 56 sizes of window, and holds still under the pointer in seven.
+- The layout: that the dial fits 56 sizes of window, and holds still under the pointer in seven. Labels fit their controls in eleven windows, at several font sizes from 16 to 24, with Liberation Sans.
 - The game's state. After every event in a page test, the cracks that are shown have to be allowed and end at gaps, and a half-drawn crack has to fit the dial as it is now.
 - The page: what a press picks, dragging, tapping, interrupted touches, keys, advice, undo, hints, links, the count of solved dials, and the words and figures that it shows. Generated games check that the list of shards loses no letter, adds up, and shows a win just when there is one, that Undo and Redo retrace every step, and that a reload changes no dial, crack, hint or count.
 - The logbook on the page: marks, order, counts, opening, removing, the keyboard and the focus, a phone, time zones and midnight. Generated games in two tabs are compared with a plain model of an entry.

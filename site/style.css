@@ -85,6 +85,12 @@ body { background: none }
 .logbook td.wrap { min-width: 0 }
 .logbook td.table-actions { padding-inline: 0 }
 
+@media (width < 20rem) {
+  .logbook :is(th, td) { padding-inline: 0 4px }
+  .logbook .mark { margin-inline: 0; padding-inline: 4px; white-space: normal }
+  .logbook .table-page-size { flex-wrap: wrap; justify-content: end }
+}
+
 /* Each level has a case of its own. */
 .level-pocket {
   --case-shine: #fbe7a6; --case-body: #cf9f3e; --case-shade: #6f4c14; --case-trim: #8a6420;

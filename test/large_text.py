@@ -3,10 +3,13 @@
 from support.chromium import browser
 
 # Gives the label of each control that isn't whole inside it, or is out of the window.
-MISFITS = """[...document.querySelectorAll('button, select, summary, label')].filter(control => {
+MISFITS = """[...document.querySelectorAll('button, select, summary, label, .mark')]
+.filter(control => {
     const box = control.getBoundingClientRect();
     if (box.width <= 1) return false;
     if (box.left < 0 || box.right > document.documentElement.clientWidth) return true;
+    const cell = control.closest('td')?.getBoundingClientRect() ?? box;
+    if (box.left < cell.left - 0.5 || box.right > cell.right + 0.5) return true;
     if (control.tagName == 'SELECT') {
         const natural = control.cloneNode(true);
         natural.style = 'position: absolute; width: max-content; max-width: none; min-width: 0';
@@ -67,7 +70,7 @@ def set_up(tab, width, height, font_size):
 
 
 def check(tab):
-    tab.read("document.getAnimations().forEach(it => it.effect.target.closest('dialog') && it.finish())")
+    tab.read("document.querySelector('dialog')?.getAnimations().forEach(it => it.finish())")
     for script in [MISFITS, SCROLLS_SIDEWAYS]:
         assert (found := tab.read(script)) == [], found
 
@@ -107,6 +110,6 @@ with browser() as open_tab:
         check_sizes(tab, [(320, 640), (360, 640)], [16, 20, 24])
 
         tab.read(FILL)
-        tab.reload()
+        tab.visit("/?dial=station-9999")
         check_sizes(tab, WINDOWS, [16, 17, 19, 21, 24])
         tab.close()

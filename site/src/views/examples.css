@@ -1,10 +1,10 @@
 .examples {
-  display: grid;
-  grid-template-columns: repeat(3, 1fr);
+  display: flex;
+  flex-wrap: wrap;
   gap: 0.5rem;
   margin-block: 0.5rem;
 }
-figure { margin: 0; text-align: center }
+figure { flex: 1; margin: 0; text-align: center }
 figcaption { margin-top: 0.5rem; color: var(--muted-foreground); font-size: 0.85rem }
 figcaption b { color: var(--brass); white-space: nowrap }
 

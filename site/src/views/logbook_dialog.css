@@ -6,8 +6,8 @@
   margin-top: 1rem;
 }
 
-header { display: flex; align-items: center; gap: 0.75rem }
-h2 { margin: 0 auto 0 0; font-family: var(--font-heading); font-size: 1.6rem; outline: none }
+header { display: grid; grid-template-columns: 1fr auto auto; align-items: center; gap: 0 0.75rem }
+h2 { margin: 0; font-family: var(--font-heading); font-size: 1.6rem; outline: none }
 .streak { margin: 0; color: var(--muted-foreground) }
 .streak b { color: var(--brass) }
 
@@ -18,10 +18,20 @@ dd { color: var(--muted-foreground) }
 dd b { color: var(--brass); font-size: 1.15rem }
 .logbook .row-link { color: var(--brass); text-align: start }
 
-/* The table's edge would cut off a ring outside the button. */
-.remove { outline-offset: -2px }
+/* The table's edge would cut off a ring outside the button, and its column doesn't grow. */
+.remove { min-width: 0; max-width: 44px; padding-inline: 0; outline-offset: -2px }
 
 @media (width < 34rem) {
   .logbook { padding: 1rem }
   .counts { grid-template-columns: repeat(2, minmax(0, 1fr)) }
+}
+
+@media (width < 26rem) {
+  header { grid-template-columns: 1fr auto }
+  .streak { grid-area: 2 / 1 / auto / -1 }
+}
+
+/* The text is large for the screen, so what's round it doesn't grow too. */
+@media (width < 20rem) {
+  .logbook { width: calc(100% - 8px); padding-inline: 0.625rem }
 }

@@ -1,3 +1,12 @@
-.tools { display: grid; grid-template-columns: repeat(6, minmax(0, 1fr)); gap: 0.5rem }
-button { grid-column: span 2; min-height: 2.5rem; padding-inline: 0.4rem; white-space: nowrap }
-.half { grid-column: span 3 }
+/* There are three to a row, and then two, unless their labels need more room than that. */
+.tools { display: flex; flex-wrap: wrap; gap: 0.5rem }
+
+button {
+  flex: 1 1 25%;
+  gap: 0.35rem;
+  min-width: max-content;
+  min-height: 2.5rem;
+  padding-inline: 0.3rem;
+}
+
+.half { flex-basis: 40% }
