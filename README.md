@@ -111,7 +111,7 @@ The proofs are about the game's rules, which treat each letter as a wedge of the
 - The code in a link reads back as its own level and number.
 
 **A kept game**
-- It's restored just when its cracks are allowed on its dial and end at gaps, and it has taken no more hints than the dial has. It then has just those cracks. Choosing between it and a link is only tested.
+- It's restored just when its cracks are allowed on its dial and end at gaps, and it has taken no more hints than the dial has. It then has just those cracks. Choosing between it, a link and the logbook's entry is only tested.
 
 **The logbook**
 - No move changes a finished entry's mark, or the cracks that won it. A move is a change of cracks, a hint or Answer.
@@ -139,12 +139,12 @@ That a face is given twelve numbers whose numerals fit is checked each time one 
 - That a link opens the dial that it always has. The tests fix the numerals, goal and answer of about a hundred dials at each level, and slow/every_link.sh fixes all of them. Those run as native code, and the page's own tests fix a few.
 - That the pieces are those of real cracks. They're compared with straight chords, less the chip where three all cross, for every set of up to four cracks between eight places.
 - The drawing: that letters stay inside their wedges and their own shards, that the shards cover the face once, and that they don't drift over each other's letters. Three cracks that all cross pass through one point, and cracks cross only at the corners of shards. Hints and the chisel stay between the letters as those drift. A written total stays within its shard, at Liberation Serif's sizes, and a tag is drawn over the notches and pins.
-- The tags, on generated cracks: that none covers another shard's arithmetic or leaves the drawing, however far the shards drift. On unsolved dials and on tower clocks' Answers, one that hangs hides no letter, and its string crosses no other. A tag's width is reckoned from Liberation Serif, so a much wider font can run over its ends.
+- The tags, on generated cracks: that none covers another shard's arithmetic or leaves the drawing, however far the shards drift. On an unsolved dial, one that hangs hides no letter, and its string crosses no other. A tag's width is reckoned from Liberation Serif, so a much wider font can run over its ends.
 - The layout: that the dial fits 56 sizes of window, and holds still under the pointer in seven. Labels fit their controls in eleven windows, at several font sizes from 16 to 24, with Liberation Sans.
 - The game's state. After every event in a page test, the cracks that are shown have to be allowed and end at gaps, and a half-drawn crack has to fit the dial as it is now.
 - The page: what a press picks, dragging, tapping, interrupted touches, keys, advice, undo, hints, links, the count of solved dials, and the words and figures that it shows. Generated games check that the list of shards loses no letter, adds up, and shows a win just when there is one, that Undo and Redo retrace every step, and that a reload changes no dial, crack, hint or count.
-- The logbook on the page: marks, order, counts, opening, removing, the keyboard and the focus, a phone, time zones and midnight. Generated games in two tabs are compared with a plain model of an entry.
-- That tabs which write at the same moment lose no entry, hint or removal, that 5,000 entries stay quick, that the game goes on when any part of Web Audio throws an error, and that a page from the browser's cache catches up. The scripts in test/ check those in Chromium, and need Python 3.
+- The logbook on the page: marks, order, counts, opening, removing, the keyboard and the focus, a phone, time zones and midnight. Generated games in two tabs are compared with a plain model of an entry. Others check which moves warn that they aren't saved, and that what's said of today agrees with the streak.
+- That tabs which write at the same moment lose no entry, hint or removal, that 5,000 entries stay quick, that the game goes on when any part of Web Audio throws an error, that a page from the browser's cache catches up, that each way of coming to an unfinished dial brings its cracks, and that an Answer which couldn't be saved outlasts a reload. The scripts in test/ check those in Chromium, and need Python 3.
 
 No test listens to the sound or judges the letters' shapes, and the page hasn't been tried with a screen reader.
 

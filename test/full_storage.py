@@ -7,7 +7,7 @@ from support.chromium import browser
 FILL = """
     for (let size = 1 << 22; size >= 1; size >>= 1)
         try { localStorage[`filler ${size}`] = 'x'.repeat(size) } catch {}"""
-FREE = "Object.keys(localStorage).forEach(key => key.startsWith('filler') && delete localStorage[key])"
+FREE = "for (let size = 1 << 22; size >= 1; size >>= 1) delete localStorage[`filler ${size}`]"
 WARNINGS = """document.body.textContent.split("couldn't").length - 1"""
 
 
