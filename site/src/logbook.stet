@@ -45,10 +45,7 @@ fn warn(ticket: Ticket, act: Act) {
   if act == :win {
     toasts.show("This browser couldn't save that win.", kind: :warning)
   } else if not @has_warned and not has_own_notice {
-    toasts.show(
-      "This browser couldn't save that move. You can play on, but your moves may be lost.",
-      kind: :warning,
-    )
+    toasts.show("This browser couldn't save that move.", kind: :warning)
   }
 
   @has_warned = true
