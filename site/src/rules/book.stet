@@ -98,6 +98,7 @@ fn is_finished(book: Book, ticket: Ticket) -> Bool {
 // the book once the dial at level `tried` has been solved.
 pub proof fn standing_is_true(book: Book, next: Book, level: Level, tried: Level, win: Move) {
   spec ticket = Ticket { level: tried, serial: days.serial_on(win.day) }
+
   require win.act == :win and next.get(ticket) == after(book.get(ticket), win)
   require every other: Ticket { other == ticket or next.get(other) == book.get(other) }
 
