@@ -81,6 +81,12 @@ There are two limits to that. A hint from before the logbook was kept only by it
 - A day is won when one of its four dials is first solved on that very day, with or without hints, but not after Answer. The streak is the days won in a row, ending today or yesterday.
 - While any of today's four dials is in play, the page says that today is won just when the streak counts it. If it isn't won and this dial is finished, even by Answer, the page says that this dial can't win today, and names the levels whose dials still can, or says that none can.
 
+## Limits
+
+- A double click on an entry also presses the clock beneath, and one on Hint takes two hints.
+- A tab that still runs a build from before Remove lists a removed entry.
+- A win that couldn't be saved loses its mark at a reload. If Answer was pressed after it, the dial comes back as "Answer seen".
+
 ## What's proved
 
 The proofs are about the game's rules, which treat each letter as a wedge of the rim, and each crack as its two ends. They don't say that a step always finishes. The page around the rules is only tested: what it draws, what it saves, and that it gives each rule the right dial, hints and time.
