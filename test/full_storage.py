@@ -8,6 +8,12 @@ FILL = """
     for (let size = 1 << 22; size >= 1; size >>= 1)
         try { localStorage[`filler ${size}`] = 'x'.repeat(size) } catch {}"""
 FREE = "for (let size = 1 << 22; size >= 1; size >>= 1) delete localStorage[`filler ${size}`]"
+REFUSE_EVERY_WRITE = """
+    const setItem = Storage.prototype.setItem;
+    Storage.prototype.setItem = function (key, value) {
+        if (this === localStorage) throw new DOMException('Full', 'QuotaExceededError');
+        setItem.call(this, key, value);
+    }"""
 WARNINGS = """document.body.textContent.split("couldn't").length - 1"""
 
 
@@ -22,6 +28,13 @@ def expect_answer_seen(tab):
     tab.expect_text("footer .mark", "Answer seen")
     tab.expect_text(".advice", "That's one way. All 3 shards make 32.")
     tab.expect_text(".solved-count", "0 solved at this level")
+
+
+def expect_entries(tab, names):
+    tab.click("Logbook")
+    tab.expect("!!document.querySelector('dialog[open]')", True)
+    tab.expect_text(".row-link", names)
+    tab.click("Close")
 
 
 with browser() as open_tab:
@@ -89,3 +102,53 @@ with browser() as open_tab:
         other.expect_text("footer .mark", mark)
         other.expect_text(".advice", "That's one way. All 3 shards make 32.")
         other.close()
+
+    # A win that wasn't saved loses its mark at a reload, though the tab keeps its cracks.
+    tab = open_tab()
+    tab.visit("/?dial=pocket-1")
+    tab.read(FILL)
+    solve(tab)
+    tab.expect_text("footer .mark", "Unaided")
+    tab.expect_words("This browser couldn't save that win.")
+    tab.reload()
+    tab.expect_text(".advice", "A clean break! All 3 shards make 32.")
+    tab.expect_text("footer .mark", "")
+    tab.expect_text(".solved-count", "0 solved at this level")
+    assert tab.read(WARNINGS) == 0
+    expect_entries(tab, "")
+    tab.click("Mend all")
+    tab.expect_text("footer .mark", "Unfinished")
+    tab.expect_words("This browser couldn't save that move.")
+    tab.close()
+
+    # After a reload, an Answer that wasn't saved is listed by its dial's last saved move, or last.
+    # A full Chromium still lets an entry shrink, as one does when Answer drops its crack, so it
+    # takes a browser that refuses every write to leave that one unsaved.
+    pocket, mantel, tower = "Pocket watch no. 1", "Mantel clock no. 7", "Tower clock no. 1"
+    for is_begun, is_refusing, order in [
+        (True, True, [tower, pocket, mantel]),
+        (True, False, [pocket, tower, mantel]),
+        (False, True, [tower, mantel, pocket]),
+        (False, False, [tower, mantel, pocket]),
+    ]:
+        tab = open_tab()
+        tab.visit("/?dial=mantel-7")
+        tab.click("Hint")
+        if is_begun:
+            tab.visit("/?dial=pocket-1")
+            tab.draw(600, 2850)
+            tab.expect_text(".ledger .amount", "32 62")
+        tab.visit("/?dial=tower-1")
+        tab.click("Hint")
+        tab.read(FILL)
+        tab.visit("/?dial=pocket-1")
+        if is_refusing:
+            tab.read(REFUSE_EVERY_WRITE)
+        tab.click("Answer")
+        expect_entries(tab, f"{pocket} {tower} {mantel}")
+        is_saved = "answer_seen" in tab.read("localStorage['logbook/pocket-1'] ?? ''")
+        assert is_saved == (is_begun and not is_refusing)
+        tab.reload()
+        expect_entries(tab, " ".join(order))
+        tab.expect_text("footer .mark", "Answer seen")
+        tab.close()

@@ -113,6 +113,13 @@ test "a copied link opens the same dial in another browser" {
   expect other.texts(css(".dial-name")) == tab.texts(css(".dial-name"))
 }
 
+test "Copy link says that it has copied, and leaves out the rest of the address" {
+  tab = open_tab("/?dial=pocket-1&from=a-friend")
+  tab.click("Copy link")
+  expect tab.is_visible("The link to this dial is copied.")
+  expect (tab.copied() else "").ends_with("/?dial=pocket-1")
+}
+
 // The page deals in JavaScript, and rules/dealer.tests in native code. They have to agree.
 test "a tower clock's link opens the numerals and the answer that it always has" {
   tab = open_tab("/?dial=tower-1204")

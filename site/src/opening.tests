@@ -110,6 +110,46 @@ test "an entry whose answer was seen opens uncracked" {
   expect totals(tab) == "94" and mark(tab) == "Answer seen"
 }
 
+test "a finished entry opens with the tab's own hints, until a reload forgets them" {
+  tab = open_pocket_watch()
+  for button in ["Hint", "Answer", "New dial"] { tab.click(button) }
+  choose_entry(tab, "Pocket watch no. 1")
+  expect (totals(tab), mark(tab), stars(tab)) == ("94", "Answer seen", 1)
+  tab.click("New dial")
+  tab.reload()
+  choose_entry(tab, "Pocket watch no. 1")
+  expect (totals(tab), mark(tab), stars(tab)) == ("94", "Answer seen", 0)
+}
+
+test "a link opens its dial's entry if the tab's kept game of that dial has to be dropped" {
+  tab = open_pocket_watch()
+  tab.click("Hint")
+  draw(tab, 600, 2850)
+  twice = `[{"from":0,"to":1800},{"from":0,"to":1800}]`
+  tab.store(
+    :session,
+    "game",
+    `{"ticket":{"level":"pocket","serial":1},"cracks":` + twice + `,"hints_taken":0}`,
+  )
+  tab.visit("/?dial=pocket-1")
+  expect (totals(tab), stars(tab)) == ("32 62", 1) and tab.is_disabled("Undo")
+}
+
+test "a new tab deals the level that was last chosen, and not one that was opened or linked" {
+  set_time_limit(120s)
+  tab = open_tab("/?dial=station-7")
+  for button in ["Hint", "Mantel clock"] { tab.click(button) }
+  choose_entry(tab, "Station clock no. 7")
+  tab.click("New dial")
+  expect dial_name(tab).starts_with("Station clock") and dial_name(tab) != "Station clock no. 7"
+  expect dial_name(open_tab("/")).starts_with("Mantel clock")
+  tab.visit("/?dial=tower-1")
+  expect dial_name(open_tab("/")).starts_with("Mantel clock")
+  tab.click("Tower clock")
+  expect dial_name(tab) == "Tower clock no. 1"
+  expect dial_name(open_tab("/")).starts_with("Tower clock")
+}
+
 test "a dial that was solved before the logbook opens uncracked, and keeps its mark" {
   tab = open_with_earlier(["pocket-1", "pocket-2"], ["pocket-2", "mantel-7"])
   choose_entry(tab, "Pocket watch no. 1")

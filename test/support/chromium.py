@@ -89,6 +89,9 @@ class Tab:
         self.expect(f"[...document.querySelectorAll('{selector}')]"
                     ".map(node => node.textContent).join(' ')", wanted)
 
+    def expect_words(self, words):
+        self.expect(f"document.body.textContent.includes({json.dumps(words)})", True)
+
     def load(self, method, **params):
         self.read("window.wasLeft = true")
         self.send(method, **params)

@@ -92,3 +92,16 @@ test "on tower clock 7175, the tag of an L doesn't cover that of the shard round
   expect totals(tab) == "293 11 50" and tab.texts(css(".tag text")) == ["10 + 1 = 11", "50"]
   expect are_two_tags_clear(tab, each(1280, 320))
 }
+
+test "Undo lays a hanging tag back on its rim, and Redo hangs both again" {
+  tab = drawn_on("tower-7175", [(3106, 3178), (3000, 3226)])
+  tab.click("Undo")
+  expect totals(tab) == "304 50" and tab.texts(css(".tag text")) == ["50"]
+  expect tab.count(css(".string")) == 0
+
+  // The rim at tick 3142 is at (-418, -234), and the tag lies along it.
+  expect read(tab, ".tag", "transform") == "translate(-418 -234) rotate(299)"
+  tab.click("Redo")
+  expect tab.texts(css(".tag text")) == ["10 + 1 = 11", "50"]
+  expect tab.count(css(".string")) == 2 and tab.count(css(".label:has(.tag):has(.string)")) == 2
+}

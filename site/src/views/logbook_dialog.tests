@@ -13,6 +13,12 @@ test "an empty logbook says how a dial gets into it" {
   expect tab.has_text(css("dialog"), "Nothing yet.")
 }
 
+test "a logbook of finished dials says that none is unfinished" {
+  tab = open_pocket_watch()
+  for button in ["Answer", "Logbook", "Just the unfinished"] { tab.click(button) }
+  expect tab.count(css("dialog .mark")) == 0 and tab.is_visible("No dial is unfinished.")
+}
+
 test "each level counts its solved dials, and those that were unaided" {
   tab = open_pocket_watch()
   solve_pocket_watch(tab)
