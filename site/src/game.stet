@@ -15,7 +15,7 @@ import ./rules/entry { Act, Entry }
 import ./rules/face { Tick }
 import ./rules/hints
 import ./rules/kept { Kept }
-import ./rules/opening as openings
+import ./rules/restoring
 import ./sound
 import ./today
 
@@ -34,8 +34,8 @@ fn Opening.new(ticket: Ticket, entry: Entry?) -> Opening {
   dealt = dealer.deal(ticket)
   known = entry else return Opening { round: Round { ticket, dial: dealt } }
   Opening {
-    round: Round { ticket, dial: openings.cracked(ticket, known, dealt) },
-    hints_taken: openings.hints_shown(known, dealt),
+    round: Round { ticket, dial: restoring.cracked(known, dealt) },
+    hints_taken: restoring.hints_shown(known, dealt),
   }
 }
 

@@ -42,6 +42,18 @@ pub fn Dial.redraw(edit self, cracks: [Crack]) -> Fault? {
   none
 }
 
+// For cracks that were saved, and so could be anything. It's none unless a player could draw them.
+pub fn Dial.with_cracks(take self, cracks: [Crack]) -> Dial? {
+  claim (result is not none) == (@puzzle.allows(cracks) and @puzzle.end_at_gaps(cracks))
+  claim if result is some(dial) {
+    dial.cracks == cracks and dial.puzzle == @puzzle and dial.solution == @solution
+  }
+
+  if not @puzzle.are_at_gaps(cracks) { return none }
+  var dial = self
+  if dial.redraw(cracks) is none { dial } else { none }
+}
+
 pub fn Dial.show_solution(edit self) {
   claim @is_solved()
   claim identical(self, Dial { ..old self, cracks: old @solution })

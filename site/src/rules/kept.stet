@@ -21,7 +21,5 @@ pub fn Kept.restore(self, take dealt: Dial) -> Dial? {
   }
 
   if @hints_taken < 0 or @hints_taken > hints.count(dealt) { return none }
-  if not dealt.puzzle.are_at_gaps(@cracks) { return none }
-  var dial = dealt
-  if dial.redraw(@cracks) is none { dial } else { none }
+  dealt.with_cracks(@cracks)
 }

@@ -1,7 +1,7 @@
 // Asks for a dial by its level and number.
 import ../game
 import ../rules/dealer { Level, Ticket }
-import ../rules/opening { Refusal }
+import ../rules/typed_number { Refusal }
 
 table explain(refusal: Refusal) -> Str {
   :blank        => "Type a dial's number, from 1 to 9999."
@@ -15,7 +15,7 @@ pub view NumberForm(on.choose: Ticket) {
   var refusal: Refusal? = none
 
   fn submit() {
-    serial = opening.read_serial(@typed) catch reason {
+    serial = typed_number.read_serial(@typed) catch reason {
       @refusal = reason
       return
     }

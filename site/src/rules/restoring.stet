@@ -1,14 +1,12 @@
-// How a dial opens from the logbook, by its entry or by its number.
+// The cracks and the hints that a logbook entry brings back.
 import ./cracks { Crack }
-import ./dealer { Serial, Ticket }
 import ./dial { Dial }
 import ./entry { Ends, Entry, Move }
 import ./face { Tick }
 import ./hints
-import ./kept { Kept }
 
-// `dealt` is the ticket's dial. It stays as it is unless a player could have drawn all the cracks.
-pub fn cracked(ticket: Ticket, entry: Entry, take dealt: Dial) -> Dial {
+// `dealt` is the entry's dial. It stays as it is unless a player could have drawn all the cracks.
+pub fn cracked(entry: Entry, take dealt: Dial) -> Dial {
   claim result.puzzle == dealt.puzzle and result.solution == dealt.solution
   claim if entry.mark is :solved_earlier | :answer_seen { result.cracks == dealt.cracks }
   claim if entry.mark is :unfinished(_) | :won(_, _) {
@@ -24,7 +22,7 @@ pub fn cracked(ticket: Ticket, entry: Entry, take dealt: Dial) -> Dial {
 
   if entry.mark is :solved_earlier | :answer_seen { return dealt }
   drawn = read_cracks(entry.ends) else return dealt
-  Kept { ticket, cracks: drawn, hints_taken: 0 }.restore(dealt) else dealt
+  dealt.with_cracks(drawn) else dealt
 }
 
 fn read_cracks(ends: Ends) -> List<Crack>? {
@@ -41,20 +39,4 @@ pub fn hints_shown(entry: Entry, dealt: Dial) -> Int {
 
   :unfinished(reached) = entry.mark else return 0
   min(reached, hints.count(dealt))
-}
-
-// Why what was typed isn't a dial's number.
-pub type Refusal = blank | not_whole | out_of_range
-
-pub fn read_serial(typed: Str) -> Serial {
-  claim if succeeds { typed.trim().to_int() == Int(result) }
-
-  text = typed.trim()
-  if text.is_empty() { fail Refusal.blank }
-  digits = text.strip_prefix("-") else text
-  if digits.is_empty() or not digits.bytes.all(byte => byte.is_digit()) { fail Refusal.not_whole }
-
-  // A number may be too long for an Int.
-  number = text.to_int() else fail Refusal.out_of_range
-  Serial.of(number) else fail Refusal.out_of_range
 }
