@@ -1,21 +1,17 @@
 // The dial that's being played, and the crack that's being drawn in it.
-import browser
-import router
-import storage
 import extra/undo
+import ./address
 import ./advice { Remark }
 import ./logbook
+import ./opening { Game }
 import ./progress
 import ./rules/aim as aims { Aim }
-import ./rules/book
 import ./rules/cracks { Crack }
 import ./rules/dealer { Level, Ticket }
 import ./rules/dial { Dial }
-import ./rules/entry { Act, Entry }
+import ./rules/entry { Act }
 import ./rules/face { Tick }
 import ./rules/hints
-import ./rules/kept { Kept }
-import ./rules/restoring
 import ./sound
 import ./today
 
@@ -23,38 +19,22 @@ import ./today
 // `sitting` goes up at each such step, which tells it from a change to the cracks.
 pub type Round { ticket: Ticket, dial: Dial, sitting: Int = 0 }
 
-// Each tab keeps its own game. If the browser can't save it, play goes on without a word.
-live tab_game = storage.slot<Kept?>("game", none, area: :session, shows_notice: false)
-
-// A game as it comes into play.
-type Opening { round: Round, hints_taken: Int = 0 }
-
-// The dial as its entry has it, or else uncracked.
-fn Opening.new(ticket: Ticket, entry: Entry?) -> Opening {
-  dealt = dealer.deal(ticket)
-  known = entry else return Opening { round: Round { ticket, dial: dealt } }
-  Opening {
-    round: Round { ticket, dial: restoring.cracked(known, dealt) },
-    hints_taken: restoring.hints_shown(known, dealt),
-  }
-}
-
-var opening = resumed() else first_game(linked_ticket() else random_ticket())
-var round = @opening.round
+var first_game = opening.at_load()
+var round = Round { ticket: @first_game.ticket, dial: @first_game.dial }
 pub var history = undo.History<Round>.new()
 pub var aim: Aim? = none
 
 // How many hints each dial has had. Undo doesn't take them back.
-var hint_counts = Map.of([@opening], it => (it.round.ticket, it.hints_taken))
+var hint_counts = Map.of([@first_game], it => (it.ticket, it.hints_taken))
 
-pub var remark: Remark? = if is_link_broken() { :broken_link } else { none }
+pub var remark: Remark? = if address.is_link_broken() { :broken_link } else { none }
 
 // The gap that the player is pointing at.
 pub var cursor: Tick? = none
 
 pub live ticket = @round.ticket
 pub live dial = @round.dial
-pub live hints_taken = @hint_counts.get(@ticket) else 0
+pub live hints_taken = hints_on(@ticket)
 pub live has_seen_answer = progress.is_answered(@ticket)
 pub live is_todays = @ticket.serial == today.serial
 pub live is_solved = @dial.is_solved()
@@ -87,40 +67,6 @@ tested claim @shown_cracks.all(
 tested claim if @aim is some(aim) {
   aim.kept.all(crack => @dial.cracks.has(crack))
     and aim.kept.size == @dial.cracks.size - Int(aim.is_moving)
-}
-
-live to_keep = Kept { ticket: @ticket, cracks: @dial.cracks, hints_taken: @hints_taken }
-
-task keep_game {
-  restart on @to_keep
-
-  @tab_game.set(@to_keep)
-  progress.keep_unsaved_answers()
-}
-
-// Otherwise a reload would deal yet another dial.
-task drop_broken_link {
-  if is_link_broken() { router.replace("?") }
-}
-
-// Back can bring this page out of the browser's cache, after the tab has played on in another.
-task watch_for_return {
-  window.on_pageshow(event => if event.persisted { catch_up() })
-}
-
-fn catch_up() {
-  progress.read_again()
-  @tab_game.read_again()
-  if @tab_game.has_failed or @tab_game.value == @to_keep { return }
-  if resumed() is some(latest) {
-    drop_aim()
-    @round = latest.round
-    @hint_counts[@ticket] = latest.hints_taken
-    @history.clear()
-    drop_stray_cursor()
-  } else {
-    @tab_game.set(@to_keep)
-  }
 }
 
 pub fn point_at(gap: Tick?) {
@@ -200,17 +146,22 @@ pub fn show_answer() {
   sound.snap()
 }
 
-pub fn undo_step() {
-  drop_aim()
-  sitting = @round.sitting
-  if @history.undo(edit @round) and @round.sitting == sitting { log_cracks() }
-  drop_stray_cursor()
-}
+pub fn undo_step() { retrace(:undo) }
 
-pub fn redo_step() {
+pub fn redo_step() { retrace(:redo) }
+
+type Direction = undo | redo
+
+// A step that changes the cracks is a move, but one that goes to another sitting isn't.
+fn retrace(direction: Direction) {
   drop_aim()
   sitting = @round.sitting
-  if @history.redo(edit @round) and @round.sitting == sitting { log_cracks() }
+  has_stepped = match direction {
+    :undo => @history.undo(edit @round)
+    :redo => @history.redo(edit @round)
+  }
+
+  if has_stepped and @round.sitting == sitting { log_cracks() }
   drop_stray_cursor()
 }
 
@@ -221,35 +172,44 @@ fn drop_stray_cursor() {
 
 pub fn choose_level(level: Level) {
   progress.keep_level(level)
-  if level != @ticket.level { deal(level) }
+  if level != @ticket.level { switch_to(opening.dealt(level, @ticket)) }
 }
 
-pub fn new_dial() { deal(@ticket.level) }
+pub fn new_dial() { switch_to(opening.dealt(@ticket.level, @ticket)) }
 
-fn deal(level: Level) {
-  serial = dealer.other_serial(@ticket.serial, Random.below(dealer.last_serial - 1))
-  dealt = Ticket { level, serial }
-  switch_to(Opening(dealt, if_unfinished(logbook.look_up(dealt))))
-}
-
-// Opens a dial as its entry in the logbook has it.
-pub fn open(chosen: Ticket) { switch_to(Opening(chosen, logbook.look_up(chosen))) }
+pub fn open(chosen: Ticket) { switch_to(opening.chosen(chosen)) }
 
 pub fn open_todays() {
   today.refresh()
   open(Ticket { level: @ticket.level, serial: today.serial })
 }
 
-fn switch_to(next: Opening) {
-  drop_aim()
+// The player has asked for this game, so it's a step for Undo, and starts with no cursor. Any hints
+// that this page has shown for its dial stay.
+fn switch_to(next: Game) {
   @history.record(@round)
-  @round = Round { ..next.round, sitting: @round.sitting + 1 }
-  @hint_counts[@ticket] = max(@hints_taken, next.hints_taken)
+  put_in_play(Game { ..next, hints_taken: max(next.hints_taken, hints_on(next.ticket)) })
   @cursor = none
 
   // Otherwise a reload would go back to the dial that a link named.
-  if router.query("dial") is not none { router.replace("?") }
+  address.drop_link()
 }
+
+// The tab came to this game while the page was in Back's cache. That's no step of the player's, so
+// it's as after a reload: there's nothing to undo, and it has just the hints that the tab kept.
+pub fn resume(latest: Game) {
+  @history.clear()
+  put_in_play(latest)
+}
+
+fn put_in_play(next: Game) {
+  drop_aim()
+  @round = Round { ticket: next.ticket, dial: next.dial, sitting: @round.sitting + 1 }
+  @hint_counts[next.ticket] = next.hints_taken
+  drop_stray_cursor()
+}
+
+fn hints_on(ticket: Ticket) -> Int { @hint_counts.get(ticket) else 0 }
 
 fn redraw(drawn: [Crack]) {
   drop_aim()
@@ -271,33 +231,3 @@ fn log_cracks() {
 }
 
 fn log(act: Act) { logbook.record(@ticket, act, @dial.cracks, @hints_taken) }
-
-// The tab's own game, unless the address links to something else.
-fn resumed() -> Opening? {
-  own_game(try if router.query("dial") is none { @tab_game.value?.ticket } else { linked_ticket() })
-}
-
-fn first_game(first: Ticket) -> Opening {
-  own_game(first) else Opening(first, if_unfinished(book.listed(logbook.book, first)))
-}
-
-// A dial that's linked or dealt takes up its entry only if that's unfinished.
-fn if_unfinished(entry: Entry?) -> Entry? {
-  if (try entry).mark.is_finished() { none } else { entry }
-}
-
-fn own_game(wanted: Ticket) -> Opening? {
-  kept = try @tab_game.value
-  if kept.ticket != wanted { return none }
-  restored = try kept.restore(dealer.deal(kept.ticket))
-  Opening { round: Round { ticket: kept.ticket, dial: restored }, hints_taken: kept.hints_taken }
-}
-
-fn random_ticket() -> Ticket {
-  Ticket { level: progress.level, serial: 1 + Random.below(dealer.last_serial) }
-}
-
-// A shared link names its dial, as in "?dial=mantel-1204".
-fn linked_ticket() -> Ticket? { dealer.read_ticket(try router.query("dial")) }
-
-fn is_link_broken() -> Bool { router.query("dial") is not none and linked_ticket() is none }

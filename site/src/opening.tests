@@ -1,4 +1,4 @@
-// Opening a dial from the logbook.
+// Opening a dial by a link, or from the logbook.
 import test_tabs { BrowserTab, css, open_tab, role }
 import ./playing {
   ask_for, choose_entry, dial_name, draw, entries, level_counts, mark, open_pocket_watch,

@@ -1,7 +1,7 @@
 // The dial's name and mark, and a link to it.
-import browser
 import icons { Icon }
 import widgets/toasts
+import ../address
 import ../game
 import ../logbook
 import ../rules/book
@@ -10,7 +10,7 @@ import ./mark_badge { MarkBadge }
 action copy_link() {
   skip if running
 
-  link = "{window.location.origin}{window.location.pathname}?dial={game.ticket.code()}"
+  link = address.link_to(game.ticket)
   if await Clipboard.write(link) {
     toasts.show("The link to this dial is copied.", kind: :success)
   } else {
