@@ -3,6 +3,7 @@ import ./rules/aim { Aim }
 import ./rules/cracks
 import ./rules/dial { Dial }
 import ./rules/face { Face, Gap }
+import ./rules/hints
 import ./rules/puzzle { Fault }
 import ./rules/roman
 
@@ -26,6 +27,13 @@ pub fn advise(dial: Dial, aim: Aim?, remark: Remark?, has_seen_answer: Bool) -> 
   shards = dial.shards()
   opening = if has_seen_answer { "That's one way." } else { "A clean break!" }
   Advice { tone: :success, text: "{opening} All {shards.size} shards make {shards[0].total()}." }
+}
+
+// What to say of a hint, where `taken` counts that one too.
+pub fn after_hint(dial: Dial, taken: Int) -> Remark {
+  if taken == 1 { return :split_hint }
+  is_news = hints.traced(dial, taken) != hints.traced(dial, taken - 1)
+  if is_news { :crack_hint } else { :crack_confirmed }
 }
 
 fn word(remark: Remark) -> Advice {

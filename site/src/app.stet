@@ -1,6 +1,7 @@
 import site
 import widgets/shortcuts
 import widgets/toasts
+import ./aiming
 import ./game
 import ./keyboard { Shortcut }
 import ./today
@@ -31,7 +32,7 @@ fn press(event: KeyEvent) {
 
 fn run(shortcut: Shortcut) {
   match shortcut {
-    :cancel => game.drop_aim()
+    :cancel => aiming.cancel()
     :undo => game.undo_step()
     :redo => game.redo_step()
     :hint => game.take_hint()
@@ -59,7 +60,7 @@ view Page() {
       <DayStanding/>
       <Ledger/>
       <DialFooter/>
-      if game.dial.cracks.is_empty() and game.aim is none {
+      if game.dial.cracks.is_empty() and aiming.aim is none {
         <aside class="trick">
           <p>"A crack may pass between the letters of a numeral."</p>
           <Examples/>

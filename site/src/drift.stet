@@ -1,11 +1,12 @@
 // Where the shards are just now. Whatever marks a gap on the face has to move with them.
+import ./aiming
 import ./drawing/geometry { Point }
 import ./drawing/pieces
 import ./game
 import ./rules/face { Tick }
 
-pub live shown_pieces = pieces.pieces(game.dial.puzzle, game.shown_cracks)
-pub live spread = spread_when(game.aim is not none, game.is_solved, game.dial.cracks_left())
+pub live shown_pieces = pieces.pieces(game.dial.puzzle, aiming.shown_cracks)
+pub live spread = spread_when(aiming.aim is not none, game.is_solved, game.dial.cracks_left())
 
 // The shards close up while a crack is aimed, and barely part while there are more to draw, so that
 // the gaps stay in line with their notches.

@@ -1,5 +1,6 @@
 // Playing with the keyboard: the keys on the dial, and the shortcuts for the buttons.
 import widgets/shortcuts { Command }
+import ./aiming
 import ./game
 import ./rules/cracks
 
@@ -20,7 +21,7 @@ pub fn press_on_dial(event: KeyEvent) {
     "ArrowRight" | "ArrowDown" => step(1)
     "ArrowLeft" | "ArrowUp" => step(-1)
     "Enter" | " " => if not event.repeat { strike() }
-    "Delete" | "Backspace" => if not event.repeat { game.mend_one() }
+    "Delete" | "Backspace" => if not event.repeat { aiming.mend_one() }
     else => return
   }
 
@@ -29,22 +30,22 @@ pub fn press_on_dial(event: KeyEvent) {
 
 fn step(direction: Int) {
   gaps = game.dial.puzzle.face.gaps
-  index = gaps.find_where(gap => gap.tick == game.cursor).map(at => at + direction) else 0
-  game.point_at(gaps[index.floor_mod(gaps.size)].tick)
+  index = gaps.find_where(gap => gap.tick == aiming.cursor).map(at => at + direction) else 0
+  aiming.point_at(gaps[index.floor_mod(gaps.size)].tick)
 }
 
 fn strike() {
-  if game.aim is not none {
-    game.finish_crack()
+  if aiming.aim is not none {
+    aiming.finish_crack()
     return
   }
 
-  if game.cursor is none { step(0) }
+  if aiming.cursor is none { step(0) }
   if game.dial.cracks_left() == 0
-      and game.cursor is some(end)
+      and aiming.cursor is some(end)
       and cracks.ends(game.dial.cracks).has(end) {
-    game.lift_end(end)
+    aiming.lift_end(end)
   } else {
-    game.begin_crack()
+    aiming.begin_crack()
   }
 }

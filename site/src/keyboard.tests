@@ -197,7 +197,7 @@ fn added_up(line: Str) -> Int {
   total
 }
 
-// The claims at the top of game.stet are checked after each key, too.
+// The tested claims in aiming.stet are checked after each key, too.
 test "in any game, the list has every letter, adds up, and shows a win just when there is one" (
   moves: Moves,
 ) {

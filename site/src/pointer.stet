@@ -1,4 +1,5 @@
 // Drawing cracks with a mouse, a pen or a finger: in one drag, or with a tap at each end.
+import ./aiming
 import ./drawing/geometry { Point }
 import ./drawing/pointing
 import ./game
@@ -16,12 +17,12 @@ pub var position: Point? = none
 
 pub fn press(id: Int, point: Point) {
   if is_other_pointer(id) { return }
-  @grip = Grip { id, start: point, is_first_tap: game.aim is none }
+  @grip = Grip { id, start: point, is_first_tap: aiming.aim is none }
   follow(point)
-  if game.aim is not none { return }
+  if aiming.aim is not none { return }
   match pointing.end_at(game.dial.puzzle, game.dial.cracks, point) {
-    some(end) => game.lift_end(end)
-    none => game.begin_crack()
+    some(end) => aiming.lift_end(end)
+    none => aiming.begin_crack()
   }
 }
 
@@ -38,26 +39,26 @@ pub fn move(id: Int, point: Point) {
 
 fn follow(point: Point) {
   @position = point
-  game.point_at(pointing.gap_at(game.dial.puzzle.face, point))
+  aiming.point_at(pointing.gap_at(game.dial.puzzle.face, point))
 }
 
 pub fn release(id: Int) {
   if is_other_pointer(id) { return }
   released = @grip.take() else return
-  if not released.is_first_tap { game.finish_crack() }
+  if not released.is_first_tap { aiming.finish_crack() }
 }
 
 // The browser has taken the pointer away, as it does for an incoming call.
 pub fn interrupt(id: Int) {
   if is_other_pointer(id) { return }
   @grip = none
-  game.drop_aim()
+  aiming.cancel()
 }
 
 pub fn leave() {
   if @grip is not none { return }
   @position = none
-  if game.aim is none { game.point_at(none) }
+  if aiming.aim is none { aiming.point_at(none) }
 }
 
 fn is_other_pointer(id: Int) -> Bool { @grip is some(grip) and grip.id != id }

@@ -1,4 +1,5 @@
 // The clock, as one drawing.
+import ../aiming
 import ../drawing/geometry { Point }
 import ../drift
 import ../game
@@ -18,7 +19,7 @@ fn point_of(event: PointerEvent) -> Point {
 pub view ClockView() {
   <svg
     class="clock"
-    class.aiming={game.aim is not none}
+    class.aiming={aiming.aim is not none}
     class.solved={game.is_solved}
     viewBox="-620 -620 1240 1240"
     role="application"
@@ -38,7 +39,7 @@ pub view ClockView() {
     </radialGradient>
     <Case/>
     <Shards pieces={drift.shown_pieces} spread={drift.spread}/>
-    <Hands is_broken={game.aim is not none or not game.dial.cracks.is_empty()}/>
+    <Hands is_broken={aiming.aim is not none or not game.dial.cracks.is_empty()}/>
     if not game.is_solved {
       <Notches/>
       <HintMarks/>

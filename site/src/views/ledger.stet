@@ -1,22 +1,23 @@
 // The shards' sums, as a list beside the dial.
 import icons { Icon }
+import ../aiming
 import ../game
 import ../rules/roman
 import ../rules/shards { Shard }
 
 pub view Ledger() {
-  gained = game.shown_shards.sum(shard => shard.total()) - game.dial.puzzle.face.total()
+  gained = aiming.shown_shards.sum(shard => shard.total()) - game.dial.puzzle.face.total()
 
   <section class="ledger" aria-label="Shards">
     <header>
       <span class="tally">
-        "{game.shown_shards.size} of {game.dial.puzzle.shard_count} shards"
+        "{aiming.shown_shards.size} of {game.dial.puzzle.shard_count} shards"
         if gained > 0 { <b>" · {gained} gained by splitting"</b> }
       </span>
       <span class="cracks-left">"{game.dial.cracks_left().with_noun("crack", "cracks")} left"</span>
     </header>
     <ol>
-      for i, shard in game.shown_shards key i { <Entry shard={shard} tint={i % 8}/> }
+      for i, shard in aiming.shown_shards key i { <Entry shard={shard} tint={i % 8}/> }
     </ol>
   </section>
 }
@@ -27,7 +28,7 @@ view Entry(shard: Shard, tint: Int) {
   <li>
     <span class="amount" data-tint={tint}>{shard.total()}</span>
     <span class="numerals">{shard.runs.map(run => roman.written(run.symbols())).join(" + ")}</span>
-    if not game.shown_cracks.is_empty() {
+    if not aiming.shown_cracks.is_empty() {
       <span class="verdict" class.exact={excess == 0}>
         if excess == 0 {
           <Icon name={icons.check}/>

@@ -1,4 +1,5 @@
 // The marks that help to aim a crack.
+import ../aiming
 import ../drawing/crack_lines
 import ../drawing/geometry { face_radius, middle_radius, notch_radius, pin_radius }
 import ../drift
@@ -30,25 +31,25 @@ pub view HintMarks() {
 }
 
 pub view AimMarks() {
-  for end in cracks.ends(game.shown_cracks) key end {
+  for end in cracks.ends(aiming.shown_cracks) key end {
     <g class="pin" transform={turned_to(end)}>
       <path d="M0 -506V-540"/>
       <circle cy={-pin_radius} r="20"/>
     </g>
   }
-  if game.aim is some(aim) {
+  if aiming.aim is some(aim) {
     <AimedCrack aim={aim}/>
     <Chisel tick={aim.anchor}/>
   }
-  if game.cursor is some(tick) {
-    <g class.spent={game.aim is none and game.dial.cracks_left() == 0}><Chisel tick={tick}/></g>
+  if aiming.cursor is some(tick) {
+    <g class.spent={aiming.aim is none and game.dial.cracks_left() == 0}><Chisel tick={tick}/></g>
   }
 }
 
 view AimedCrack(aim: Aim) {
   if aim.crack() is some(crack) {
-    line = crack_lines.whole_line(crack, game.shown_cracks)
-    <path class="aimed" class.refused={not game.is_aim_allowed} d={geometry.line_path(line)}/>
+    line = crack_lines.whole_line(crack, aiming.shown_cracks)
+    <path class="aimed" class.refused={not aiming.is_allowed} d={geometry.line_path(line)}/>
   } else if aim.tip is none and pointer.position is some(loose_end) {
     line = [geometry.at(F64(aim.anchor), middle_radius), loose_end]
     <path class="aimed loose" d={geometry.line_path(line)}/>

@@ -1,8 +1,10 @@
 import ../advice
+import ../aiming
 import ../game
+import ../remarks
 
 pub view Status() {
-  said = advice.advise(game.dial, game.aim, game.remark, game.has_seen_answer)
+  said = advice.advise(game.dial, aiming.aim, remarks.latest, game.has_seen_answer)
 
   <p class="advice" role="status" data-tone={said.tone.name}>{said.text}</p>
 }
@@ -12,7 +14,7 @@ pub view Whereabouts() {
   clock = game.dial.puzzle.face
 
   <p class="sr-only whereabouts" aria-live="polite">
-    if clock.gaps.first_where(gap => gap.tick == game.cursor) is some(gap) {
+    if clock.gaps.first_where(gap => gap.tick == aiming.cursor) is some(gap) {
       {advice.describe(clock, gap)}
     }
   </p>

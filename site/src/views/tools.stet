@@ -10,7 +10,7 @@ pub view Tools(on.logbook) {
     <button disabled={not game.history.can_redo()} on.click={game.redo_step()}>
       <Icon name={icons.redo_2}/>"Redo"
     </button>
-    <button disabled={game.dial.cracks.is_empty()} on.click={game.mend()}>
+    <button disabled={game.dial.cracks.is_empty()} on.click={game.mend_all()}>
       <Icon name={icons.eraser}/>"Mend all"
     </button>
     <button disabled={not game.can_hint} on.click={game.take_hint()}>
