@@ -29,7 +29,7 @@ var hint_counts = Map.of([@first_game], it => (it.ticket, it.hints_taken))
 pub live ticket = @round.ticket
 pub live dial = @round.dial
 pub live hints_taken = hints_on(@ticket)
-pub live has_seen_answer = progress.is_answered(@ticket)
+pub live has_seen_answer = logbook.answered.has(@ticket)
 pub live is_todays = @ticket.serial == today.serial
 pub live is_solved = @dial.is_solved()
 pub live can_hint = not @is_solved and @hints_taken < hints.count(@dial)
@@ -65,7 +65,6 @@ pub fn take_hint() {
 
 pub fn show_answer() {
   aiming.cancel()
-  progress.keep_answered(@ticket)
   log(:answer)
   @history.record(@round)
   @round.dial.show_solution()

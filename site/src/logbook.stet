@@ -4,78 +4,71 @@
 // again just before it's changed, since this tab may not have heard of another's move.
 import json
 import storage
-import widgets/toasts
 import ./progress
 import ./rules/book as books { Book }
 import ./rules/cracks { Crack }
 import ./rules/dealer { Ticket }
 import ./rules/entry { Act, Entry, Move }
 import ./today
+import ./unsaved
 
 const prefix = "logbook/"
 
 var entries: Book =
   Map.of(saved_tickets().filter_map(ticket => (ticket, try saved(ticket))), it => it)
 
-// The entries that the browser wouldn't save. Each move tries them again.
-var unsaved = Set<Ticket>()
+// The dials on which Answer was ever pressed, whether or not that could be saved.
+pub live answered =
+  progress.answered + unsaved.answers.filter(ticket => not progress.answered.has(ticket))
 
-// Whether the player has been warned of a move, since an entry was last saved.
-var has_warned = false
-
-pub live book = books.with_earlier(@entries, progress.solved, progress.answered)
+pub live book = books.with_earlier(@entries, progress.solved, @answered)
 
 live other_tabs =
-  storage.watch(prefix, on.outside_change: for ticket in saved_tickets() { sync(ticket) })
+  storage.watch(prefix, on.outside_change: for ticket in saved_tickets() { sync_entry(ticket) })
+
+pub fn listed(ticket: Ticket) -> Entry? { books.listed(@book, ticket) }
 
 pub fn record(ticket: Ticket, act: Act, cracks: [Crack], hints: Size) {
+  if act == :answer and not progress.add_answered(ticket) { unsaved.add_answer(ticket) }
   today.refresh()
-  read_again(ticket)
+  sync(ticket)
   stamp = books.next_stamp(@book, Clock.now())
   @entries[ticket] =
     entry.after(@book.get(ticket), Move { act, cracks, hints, day: today.day, stamp })
-  @unsaved.add(ticket)
-  for waiting in copy @unsaved { sync(waiting) }
-  progress.save_answers()
-  if @unsaved.has(ticket) { warn(ticket, act) }
+  unsaved.add_entry(ticket)
+  save_all_waiting()
+  if unsaved.entries.has(ticket) { unsaved.warn_of_move(ticket, act) }
 }
 
-fn warn(ticket: Ticket, act: Act) {
-  has_own_notice = act == :answer and progress.is_answer_unsaved(ticket)
-  if act == :win {
-    toasts.show("This browser couldn't save that win.", kind: :warning)
-  } else if not @has_warned and not has_own_notice {
-    toasts.show("This browser couldn't save that move.", kind: :warning)
+fn save_all_waiting() {
+  for ticket in copy unsaved.entries { sync_entry(ticket) }
+  if not unsaved.answers.is_empty() and progress.set_answered_quietly(@answered) {
+    unsaved.drop_answers()
   }
-
-  @has_warned = true
 }
 
 // Unlike a move, a removal doesn't happen at all unless it's saved.
 pub fn remove(ticket: Ticket) {
-  known = look_up(ticket) else return
+  sync(ticket)
+  known = listed(ticket) else return
   if known.mark.is_finished() { return }
   if save(ticket, entry.removed(known, books.next_stamp(@book, Clock.now()))) {
-    sync(ticket)
+    sync_entry(ticket)
   } else {
-    toasts.show("This browser couldn't save that removal, so the entry stays.", kind: :warning)
+    unsaved.warn_of_removal()
   }
 }
 
-// A dial's entry as it is now, in whichever tab it was changed.
-pub fn look_up(ticket: Ticket) -> Entry? {
-  read_again(ticket)
-  books.listed(@book, ticket)
-}
-
-fn read_again(ticket: Ticket) {
+// Brings this tab and storage into step on a dial, whichever of them is behind. So it can write.
+pub fn sync(ticket: Ticket) {
   progress.read_again()
-  sync(ticket)
+  unsaved.read_again()
+  sync_entry(ticket)
 }
 
 // Takes in what's saved, and saves whatever this tab knows beyond that. So if two tabs save one
 // dial at the same moment, the one that was written over puts back its hint or its mark.
-fn sync(ticket: Ticket) {
+fn sync_entry(ticket: Ticket) {
   known = copy @entries.get(ticket)
   found = saved(ticket)
   latest = match (known, found) {
@@ -86,9 +79,9 @@ fn sync(ticket: Ticket) {
 
   if latest != known { @entries[ticket] = latest }
   if latest == found or save(ticket, latest) {
-    if @unsaved.has(ticket) { _ = @unsaved.swap_remove(ticket) }
+    unsaved.drop_entry(ticket)
   } else {
-    @unsaved.add(ticket)
+    unsaved.add_entry(ticket)
   }
 }
 
@@ -96,7 +89,7 @@ fn key(ticket: Ticket) -> Text { prefix + ticket.code() }
 
 fn save(ticket: Ticket, latest: Entry) -> Bool {
   is_saved = Storage.set(:local, key(ticket), json.encode(latest))
-  if is_saved { @has_warned = false }
+  if is_saved { unsaved.reset_warning() }
   is_saved
 }
 

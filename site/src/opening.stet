@@ -2,7 +2,6 @@
 import ./address
 import ./logbook
 import ./progress
-import ./rules/book
 import ./rules/dealer { Level, Ticket }
 import ./rules/dial { Dial }
 import ./rules/entry { Entry }
@@ -20,7 +19,7 @@ pub fn at_load() -> Game {
     else Ticket { level: progress.level, serial: 1 + Random.below(dealer.last_serial) }
 
   // After a broken link, chance may still have picked the tab's own dial.
-  tab_game.restore(ticket) else from_entry(ticket, if_unfinished(book.listed(logbook.book, ticket)))
+  tab_game.restore(ticket) else from_entry(ticket, if_unfinished(logbook.listed(ticket)))
 }
 
 // The tab's kept game, unless the address links to something else.
@@ -33,12 +32,16 @@ pub fn resumed() -> Game? {
 pub fn dealt(level: Level, replacing: Ticket) -> Game {
   serial = dealer.other_serial(replacing.serial, Random.below(dealer.last_serial - 1))
   ticket = Ticket { level, serial }
-  from_entry(ticket, if_unfinished(logbook.look_up(ticket)))
+  logbook.sync(ticket)
+  from_entry(ticket, if_unfinished(logbook.listed(ticket)))
 }
 
 // A dial that's asked for by its entry, by its number or as today's. Only this way in brings back
 // the cracks of a finished entry.
-pub fn chosen(ticket: Ticket) -> Game { from_entry(ticket, logbook.look_up(ticket)) }
+pub fn chosen(ticket: Ticket) -> Game {
+  logbook.sync(ticket)
+  from_entry(ticket, logbook.listed(ticket))
+}
 
 fn if_unfinished(entry: Entry?) -> Entry? {
   if (try entry).mark.is_finished() { none } else { entry }

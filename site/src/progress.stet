@@ -16,52 +16,29 @@ Progress is Json
 
 const key = "progress"
 
+// Whenever a change to this can't be saved, the slot shows Stet's own notice.
 live saved = storage.slot(key, Progress {})
-
-// The dials whose Answer this tab has shown, but couldn't save. It keeps them as it does its game.
-data Unsaved { answered: List<Ticket> = [] }
-
-Unsaved is Json
-
-live unsaved = storage.slot("unsaved", Unsaved {}, area: :session, shows_notice: false)
 
 pub live level = @saved.value.level
 pub live is_muted = @saved.value.is_muted
 pub live solved = @saved.value.solved
-
 pub live answered = @saved.value.answered
-  + @unsaved.value.answered.filter(ticket => not @saved.value.answered.has(ticket))
 
-pub fn read_again() {
-  @saved.read_again()
-  @unsaved.read_again()
-}
+pub fn read_again() { @saved.read_again() }
 
 pub fn keep_level(chosen: Level) { @saved.change(it => it.level = chosen) }
 
 pub fn keep_muted(is_on: Bool) { @saved.change(it => it.is_muted = is_on) }
 
-pub fn keep_answered(ticket: Ticket) {
+// Returns false if it couldn't be saved.
+pub fn add_answered(ticket: Ticket) -> Bool {
   @saved.change(it => if not it.answered.has(ticket) { it.answered.push(ticket) })
-  if @saved.has_failed {
-    @unsaved.change(it => if not it.answered.has(ticket) { it.answered.push(ticket) })
-  }
+  not @saved.has_failed
 }
 
-pub fn is_answered(ticket: Ticket) -> Bool { @answered.has(ticket) }
-
-pub fn is_answer_unsaved(ticket: Ticket) -> Bool { @unsaved.value.answered.has(ticket) }
-
-// This goes round the slot, which would show its notice again at each try.
-pub fn save_answers() {
-  if @unsaved.value.answered.is_empty() { return }
-  if Storage.set(:local, key, json.encode(Progress { ..@saved.value, answered: @answered })) {
-    @unsaved.set(Unsaved {})
-    read_again()
-  }
-}
-
-// Session storage may have been full too, when Answer was pressed.
-pub fn keep_unsaved_answers() {
-  if @unsaved.has_failed { @unsaved.set(copy @unsaved.value) }
+// This is for trying again, so it goes round the slot and its notice. Returns false if it failed.
+pub fn set_answered_quietly(tickets: [Ticket]) -> Bool {
+  is_saved = Storage.set(:local, key, json.encode(Progress { ..@saved.value, answered: tickets }))
+  if is_saved { read_again() }
+  is_saved
 }

@@ -6,6 +6,7 @@ import ./opening { Game }
 import ./progress
 import ./rules/dealer { Ticket }
 import ./rules/kept { Kept }
+import ./unsaved
 
 // If the browser can't save this, play goes on without a word.
 live saved = storage.slot<Kept?>("game", none, area: :session, shows_notice: false)
@@ -26,7 +27,7 @@ task keep_game {
   restart on @in_play
 
   @saved.set(@in_play)
-  progress.keep_unsaved_answers()
+  unsaved.retry_tab_storage()
 }
 
 // Back can bring this page out of the browser's cache, after the tab has played on in another.
@@ -36,6 +37,7 @@ task watch_for_return {
 
 fn catch_up() {
   progress.read_again()
+  unsaved.read_again()
   @saved.read_again()
 
   // If this page's last save failed, what's kept may be older than its own game.

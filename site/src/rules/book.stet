@@ -14,8 +14,10 @@ pub fn listed(book: Book, ticket: Ticket) -> Entry? {
 
 pub fn has_none_listed(book: Book) -> Bool { book.all((_, entry) => entry.is_removed) }
 
-// Adds the dials that were solved or answered before there was a logbook. A dial was only ever
-// listed as solved if that came before its answer.
+// Marks the dials that are known to be solved or answered, though no entry says so. Those are from
+// before there was a logbook, or are Answers whose entries couldn't be saved. Each keeps its
+// entry's stamp, if it has one. A dial was only ever listed as solved if that came before its
+// answer.
 pub fn with_earlier(entries: Book, solved: [Ticket], answered: [Ticket]) -> Book {
   claim every ticket: Ticket {
     result.get(ticket)
@@ -114,7 +116,8 @@ pub data Line { ticket: Ticket, mark: Mark, stamp: Int }
 
 pub Line is fields.Fields
 
-// The latest comes first. Entries from before the logbook have a stamp of 0, so they're last.
+// The latest comes first. A dial that's listed only because of `with_earlier` has a stamp of 0, so
+// it's last. It's from before the logbook, or else no move was saved on it, not even its Answer.
 pub fn lines(book: Book, is_only_unfinished: Bool) -> List<Line> {
   claim result.size == book.count(
     (_, entry) => not entry.is_removed and (not is_only_unfinished or not entry.mark.is_finished())

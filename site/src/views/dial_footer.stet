@@ -22,7 +22,7 @@ pub view DialFooter() {
   <footer>
     <p>
       <span class="dial-name">{game.ticket.title()}</span>
-      if book.listed(logbook.book, game.ticket) is some(entry) { <MarkBadge mark={entry.mark}/> }
+      if logbook.listed(game.ticket) is some(entry) { <MarkBadge mark={entry.mark}/> }
       if game.is_todays { <b class="todays">"This is today's dial"</b> }
     </p>
     <span class="solved-count">
