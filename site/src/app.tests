@@ -1,6 +1,7 @@
 import test_tabs { BrowserTab, css, open_blank_tab, open_tab, wait }
 import ./playing {
-  draw, open_pocket_watch, solve_pocket_watch, solved_count, status, tap_at, totals,
+  dial_name, dotted_lines, draw, draw_all, open_pocket_watch, solve_pocket_watch, solved_count,
+  stars, status, tap_at, totals,
 }
 import ./rules/dealer
 
@@ -110,7 +111,7 @@ test "a copied link opens the same dial in another browser" {
   (_, query) = (tab.copied() else "").cut('?')
   other = open_tab("/?{query else ""}", browser: "friend")
   expect numerals(other) == numerals(tab)
-  expect other.texts(css(".dial-name")) == tab.texts(css(".dial-name"))
+  expect dial_name(other) == dial_name(tab)
 }
 
 test "Copy link says that it has copied, and leaves out the rest of the address" {
@@ -125,7 +126,7 @@ test "a tower clock's link opens the numerals and the answer that it always has"
   tab = open_tab("/?dial=tower-1204")
   expect numerals(tab) == "V + XXX + XVI + XI + XV + XXI + XIV + II + XX + VIII + XIX + XVII"
   expect tab.texts(css(".goal h2")) == ["Make 7 equal shards with 4 cracks"]
-  for (from, to) in [(2400, 2866), (1500, 3174), (900, 3530), (490, 1926)] { draw(tab, from, to) }
+  draw_all(tab, [(2400, 2866), (1500, 3174), (900, 3530), (490, 1926)])
   expect status(tab) == "A clean break! All 7 shards make 26."
 }
 
@@ -136,21 +137,21 @@ test "a link that names no dial gets a fresh one" {
 
 test "hints show the split and then a crack, and leave the last crack to the player" {
   tab = open_pocket_watch()
-  expect tab.count(css(".split")) == 0
+  expect stars(tab) == 0
   tab.click("Hint")
 
   // The gap in XIV is at tick 2226.
   expect tab.attribute(css(".split"), "transform") == "rotate(207.6)"
-  expect tab.count(css(".traced")) == 0
+  expect dotted_lines(tab) == 0
   tab.click("Hint")
   expect tab.is_disabled("Hint") and status(tab).starts_with("The dotted line")
 
   // This is where tick 600 meets the rim.
   expect (tab.attribute(css(".traced"), "d") else "").starts_with("M353.6 -353.6")
   draw(tab, 600, 2850)
-  expect tab.count(css(".traced")) == 0
+  expect dotted_lines(tab) == 0
   tab.click("New dial")
-  expect tab.count(css(".split")) == 0 and tab.is_enabled("Hint")
+  expect stars(tab) == 0 and tab.is_enabled("Hint")
 }
 
 test "a hint stars each split that gains, and no other" {
@@ -159,7 +160,7 @@ test "a hint stars each split that gains, and no other" {
   tab = open_tab("/?dial=tower-1204")
   expect tab.has_text(css(".goal"), "182 in all, but the numerals make 178, so find 4 more")
   tab.click("Hint")
-  expect tab.count(css(".split")) == 2
+  expect stars(tab) == 2
   for degrees in ["177.6", "302.4"] {
     expect tab.count(css(".split[transform='rotate({degrees})']")) == 1
   }
@@ -211,7 +212,7 @@ test "dials of two levels count separately, though they have the same number" {
   tab = open_pocket_watch()
   solve_pocket_watch(tab)
   tab.visit("/?dial=tower-1")
-  for (from, to) in [(1200, 2100), (300, 3300), (1630, 2700), (766, 3000)] { draw(tab, from, to) }
+  draw_all(tab, [(1200, 2100), (300, 3300), (1630, 2700), (766, 3000)])
   expect solved_count(tab) == "1 solved at this level"
 }
 
@@ -239,7 +240,7 @@ test "seeing one dial's answer doesn't stop the next from counting" {
   tab = open_pocket_watch()
   tab.click("Answer")
   tab.click("New dial")
-  serial = tab.texts(css(".dial-name"))[0].strip_prefix("Pocket watch no. ") else ""
+  serial = dial_name(tab).strip_prefix("Pocket watch no. ") else ""
   ticket = dealer.read_ticket("pocket-{serial}") else panic("the dial has a name")
   for crack in dealer.deal(ticket).solution { draw(tab, crack.from, crack.to) }
   expect solved_count(tab) == "1 solved at this level"

@@ -1,5 +1,5 @@
 import test_tabs { BrowserTab, css }
-import ./playing { dial_name, draw, open_pocket_watch, solved_count, totals }
+import ./playing { dial_name, dotted_lines, draw, open_pocket_watch, solved_count, stars, totals }
 
 with test_tabs
 
@@ -8,7 +8,7 @@ test "Undo brings back a dial that was left by mistake, with its cracks and hint
   draw(tab, 600, 2850)
   for key in ["h", "n", "ctrl+z"] { tab.press(key) }
   expect dial_name(tab) == "Pocket watch no. 1"
-  expect totals(tab) == "32 62" and tab.count(css(".split")) == 1
+  expect totals(tab) == "32 62" and stars(tab) == 1
 }
 
 type Stride = Int where 1 <= it <= 9
@@ -66,8 +66,7 @@ type Steps = List<Step> where it.size <= 5
 
 // All that a reload has to leave as it was.
 fn standing(tab: BrowserTab) -> (Text, Int, Int, Bool, Text) {
-  (stars, traces) = (tab.count(css(".split")), tab.count(css(".traced")))
-  (position(tab), stars, traces, tab.is_enabled("Hint"), solved_count(tab))
+  (position(tab), stars(tab), dotted_lines(tab), tab.is_enabled("Hint"), solved_count(tab))
 }
 
 test "whatever a player does, a reload changes no dial, crack, hint or count" (steps: Steps) {

@@ -1,6 +1,7 @@
 import test_tabs { BrowserTab, css, open_tab }
 import ./playing {
-  cracks_left, dial_name, draw, open_pocket_watch, point_at, status, tap_at, totals,
+  cracks_left, dial_name, dotted_lines, draw, open_pocket_watch, point_at, stars, status, tap_at,
+  totals,
 }
 
 with test_tabs
@@ -96,14 +97,14 @@ test "wherever the crack in hand is, Enter keeps what's shown, and Delete mends 
 test "the hint key stops when the hints run out" {
   tab = open_pocket_watch()
   for _ in 0..4 { tab.press("h") }
-  expect tab.count(css(".traced")) == 1
+  expect dotted_lines(tab) == 1
 }
 
 test "holding the hint key takes one hint" {
   tab = open_pocket_watch()
   tab.key_down("h")
   tab.key_repeat("h")
-  expect tab.count(css(".split")) == 1 and tab.count(css(".traced")) == 0
+  expect stars(tab) == 1 and dotted_lines(tab) == 0
 }
 
 test "a key that's held acts once, unless it's an arrow, Undo or Redo" {
@@ -123,9 +124,9 @@ test "a key that's held acts once, unless it's an arrow, Undo or Redo" {
   tab.focus(each(css(".clock"), Text("Hint"), Text("New dial")))
   key = keys[each(0..keys.size)]
   tab.key_down(key)
-  after_one = (tab.screen(), tab.count(css(".traced")))
+  after_one = (tab.screen(), dotted_lines(tab))
   tab.key_repeat(key)
-  expect (tab.screen(), tab.count(css(".traced"))) == after_one
+  expect (tab.screen(), dotted_lines(tab)) == after_one
 }
 
 test "an arrow that's held goes on round the dial" {
@@ -142,9 +143,9 @@ test "the help opens and closes, and shortcuts don't reach the dial behind it" {
   tab.press("n")
   tab.click("Get cracking")
   expect tab.count(css("dialog")) == 0
-  expect tab.texts(css(".dial-name")) == ["Pocket watch no. 1"]
+  expect dial_name(tab) == "Pocket watch no. 1"
   tab.press("n")
-  expect tab.texts(css(".dial-name")) != ["Pocket watch no. 1"]
+  expect dial_name(tab) != "Pocket watch no. 1"
 }
 
 type Stride = Int where 1 <= it <= 9

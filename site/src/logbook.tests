@@ -2,7 +2,7 @@
 import test_tabs { BrowserTab, css, open_blank_tab, open_tab }
 import ./playing {
   ask_for, draw, entries, mark, open_pocket_watch, remove_entry, solve_pocket_watch, solved_count,
-  tap_at, totals,
+  stars, tap_at, totals,
 }
 
 with test_tabs
@@ -38,7 +38,7 @@ test "the mark gives the furthest hint in any tab, unless the answer was seen in
     for tab in [first, first, second] { tab.click("Hint") }
   }
 
-  expect third.count(css(".split")) == 0
+  expect stars(third) == 0
   solve_pocket_watch(third)
   for tab in [first, second, third] {
     expect mark(tab) == if is_answered { "Answer seen" } else { "2 hints" }
@@ -131,7 +131,7 @@ fn Model.change(edit self, mark: Str, kept: Str) {
   if @is_open() { (@mark, @kept) = (mark, kept) }
 }
 
-fn hints_shown(tab: BrowserTab) -> Int { tab.count(css(".split")) + Int(tab.is_disabled("Hint")) }
+fn hints_shown(tab: BrowserTab) -> Int { stars(tab) + Int(tab.is_disabled("Hint")) }
 
 fn take_turn(tab: BrowserTab, deed: Deed, edit model: Model) {
   if deed is :crack | :other_crack | :solve | :hint | :answer and tab.is_enabled("Mend all") {

@@ -1,6 +1,8 @@
 // Three cracks that meet, as they're played on the page. Tick 300 × n is just before n o'clock.
-import test_tabs { BrowserTab, css, open_tab }
-import ./playing { cracks_left, draw, point_at, press_at, status, totals }
+import test_tabs { BrowserTab, css }
+import ./playing {
+  cracks_left, draw, open_cracked, point_at, press_at, solved_count, status, totals,
+}
 
 with test_tabs
 
@@ -11,25 +13,17 @@ test "station clock 7 can be cut like a cake, in any order" {
   set_time_limit(120s)
 
   // X VIII XVII III XVI XIII V XI VI IV I XII. Tick 1026 is in the III, and 2834 in the IV.
-  tab = open_tab("/?dial=station-7")
   cuts = [(0, 1500), (600, 2100), (1026, 2834)]
-  for i in orders[each(0..orders.size)] { draw(tab, cuts[i].0, cuts[i].1) }
+  tab = open_cracked("station-7", orders[each(0..orders.size)].map(i => cuts[i]))
   expect tab.texts(css(".ledger .numerals"))
     == ["X + VIII", "XVII + I", "II + XVI", "XIII + V", "XI + VI + I", "V + I + XII"]
   expect status(tab) == "A clean break! All 6 shards make 18."
-  expect tab.texts(css(".solved-count")) == ["1 solved at this level"]
+  expect solved_count(tab) == "1 solved at this level"
 }
 
-// XL XXV XI LIII LII LIV VI XVI XLI III XXII XVII
-fn open_tower_clock(cuts: [(Int, Int)]) -> BrowserTab {
-  tab = open_tab("/?dial=tower-1")
-  for (from, to) in cuts { draw(tab, from, to) }
-
-  tab
-}
-
+// Tower clock 1 has XL XXV XI LIII LII LIV VI XVI XLI III XXII XVII.
 test "a fourth crack may part one of the six shards, but not cross them or leave a chip" {
-  tab = open_tower_clock([(0, 1800), (600, 2400), (1200, 3000)])
+  tab = open_cracked("tower-1", [(0, 1800), (600, 2400), (1200, 3000)])
   expect totals(tab) == "65 64 106 22 44 39"
   draw(tab, 300, 900)
   expect status(tab) == crowded and totals(tab) == "65 64 106 22 44 39"
@@ -41,7 +35,7 @@ test "a fourth crack may part one of the six shards, but not cross them or leave
 }
 
 test "three can't meet if another crosses one of them, whether the last is drawn or moved" {
-  tab = open_tower_clock([(300, 900), (0, 1800), (600, 2400), (1200, 3000)])
+  tab = open_cracked("tower-1", [(300, 900), (0, 1800), (600, 2400), (1200, 3000)])
   expect status(tab) == crowded and cracks_left(tab) == "1 crack left"
   draw(tab, 1200, 1500)
   before = totals(tab)
@@ -60,7 +54,7 @@ fn shared_points(tab: BrowserTab, selectors: [Text]) -> List<Text> {
 }
 
 test "three cracks to one side meet at a point, while the last is aimed and afterwards" {
-  tab = open_tower_clock([(0, 900), (300, 1200)])
+  tab = open_cracked("tower-1", [(0, 900), (300, 1200)])
   six = List.filled_by(6, tint => ".shard[data-tint='{tint}'] .enamel")
   press_at(tab, 600)
   point_at(tab, 1500)

@@ -1,13 +1,12 @@
 // Opening a dial by a link, or from the logbook.
-import test_tabs { BrowserTab, css, open_tab, role }
+import test_tabs { css, open_tab, role }
 import ./playing {
-  ask_for, choose_entry, dial_name, draw, entries, level_counts, mark, open_pocket_watch,
-  open_with_earlier, remove_entry, solve_pocket_watch, status, tap_at, totals,
+  ask_for, choose_entry, dial_name, draw, entries, level_counts, mark, open_cracked,
+  open_pocket_watch, open_with_earlier, remove_entry, solve_pocket_watch, stars, status, tap_at,
+  totals,
 }
 
 with test_tabs
-
-fn stars(tab: BrowserTab) -> Int { tab.count(css(".split")) }
 
 test "a solved entry opens with the cracks that first won it" {
   tab = open_pocket_watch()
@@ -48,8 +47,7 @@ test "an unfinished entry comes back from a tab that was closed, as one step for
 
 test "a link opens an unfinished dial with its cracks, unless the tab has its own game of it" {
   set_time_limit(120s)
-  first = open_tab("/?dial=tower-1")
-  for (from, to) in [(1200, 2100), (300, 900), (2400, 3000)] { draw(first, from, to) }
+  first = open_cracked("tower-1", [(1200, 2100), (300, 900), (2400, 3000)])
   saved = first.stored(:local, "logbook/tower-1")
   first.close()
 

@@ -1,4 +1,4 @@
-// Steps for the page tests.
+// The page tests' steps, and their ways to read the page.
 import test_tabs { BrowserTab, css, open_blank_tab, open_tab, role }
 import ./drawing/geometry
 
@@ -28,10 +28,20 @@ pub fn draw(tab: BrowserTab, from: Int, to: Int) {
   tab.pointer_up()
 }
 
-pub fn solve_pocket_watch(tab: BrowserTab) {
-  draw(tab, 600, 2850)
-  draw(tab, 1200, 2226)
+pub fn draw_all(tab: BrowserTab, cracks: [(Int, Int)]) {
+  for (from, to) in cracks { draw(tab, from, to) }
 }
+
+// Opens a dial by a code such as "tower-1", and draws on it. With `is_still`, the shards jump to
+// their places, so they can be measured at once.
+pub fn open_cracked(code: Str, cracks: [(Int, Int)], is_still: Bool = false) -> BrowserTab {
+  tab = open_tab("/?dial={code}")
+  if is_still { tab.set_reduced_motion(true) }
+  draw_all(tab, cracks)
+  tab
+}
+
+pub fn solve_pocket_watch(tab: BrowserTab) { draw_all(tab, [(600, 2850), (1200, 2226)]) }
 
 pub fn totals(tab: BrowserTab) -> Text { tab.texts(css(".ledger .amount")).join(" ") }
 
@@ -43,11 +53,21 @@ pub fn dial_name(tab: BrowserTab) -> Text { tab.texts(css(".dial-name")).join(""
 
 pub fn solved_count(tab: BrowserTab) -> Text { tab.texts(css(".solved-count")).join("") }
 
+// The first hint shows stars, and each later one a dotted line.
+pub fn stars(tab: BrowserTab) -> Int { tab.count(css(".split")) }
+
+pub fn dotted_lines(tab: BrowserTab) -> Int { tab.count(css(".traced")) }
+
 // The mark beside the dial's name, which is "" if it has no entry.
 pub fn mark(tab: BrowserTab) -> Text { tab.texts(css("footer .mark")).join("") }
 
+const entry_row = "tbody tr:has(.mark)"
+
+// The entries of a logbook that's open.
+pub fn entries_shown(tab: BrowserTab) -> List<Text> { tab.texts(css("dialog {entry_row}")) }
+
 // These three open the logbook, read it and close it.
-pub fn entries(tab: BrowserTab) -> List<Text> { read_logbook(tab, "tbody tr:has(.mark)") }
+pub fn entries(tab: BrowserTab) -> List<Text> { read_logbook(tab, entry_row) }
 
 pub fn level_counts(tab: BrowserTab) -> List<Text> { read_logbook(tab, ".counts > div") }
 

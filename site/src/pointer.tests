@@ -1,4 +1,4 @@
-import test_tabs { BrowserTab, css, open_tab }
+import test_tabs { css, open_tab }
 import ./playing {
   cracks_left, draw, open_pocket_watch, point_at, press_at, status, tap_at, totals,
 }

@@ -1,5 +1,5 @@
-import test_tabs { BrowserTab, css }
-import ./playing { open_pocket_watch, solve_pocket_watch, status }
+import test_tabs { BrowserTab }
+import ./playing { open_pocket_watch, solve_pocket_watch, solved_count, status }
 
 with test_tabs
 
@@ -31,7 +31,7 @@ test "a dial counts just when it was solved before its answer was seen, on any v
   // The first tab may have been left open while the others were played.
   solve_pocket_watch(first_tab)
   counts = steps.first_where(step => step is :answer | :solve) != :answer
-  expect first_tab.texts(css(".solved-count")) == ["{Int(counts)} solved at this level"]
+  expect solved_count(first_tab) == "{Int(counts)} solved at this level"
   expect status(first_tab).starts_with("That's one way.") == steps.has(:answer)
 }
 
@@ -43,7 +43,7 @@ test "a peek is remembered for this visit, even if the browser can't save it" {
   tab.set_storage_full(false)
   tab.click("Mend all")
   solve_pocket_watch(tab)
-  expect tab.texts(css(".solved-count")) == ["0 solved at this level"]
+  expect solved_count(tab) == "0 solved at this level"
 }
 
 test "a move doesn't undo a mute that the browser couldn't save" {

@@ -1,7 +1,8 @@
 // What a tab keeps, and what it opens with.
 import test_tabs { BrowserTab, css, open_blank_tab, open_tab, wait }
 import ./playing {
-  cracks_left, dial_name, draw, open_pocket_watch, point_at, press_at, solved_count, status, totals,
+  cracks_left, dial_name, dotted_lines, draw, open_pocket_watch, point_at, press_at, solved_count,
+  stars, status, totals,
 }
 
 with test_tabs
@@ -14,7 +15,7 @@ test "a reload brings back the cracks and the hint, and another tab keeps its ow
   expect totals(tab) == "32 62" and tab.attribute(css(".split"), "transform") == "rotate(207.6)"
 
   other.reload()
-  expect totals(other) == "94" and other.count(css(".split")) == 0
+  expect totals(other) == "94" and stars(other) == 0
   draw(other, 0, 1800)
 
   draw(tab, 1200, 2226)
@@ -75,7 +76,7 @@ fn tower_game(ends: [(Int, Int)], hints: Int = 1) -> Text {
 
 test "a kept game may have three cracks that meet, and every hint" {
   tab = open_with_kept("/", tower_game([(0, 1800), (600, 2400), (1200, 3000)], hints: 4))
-  expect totals(tab) == "65 64 106 22 44 39" and tab.count(css(".traced")) == 3
+  expect totals(tab) == "65 64 106 22 44 39" and dotted_lines(tab) == 3
 }
 
 test "a kept game that can't be read, or that no player could have come to, is dropped" {
@@ -100,7 +101,7 @@ test "a kept game that can't be read, or that no player could have come to, is d
   (address, name) = each(("/", "Pocket watch"), ("/?dial=tower-1", "Tower clock no. 1"))
   tab = open_with_kept(address, texts[each(0..texts.size)])
   expect dial_name(tab).starts_with(name)
-  expect tab.is_disabled("Mend all") and tab.count(css(".split")) == 0
+  expect tab.is_disabled("Mend all") and stars(tab) == 0
 }
 
 test "play goes on if the browser can't save" {
@@ -109,7 +110,7 @@ test "play goes on if the browser can't save" {
   tab.visit("/?dial=pocket-1")
   draw(tab, 600, 2850)
   tab.click("Hint")
-  expect totals(tab) == "32 62" and tab.count(css(".split")) == 1
+  expect totals(tab) == "32 62" and stars(tab) == 1
   expect tab.stored(:session, "game") is none
 }
 

@@ -1,14 +1,11 @@
 // Removing an unfinished dial from the logbook.
 import test_tabs { BrowserTab, css, open_blank_tab, open_tab, role }
 import ./playing {
-  ask_for, choose_entry, dial_name, draw, entries, level_counts, mark, open_pocket_watch,
-  remove_entry, solve_pocket_watch, streak, totals,
+  ask_for, choose_entry, dial_name, draw, entries, entries_shown, level_counts, mark, open_cracked,
+  open_pocket_watch, remove_entry, solve_pocket_watch, stars, streak, totals,
 }
 
 with test_tabs
-
-// The entries of a logbook that's open.
-fn rows(tab: BrowserTab) -> List<Text> { tab.texts(css("dialog tbody tr:has(.mark)")) }
 
 fn crack_tower_clock(tab: BrowserTab) {
   tab.visit("/?dial=tower-1")
@@ -20,7 +17,8 @@ test "a removed entry stays out after a reload, and its number opens it uncracke
   draw(tab, 600, 2850)
   crack_tower_clock(tab)
   for button in ["Logbook", "Remove Pocket watch no. 1"] { tab.click(button) }
-  expect rows(tab) == ["Tower clock no. 1 Unfinished"] and dial_name(tab) == "Tower clock no. 1"
+  expect entries_shown(tab) == ["Tower clock no. 1 Unfinished"]
+    and dial_name(tab) == "Tower clock no. 1"
   tab.reload()
   expect entries(tab) == ["Tower clock no. 1 Unfinished"]
   ask_for(tab, "Pocket watch", "1")
@@ -32,7 +30,7 @@ test "a dial that's removed while in play keeps its game, and can still be won u
   tab = open_pocket_watch()
   draw(tab, 600, 2850)
   for button in ["Logbook", "Remove Pocket watch no. 1"] { tab.click(button) }
-  expect rows(tab).is_empty() and tab.has_text(css("dialog"), "Nothing yet.")
+  expect entries_shown(tab).is_empty() and tab.has_text(css("dialog"), "Nothing yet.")
   expect (totals(tab), mark(tab)) == ("32 62", "")
   tab.reload()
   expect (totals(tab), mark(tab)) == ("32 62", "") and entries(tab).is_empty()
@@ -41,12 +39,11 @@ test "a dial that's removed while in play keeps its game, and can still be won u
 }
 
 test "only an unfinished entry has Remove, which changes no other entry, count or streak" {
-  tab = open_tab("/?dial=pocket-60")
-  for (from, to) in [(1626, 2400), (1090, 3000)] { draw(tab, from, to) }
+  tab = open_cracked("pocket-60", [(1626, 2400), (1090, 3000)])
   crack_tower_clock(tab)
   tab.visit("/?dial=mantel-7")
   for button in ["Answer", "Logbook"] { tab.click(button) }
-  expect rows(tab).size == 3 and tab.count(css(".remove")) == 1
+  expect entries_shown(tab).size == 3 and tab.count(css(".remove")) == 1
   for button in ["Remove Tower clock no. 1", "Close"] { tab.click(button) }
   expect entries(tab) == ["Mantel clock no. 7 Answer seen", "Pocket watch no. 60 Unaided"]
   expect level_counts(tab)[0] == "Pocket watch 1 solved 1 unaided" and streak(tab) == "1 day"
@@ -110,7 +107,7 @@ test "removing a dial doesn't make a win after its hint unaided" {
   first.close()
   tab = open_tab("/?dial=tower-1")
   ask_for(tab, "Pocket watch", "1")
-  expect tab.count(css(".split")) == 0
+  expect stars(tab) == 0
   solve_pocket_watch(tab)
   expect mark(tab) == "1 hint" and level_counts(tab)[0] == "Pocket watch 1 solved 0 unaided"
 }
@@ -120,7 +117,7 @@ test "an entry that was finished in another tab stays, though this one hadn't he
   for button in ["Hint", "Logbook"] { tab.click(button) }
   tab.store(:local, "logbook/pocket-1", `{"mark":{"won":[1,0]},"stamp":5}`, is_heard: false)
   tab.click("Remove Pocket watch no. 1")
-  expect rows(tab) == ["Pocket watch no. 1 1 hint"]
+  expect entries_shown(tab) == ["Pocket watch no. 1 1 hint"]
 }
 
 test "a tab puts back a removal that another wrote over with an earlier entry" {
@@ -141,7 +138,7 @@ test "a removal that can't be saved says so, and the entry stays, even once savi
   tab.set_storage_full(true)
   for button in ["Logbook", "Remove Pocket watch no. 1"] { tab.click(button) }
   expect tab.is_visible("This browser couldn't save that removal, so the entry stays.")
-  expect rows(tab) == ["Pocket watch no. 1 Unfinished"]
+  expect entries_shown(tab) == ["Pocket watch no. 1 Unfinished"]
   tab.set_storage_full(false)
   for button in ["Close", "New dial", "Hint"] { tab.click(button) }
   expect mark(open_pocket_watch()) == "Unfinished"
@@ -162,7 +159,7 @@ test "on a phone, Remove fits in its row, and a tap on the rest of the row opens
   expect not tab.overflows_horizontally(css("html, dialog, dialog :has(> table)"))
   expect tab.bounding_boxes(css(".remove")).count(box => box.x + box.width <= 320.0) == 2
   tab.tap("Remove Station clock no. 9999")
-  expect rows(tab) == ["Pocket watch no. 1 Unfinished", "Mantel clock no. 7 Answer seen"]
+  expect entries_shown(tab) == ["Pocket watch no. 1 Unfinished", "Mantel clock no. 7 Answer seen"]
   expect dial_name(tab) == "Pocket watch no. 1"
 
   // This is just short of the button.
@@ -198,7 +195,7 @@ test "the focus goes to the next entry, or else the one before, or else the filt
   tab.press(key)
   expect tab.is_focused("Remove Pocket watch no. 1")
   tab.press(key)
-  expect rows(tab).is_empty() and tab.is_focused("Just the unfinished")
+  expect entries_shown(tab).is_empty() and tab.is_focused("Just the unfinished")
 }
 
 test "the focus goes to a finished neighbor's name, and stays put if the removal fails" {
@@ -214,23 +211,23 @@ test "the focus goes to a finished neighbor's name, and stays put if the removal
 test "emptying the last page shows the one before, with its filter and its order" {
   tab = open_logbook_of([answered] + List.filled(26, unfinished))
   tab.click("Just the unfinished")
-  first_page = rows(tab)
+  first_page = entries_shown(tab)
   expect first_page == List.filled_by(25, i => "Pocket watch no. {i + 2} Unfinished")
   tab.click("Next page")
   tab.press_in("Remove Pocket watch no. 27", "enter")
-  expect rows(tab) == first_page and tab.is_checked("Just the unfinished")
+  expect entries_shown(tab) == first_page and tab.is_checked("Just the unfinished")
   expect tab.is_focused("Remove Pocket watch no. 26")
 
   // The second page is there again, but it's no longer the one that was asked for.
   open_tab("/?dial=tower-1").click("Hint")
-  expect rows(tab)[0] == "Tower clock no. 1 Unfinished"
+  expect entries_shown(tab)[0] == "Tower clock no. 1 Unfinished"
 }
 
 test "a page that isn't emptied stays, and takes up the next page's first entry" {
   tab = open_logbook_of(List.filled(51, unfinished))
   tab.click("Next page")
   tab.press_in("Remove Pocket watch no. 50", "enter")
-  expect rows(tab)[0] == "Pocket watch no. 26 Unfinished"
+  expect entries_shown(tab)[0] == "Pocket watch no. 26 Unfinished"
   expect tab.is_focused("Remove Pocket watch no. 51")
 }
 
@@ -239,15 +236,15 @@ test "the page and the focus stay in the logbook when another tab empties its la
   tab.click("Next page")
   tab.focus("Remove Pocket watch no. 26")
   tab.store(:local, "logbook/pocket-26", `{"mark":{"unfinished":0},"stamp":200,"is_removed":true}`)
-  expect rows(tab).size == 25 and tab.count(css("dialog :focus")) == 1
+  expect entries_shown(tab).size == 25 and tab.count(css("dialog :focus")) == 1
   tab.store(:local, "logbook/pocket-26", `{"mark":{"unfinished":0},"stamp":201}`)
-  expect rows(tab).size == 25
+  expect entries_shown(tab).size == 25
 }
 
 // Stet itself drops the second press.
 test "a held Enter or a double click does nothing to the entry that moves up" {
   tab = open_logbook_of([unfinished, each(unfinished, answered), unfinished])
-  others = rows(tab)[1..].list()
+  others = entries_shown(tab)[1..].list()
   if each(true, false) {
     tab.focus("Remove Pocket watch no. 1")
     tab.key_down("enter")
@@ -256,5 +253,5 @@ test "a held Enter or a double click does nothing to the entry that moves up" {
     tab.double_click("Remove Pocket watch no. 1")
   }
 
-  expect rows(tab) == others and dial_name(tab) == "Tower clock no. 1"
+  expect entries_shown(tab) == others and dial_name(tab) == "Tower clock no. 1"
 }

@@ -1,6 +1,6 @@
 // What the page says when the browser can't save.
 import test_tabs { BrowserTab, css, wait }
-import ./playing { mark, open_pocket_watch, status }
+import ./playing { dial_name, mark, open_pocket_watch, status }
 
 with test_tabs
 
@@ -29,8 +29,8 @@ fn take_step(tab: BrowserTab, step: Step) -> Bool {
   now.0 == before.0 and now.1 != before.1
 }
 
-fn game_shown(tab: BrowserTab) -> (List<Text>, List<Text>) {
-  (tab.texts(css(".dial-name")), tab.texts(css(".ledger li")))
+fn game_shown(tab: BrowserTab) -> (Text, List<Text>) {
+  (dial_name(tab), tab.texts(css(".ledger li")))
 }
 
 // Counts the warnings, and lets them go.

@@ -1,7 +1,8 @@
 // The dial of the day. A test's clock starts just after 09:00 UTC on 1 March 2027.
 import test_tabs { BrowserTab, css, open_blank_tab, open_tab, wait }
 import ./playing {
-  ask_for, dial_name, draw, mark, open_pocket_watch, solve_pocket_watch, streak, totals,
+  ask_for, dial_name, draw_all, mark, open_cracked, open_pocket_watch, solve_pocket_watch, streak,
+  totals,
 }
 import ./rules/dealer { Level }
 
@@ -14,10 +15,6 @@ const cracks_of_60 = [(1626, 2400), (1090, 3000)]
 
 // These are from the middle of IX to before eight, and from before two to before ten.
 const cracks_of_61 = [(1366, 2400), (600, 3000)]
-
-fn draw_all(tab: BrowserTab, cracks: [(Int, Int)]) {
-  for (from, to) in cracks { draw(tab, from, to) }
-}
 
 fn open_in(zone: Str) -> BrowserTab {
   tab = open_blank_tab()
@@ -68,8 +65,7 @@ test "the streak is the days won in a row, ending today or yesterday" {
 
 test "a day isn't won by a dial that was solved early, or after its answer, or is another day's" {
   set_time_limit(120s)
-  tab = open_tab("/?dial=pocket-60")
-  draw_all(tab, cracks_of_60)
+  tab = open_cracked("pocket-60", cracks_of_60)
   is_solved_early = each(true, false)
   if is_solved_early {
     ask_for(tab, "Pocket watch", "61")

@@ -1,6 +1,6 @@
 // These read the drawing back. Tick 0 is at -15°, and ten ticks make a degree.
 import test_tabs { BrowserTab, css, open_tab }
-import ../playing { draw, open_pocket_watch, point_at, press_at, totals }
+import ../playing { draw, open_cracked, open_pocket_watch, point_at, press_at, totals }
 
 with test_tabs
 
@@ -66,13 +66,6 @@ test "while a crack is aimed, a tag leaves its shard's letters and notches in si
   expect not tab.bounding_boxes(css(".notch, .letter")).any(box => box.overlaps(tag))
 }
 
-fn drawn_on(code: Str, cracks: [(Int, Int)]) -> BrowserTab {
-  tab = open_tab("/?dial={code}")
-  tab.set_reduced_motion(true)
-  for (from, to) in cracks { draw(tab, from, to) }
-  tab
-}
-
 fn are_two_tags_clear(tab: BrowserTab, width: Int) -> Bool {
   tab.resize(width, 800)
   [one, other] = tab.bounding_boxes(css(".tag text")) else return false
@@ -82,19 +75,19 @@ fn are_two_tags_clear(tab: BrowserTab, width: Int) -> Bool {
 }
 
 test "on tower clock 694, the tags of two thin shards can both be read whole" {
-  tab = drawn_on("tower-694", [(1130, 2174), (2100, 3510), (2222, 3462)])
+  tab = open_cracked("tower-694", [(1130, 2174), (2100, 3510), (2222, 3462)], is_still: true)
   expect totals(tab) == "83 64 160 2 1" and tab.texts(css(".tag text")) == ["1 + 1 = 2", "1"]
   expect are_two_tags_clear(tab, each(1280, 320))
 }
 
 test "on tower clock 7175, the tag of an L doesn't cover that of the shard round it" {
-  tab = drawn_on("tower-7175", [(3106, 3178), (3000, 3226)])
+  tab = open_cracked("tower-7175", [(3106, 3178), (3000, 3226)], is_still: true)
   expect totals(tab) == "293 11 50" and tab.texts(css(".tag text")) == ["10 + 1 = 11", "50"]
   expect are_two_tags_clear(tab, each(1280, 320))
 }
 
 test "Undo lays a hanging tag back on its rim, and Redo hangs both again" {
-  tab = drawn_on("tower-7175", [(3106, 3178), (3000, 3226)])
+  tab = open_cracked("tower-7175", [(3106, 3178), (3000, 3226)], is_still: true)
   tab.click("Undo")
   expect totals(tab) == "304 50" and tab.texts(css(".tag text")) == ["50"]
   expect tab.count(css(".string")) == 0

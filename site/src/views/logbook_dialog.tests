@@ -1,6 +1,6 @@
 import test_tabs { css, open_tab }
 import ../playing {
-  draw, entries, level_counts, open_pocket_watch, open_with_earlier, solve_pocket_watch,
+  draw, draw_all, entries, level_counts, open_pocket_watch, open_with_earlier, solve_pocket_watch,
 }
 
 with test_tabs
@@ -24,7 +24,7 @@ test "each level counts its solved dials, and those that were unaided" {
   solve_pocket_watch(tab)
   tab.visit("/?dial=mantel-29")
   tab.click("Hint")
-  for (from, to) in [(1034, 2566), (1926, 3300)] { draw(tab, from, to) }
+  draw_all(tab, [(1034, 2566), (1926, 3300)])
   for (code, button) in [("pocket-2", "Answer"), ("pocket-3", "Hint")] {
     tab.visit("/?dial={code}")
     tab.click(button)

@@ -1,7 +1,7 @@
 // These find the marks in the drawing, and compare them with where the letters have drifted to.
-import test_tabs { BrowserTab, css, open_tab }
+import test_tabs { BrowserTab, css }
 import ../drawing/geometry { Point }
-import ../playing { draw, point_at }
+import ../playing { dotted_lines, open_cracked, point_at }
 import ../rules/cracks { Crack }
 import ../rules/dealer { Level, Ticket }
 import ../rules/dial { Dial }
@@ -10,14 +10,13 @@ import ../rules/samples { legal_cracks }
 
 with test_tabs
 
-fn open_cracked(ticket: Ticket, drawn: [Crack]) -> (BrowserTab, Dial) {
+// It draws just those of the cracks that are allowed.
+fn open_with_every_hint(ticket: Ticket, drawn: [Crack]) -> (BrowserTab, Dial) {
   var dial = dealer.deal(ticket)
-  tab = open_tab("/?dial={ticket.code()}")
-  tab.set_reduced_motion(true)
-  for crack in drawn {
-    if dial.redraw(dial.cracks + [crack]) is none { draw(tab, crack.from, crack.to) }
-  }
+  for crack in drawn { _ = dial.redraw(dial.cracks + [crack]) }
 
+  allowed = dial.cracks.map(crack => (Int(crack.from), Int(crack.to)))
+  tab = open_cracked(ticket.code(), allowed, is_still: true)
   for _ in 0..hints.count(dial) { tab.press("h") }
 
   (tab, dial)
@@ -31,7 +30,7 @@ fn read_point(text: Str) -> Point {
 }
 
 fn traces(tab: BrowserTab) -> List<List<Point>> {
-  List.filled_by(tab.count(css(".traced")), i => {
+  List.filled_by(dotted_lines(tab), i => {
     path = tab.attribute(css(":nth-child({i + 1} of .traced)"), "d") else panic("it's a path")
     path[1..].split('L').list().map(read_point)
   })
@@ -67,7 +66,7 @@ fn is_in_gap(tab: BrowserTab, dial: Dial, tick: Tick, point: Point) -> Bool {
 
 test "a hint passes between the I and the X of XIX, though their shard has drifted" {
   wrong = [(0, 1500), (300, 1200), (1800, 3300), (600, 900)]
-  (tab, dial) = open_cracked(
+  (tab, dial) = open_with_every_hint(
     Ticket { level: :tower, serial: 1204 },
     wrong.map(((from, to)) => Crack { from, to }),
   )
@@ -85,7 +84,7 @@ test "however the shards have drifted, each mark is between the two letters of i
   }
 
   clock = dealer.deal(ticket).puzzle.face
-  (tab, dial) = open_cracked(ticket, legal_cracks(clock, seed))
+  (tab, dial) = open_with_every_hint(ticket, legal_cracks(clock, seed))
   expect not dial.cracks.is_empty()
 
   stars = middles(tab, ".star")
