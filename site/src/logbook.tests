@@ -1,9 +1,10 @@
 // Which mark a dial gets, in one tab or several.
-import test_tabs { BrowserTab, css, open_blank_tab, open_tab }
+import test_tabs { BrowserTab, css, open_tab }
 import ./playing {
   ask_for, draw, entries, mark, open_pocket_watch, remove_entry, solve_pocket_watch, solved_count,
   stars, tap_at, totals,
 }
+import ./stored { entry_json, game_json, open_with_kept, store_entry, store_progress, stored_entry }
 
 with test_tabs
 
@@ -48,7 +49,7 @@ test "the mark gives the furthest hint in any tab, unless the answer was seen in
 
 test "a hint counts though this tab never heard of it" {
   tab = open_pocket_watch()
-  tab.store(:local, "logbook/pocket-1", `{"mark":{"unfinished":1},"stamp":5}`, is_heard: false)
+  store_entry(tab, "pocket-1", entry_json(:unfinished(1), stamp: 5), is_heard: false)
   solve_pocket_watch(tab)
   expect mark(tab) == "1 hint"
 }
@@ -57,7 +58,7 @@ test "a tab puts back a hint or a win that another wrote over at the same moment
   tab = open_pocket_watch()
   is_won = each(false, true)
   if is_won { solve_pocket_watch(tab) } else { tab.click("Hint") }
-  tab.store(:local, "logbook/pocket-1", `{"mark":{"unfinished":0},"ends":[[0,1800]],"stamp":5}`)
+  store_entry(tab, "pocket-1", entry_json(:unfinished(0), ends: [(0, 1800)], stamp: 5))
   tab.close()
   other = open_pocket_watch()
   solve_pocket_watch(other)
@@ -65,13 +66,7 @@ test "a tab puts back a hint or a win that another wrote over at the same moment
 }
 
 test "a hint that a tab kept from before the logbook counts" {
-  tab = open_blank_tab()
-  tab.store(
-    :session,
-    "game",
-    `{"ticket":{"level":"pocket","serial":1},"cracks":[],"hints_taken":1}`,
-  )
-  tab.visit("/")
+  tab = open_with_kept("/", game_json("pocket-1", [], hints: 1))
   expect mark(tab) == ""
   solve_pocket_watch(tab)
   expect mark(tab) == "1 hint"
@@ -80,7 +75,7 @@ test "a hint that a tab kept from before the logbook counts" {
 test "an answer counts if it's seen in a tab that still has the page from before the logbook" {
   tab = open_pocket_watch()
   draw(tab, 600, 2850)
-  tab.store(:local, "progress", `{"answered":[{"level":"pocket","serial":1}]}`, is_heard: false)
+  store_progress(tab, [], ["pocket-1"], is_heard: false)
   draw(tab, 1200, 2226)
   expect mark(tab) == "Answer seen"
 }
@@ -98,8 +93,8 @@ test "a win that can't be saved says so, counts for this visit, and is saved wit
 test "an entry that can't be read is left out, and spoils no other" {
   tab = open_tab("/?dial=tower-1")
   tab.click("Answer")
-  tab.store(:local, "logbook/sundial-1", `{"mark":"answer_seen"}`)
-  tab.store(:local, "logbook/pocket-1", each("", "[]", `{"mark":{"won":[-1,0]}}`))
+  store_entry(tab, "sundial-1", entry_json(:answer_seen))
+  store_entry(tab, "pocket-1", each("", "[]", `{"mark":{"won":[-1,0]}}`))
   tab.reload()
   expect mark(tab) == "Answer seen"
   tab.visit("/?dial=pocket-1")
@@ -111,10 +106,10 @@ test "an entry that can't be read is left out, and spoils no other" {
 test "an entry that's saved as removed isn't shown, and a later move is stamped after it" {
   tab = open_pocket_watch()
   tab.click("Hint")
-  removal = `{"mark":{"unfinished":1},"stamp":4000000000000,"is_removed":true}`
-  tab.store(:local, "logbook/pocket-1", removal)
+  removal = entry_json(:unfinished(1), stamp: 4_000_000_000_000, is_removed: true)
+  store_entry(tab, "pocket-1", removal)
   expect mark(tab) == "" and entries(tab).is_empty()
-  expect tab.stored(:local, "logbook/pocket-1") == removal
+  expect stored_entry(tab, "pocket-1") == removal
   draw(tab, 600, 2850)
   expect entries(tab) == ["Pocket watch no. 1 Unfinished"]
 }
@@ -180,9 +175,9 @@ fn take_turn(tab: BrowserTab, deed: Deed, edit model: Model) {
         == if model.mark == "Unfinished" { (model.kept, model.furthest_hint) } else { ("94", 0) }
     }
     :reload => {
-      before = (totals(tab), hints_shown(tab), tab.stored(:local, "logbook/pocket-1"))
+      before = (totals(tab), hints_shown(tab), stored_entry(tab, "pocket-1"))
       tab.reload()
-      expect (totals(tab), hints_shown(tab), tab.stored(:local, "logbook/pocket-1")) == before
+      expect (totals(tab), hints_shown(tab), stored_entry(tab, "pocket-1")) == before
     }
   }
 }

@@ -2,9 +2,10 @@
 import test_tabs { css, open_tab, role }
 import ./playing {
   ask_for, choose_entry, dial_name, draw, entries, level_counts, mark, open_cracked,
-  open_pocket_watch, open_with_earlier, remove_entry, solve_pocket_watch, stars, status, tap_at,
-  totals,
+  open_pocket_watch, remove_entry, solve_pocket_watch, stars, status, tap_at, totals,
 }
+import ./rules/entry { Mark }
+import ./stored { entry_json, game_json, open_with_earlier, store_entry, store_game, stored_entry }
 
 with test_tabs
 
@@ -48,12 +49,12 @@ test "an unfinished entry comes back from a tab that was closed, as one step for
 test "a link opens an unfinished dial with its cracks, unless the tab has its own game of it" {
   set_time_limit(120s)
   first = open_cracked("tower-1", [(1200, 2100), (300, 900), (2400, 3000)])
-  saved = first.stored(:local, "logbook/tower-1")
+  saved = stored_entry(first, "tower-1")
   first.close()
 
   mending = open_tab("/?dial=tower-1")
   expect (totals(mending), mark(mending)) == ("148 36 112 44", "Unfinished")
-  expect mending.stored(:local, "logbook/tower-1") == saved
+  expect stored_entry(mending, "tower-1") == saved
   mending.click("Mend all")
   other = open_tab("/?dial=tower-1")
   expect totals(other) == "340"
@@ -91,14 +92,14 @@ test "an entry has the cracks that were last changed, even by Undo, and not a hi
 test "undoing an opening of the dial in play leaves its entry as it was" {
   tab = open_pocket_watch()
   draw(open_pocket_watch(), 600, 2850)
-  before = tab.stored(:local, "logbook/pocket-1")
+  before = stored_entry(tab, "pocket-1")
   tap_at(tab, 0)
   choose_entry(tab, "Pocket watch no. 1")
   expect totals(tab) == "32 62" and tab.count(css(".aiming")) == 0
   tab.click("Undo")
   expect totals(tab) == "94" and tab.is_disabled("Undo")
   tab.click("Redo")
-  expect before is not none and tab.stored(:local, "logbook/pocket-1") == before
+  expect before is not none and stored_entry(tab, "pocket-1") == before
 }
 
 test "an entry whose answer was seen opens uncracked" {
@@ -123,12 +124,7 @@ test "a link opens its dial's entry if the tab's kept game of that dial has to b
   tab = open_pocket_watch()
   tab.click("Hint")
   draw(tab, 600, 2850)
-  twice = `[{"from":0,"to":1800},{"from":0,"to":1800}]`
-  tab.store(
-    :session,
-    "game",
-    `{"ticket":{"level":"pocket","serial":1},"cracks":` + twice + `,"hints_taken":0}`,
-  )
+  store_game(tab, game_json("pocket-1", [(0, 1800), (0, 1800)]))
   tab.visit("/?dial=pocket-1")
   expect (totals(tab), stars(tab)) == ("32 62", 1) and tab.is_disabled("Undo")
 }
@@ -160,10 +156,17 @@ test "a dial that was solved before the logbook opens uncracked, and keeps its m
 
 test "an entry whose cracks aren't allowed opens uncracked, and keeps its mark and hints" {
   set_time_limit(120s)
-  ends = each("[1,1800]", "[0,3600]", "[600,600]", "[600,2850]", "[0,300],[0,600]")
-  (saved, wanted) = each((`{"won":[2,0]}`, ("2 hints", 0)), (`{"unfinished":9}`, ("Unfinished", 1)))
+  bad_ends: List<List<(Int, Int)>> = [
+    [(1, 1800)],
+    [(0, 3600)],
+    [(600, 600)],
+    [(600, 2850)],
+    [(0, 300), (0, 600)],
+  ]
+  ends = [(600, 2850)] + bad_ends[each(0..bad_ends.size)]
+  (saved, wanted) = each((Mark.won(2, 0), ("2 hints", 0)), (Mark.unfinished(9), ("Unfinished", 1)))
   tab = open_tab("/?dial=tower-1")
-  tab.store(:local, "logbook/pocket-1", `{"mark":` + saved + `,"ends":[[600,2850],` + ends + "]}")
+  store_entry(tab, "pocket-1", entry_json(saved, ends: ends))
   choose_entry(tab, "Pocket watch no. 1")
   expect totals(tab) == "94" and (mark(tab), stars(tab)) == wanted
 }

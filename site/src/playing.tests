@@ -1,5 +1,5 @@
 // The page tests' steps, and their ways to read the page.
-import test_tabs { BrowserTab, css, open_blank_tab, open_tab, role }
+import test_tabs { BrowserTab, css, open_tab, role }
 import ./drawing/geometry
 
 // From twelve o'clock, this dial has IX V VI I XII II XIII XIV IV XV III X. Ticks that are
@@ -78,22 +78,6 @@ fn read_logbook(tab: BrowserTab, selector: Str) -> List<Text> {
   texts = tab.texts(css("dialog {selector}"))
   tab.click("Close")
   texts
-}
-
-// A browser from before the logbook, which has solved and answered the dials with these codes.
-pub fn open_with_earlier(solved: [Text], answered: [Text]) -> BrowserTab {
-  tab = open_blank_tab()
-  tab.store(
-    :local,
-    "progress",
-    `{"solved":` + tickets(solved) + `,"answered":` + tickets(answered) + "}",
-  )
-  tab.visit("/?dial=tower-1")
-  tab
-}
-
-fn tickets(codes: [Text]) -> Text {
-  "[" + codes.map(code => `{"level":"` + code.replace("-", `","serial":`) + "}").join(",") + "]"
 }
 
 pub fn choose_entry(tab: BrowserTab, name: Str) {

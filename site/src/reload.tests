@@ -1,9 +1,10 @@
 // What a tab keeps, and what it opens with.
-import test_tabs { BrowserTab, css, open_blank_tab, open_tab, wait }
+import test_tabs { css, open_blank_tab, open_tab, wait }
 import ./playing {
   cracks_left, dial_name, dotted_lines, draw, open_pocket_watch, point_at, press_at, solved_count,
   stars, status, totals,
 }
+import ./stored { game_json, open_with_kept }
 
 with test_tabs
 
@@ -62,16 +63,8 @@ test "a crack whose pin is in hand comes back where it was" {
   expect totals(tab) == "32 62"
 }
 
-fn open_with_kept(address: Str, text: Str) -> BrowserTab {
-  tab = open_blank_tab()
-  tab.store(:session, "game", text)
-  tab.visit(address)
-  tab
-}
-
-fn tower_game(ends: [(Int, Int)], hints: Int = 1) -> Text {
-  drawn = ends.map(((from, to)) => `{"from":` + "{from}" + `,"to":` + "{to}}").join(",")
-  `{"ticket":{"level":"tower","serial":1},"cracks":[` + drawn + `],"hints_taken":` + "{hints}}"
+fn tower_game(cracks: [(Int, Int)], hints: Int = 1) -> Text {
+  game_json("tower-1", cracks, hints: hints)
 }
 
 test "a kept game may have three cracks that meet, and every hint" {

@@ -4,6 +4,8 @@ import ./playing {
   ask_for, choose_entry, dial_name, draw, entries, entries_shown, level_counts, mark, open_cracked,
   open_pocket_watch, remove_entry, solve_pocket_watch, stars, streak, totals,
 }
+import ./rules/entry { Mark }
+import ./stored { entry_json, open_logbook_of, store_entry, stored_entry }
 
 with test_tabs
 
@@ -115,7 +117,7 @@ test "removing a dial doesn't make a win after its hint unaided" {
 test "an entry that was finished in another tab stays, though this one hadn't heard" {
   tab = open_pocket_watch()
   for button in ["Hint", "Logbook"] { tab.click(button) }
-  tab.store(:local, "logbook/pocket-1", `{"mark":{"won":[1,0]},"stamp":5}`, is_heard: false)
+  store_entry(tab, "pocket-1", entry_json(:won(1, 0), stamp: 5), is_heard: false)
   tab.click("Remove Pocket watch no. 1")
   expect entries_shown(tab) == ["Pocket watch no. 1 1 hint"]
 }
@@ -123,9 +125,9 @@ test "an entry that was finished in another tab stays, though this one hadn't he
 test "a tab puts back a removal that another wrote over with an earlier entry" {
   tab = open_pocket_watch()
   tab.click("Hint")
-  earlier = tab.stored(:local, "logbook/pocket-1") else panic("The hint wasn't saved.")
+  earlier = stored_entry(tab, "pocket-1") else panic("The hint wasn't saved.")
   remove_entry(tab, "Pocket watch no. 1")
-  tab.store(:local, "logbook/pocket-1", earlier)
+  store_entry(tab, "pocket-1", earlier)
   tab.close()
   expect mark(open_pocket_watch()) == ""
 }
@@ -171,21 +173,8 @@ test "on a phone, Remove fits in its row, and a tap on the rest of the row opens
   expect tab.count(css("dialog")) == 0 and mark(tab) == "Unfinished"
 }
 
-// A logbook that's open, and lists pocket watches 1, 2 and so on, with these marks.
-fn open_logbook_of(marks: [Text]) -> BrowserTab {
-  tab = open_blank_tab()
-  for i, saved in marks {
-    entry = `{"mark":` + saved + `,"ends":[[0,1800]],"stamp":` + "{100 - i}}"
-    tab.store(:local, "logbook/pocket-{i + 1}", entry)
-  }
-
-  tab.visit("/?dial=tower-1")
-  tab.click("Logbook")
-  tab
-}
-
-const unfinished: Text = `{"unfinished":0}`
-const answered: Text = `"answer_seen"`
+const unfinished = Mark.unfinished(0)
+const answered = Mark.answer_seen
 
 test "the focus goes to the next entry, or else the one before, or else the filter" {
   tab = open_logbook_of([unfinished, unfinished, unfinished])
@@ -235,9 +224,9 @@ test "the page and the focus stay in the logbook when another tab empties its la
   tab = open_logbook_of(List.filled(26, unfinished))
   tab.click("Next page")
   tab.focus("Remove Pocket watch no. 26")
-  tab.store(:local, "logbook/pocket-26", `{"mark":{"unfinished":0},"stamp":200,"is_removed":true}`)
+  store_entry(tab, "pocket-26", entry_json(:unfinished(0), stamp: 200, is_removed: true))
   expect entries_shown(tab).size == 25 and tab.count(css("dialog :focus")) == 1
-  tab.store(:local, "logbook/pocket-26", `{"mark":{"unfinished":0},"stamp":201}`)
+  store_entry(tab, "pocket-26", entry_json(:unfinished(0), stamp: 201))
   expect entries_shown(tab).size == 25
 }
 

@@ -5,6 +5,7 @@ import ./playing {
   totals,
 }
 import ./rules/dealer { Level }
+import ./stored { entry_json, store_entry }
 
 with test_tabs
 
@@ -151,15 +152,15 @@ test "once today is won, each of its dials says so, until midnight" {
 }
 
 // What may have become of one of today's dials. Today is day 59.
-table Fate  | entry: Str                  | is_finished: Bool {
+table Fate  | entry: Text                 | is_finished: Bool {
   untouched | ""                          | false
-  begun     | `{"mark":{"unfinished":1}}` | false
-  removed   | `{"mark":{"unfinished":0},"is_removed":true}` | false
-  won_today | `{"mark":{"won":[1,59]}}`   | true
-  won_early | `{"mark":{"won":[0,58]}}`   | true
-  won_ahead | `{"mark":{"won":[0,60]}}`   | true
-  solved    | `{"mark":"solved_earlier"}` | true
-  answered  | `{"mark":"answer_seen"}`    | true
+  begun     | entry_json(:unfinished(1))  | false
+  removed   | entry_json(:unfinished(0), is_removed: true) | false
+  won_today | entry_json(:won(1, 59))     | true
+  won_early | entry_json(:won(0, 58))     | true
+  won_ahead | entry_json(:won(0, 60))     | true
+  solved    | entry_json(:solved_earlier) | true
+  answered  | entry_json(:answer_seen)    | true
 }
 
 test "whatever became of today's four dials, the page agrees with the streak" (
@@ -169,7 +170,7 @@ test "whatever became of today's four dials, the page agrees with the streak" (
   set_time_limit(120s)
   tab = open_tab("/?dial={in_play.name}-60")
   all = [fates.0, fates.1, fates.2, fates.3]
-  for i, level in Level.all { tab.store(:local, "logbook/{level.name}-60", all[i].entry) }
+  for i, level in Level.all { store_entry(tab, "{level.name}-60", all[i].entry) }
 
   (said, is_counted) = (standing(tab), streak(tab) == "1 day")
   is_spent = not is_counted and all[Int(in_play)].is_finished

@@ -1,7 +1,6 @@
 import test_tabs { css, open_tab }
-import ../playing {
-  draw, draw_all, entries, level_counts, open_pocket_watch, open_with_earlier, solve_pocket_watch,
-}
+import ../playing { draw, draw_all, entries, level_counts, open_pocket_watch, solve_pocket_watch }
+import ../stored { entry_json, open_with_earlier, store_entry }
 
 with test_tabs
 
@@ -64,7 +63,7 @@ test "each kind of move puts its dial first, even one that's finished" {
 
 test "the latest move is first, though the clock has been put back" {
   tab = open_pocket_watch()
-  tab.store(:local, "logbook/tower-1", `{"mark":"answer_seen","stamp":4000000000000}`)
+  store_entry(tab, "tower-1", entry_json(:answer_seen, stamp: 4_000_000_000_000))
   tab.click("Hint")
   expect entries(tab) == ["Pocket watch no. 1 Unfinished", "Tower clock no. 1 Answer seen"]
 }
