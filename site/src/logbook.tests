@@ -80,16 +80,6 @@ test "an answer counts if it's seen in a tab that still has the page from before
   expect mark(tab) == "Answer seen"
 }
 
-test "a win that can't be saved says so, counts for this visit, and is saved with a later move" {
-  tab = open_pocket_watch()
-  tab.set_storage_full(true)
-  solve_pocket_watch(tab)
-  expect mark(tab) == "Unaided" and tab.is_visible("This browser couldn't save that win.")
-  tab.set_storage_full(false)
-  for button in ["New dial", "Hint"] { tab.click(button) }
-  expect mark(open_pocket_watch()) == "Unaided"
-}
-
 test "an entry that can't be read is left out, and spoils no other" {
   tab = open_tab("/?dial=tower-1")
   tab.click("Answer")

@@ -34,21 +34,3 @@ test "a dial counts just when it was solved before its answer was seen, on any v
   expect solved_count(first_tab) == "{Int(counts)} solved at this level"
   expect status(first_tab).starts_with("That's one way.") == steps.has(:answer)
 }
-
-test "a peek is remembered for this visit, even if the browser can't save it" {
-  tab = open_pocket_watch()
-  tab.set_storage_full(true)
-  tab.click("Answer")
-  expect status(tab).starts_with("That's one way.")
-  tab.set_storage_full(false)
-  tab.click("Mend all")
-  solve_pocket_watch(tab)
-  expect solved_count(tab) == "0 solved at this level"
-}
-
-test "a move doesn't undo a mute that the browser couldn't save" {
-  tab = open_pocket_watch()
-  tab.set_storage_full(true)
-  for button in ["Mute", "Hint"] { tab.click(button) }
-  expect tab.attribute("Mute", "aria-pressed") == "true"
-}

@@ -1,5 +1,5 @@
 // What a tab keeps, and what it opens with.
-import test_tabs { css, open_blank_tab, open_tab, wait }
+import test_tabs { css, open_tab, wait }
 import ./playing {
   cracks_left, dial_name, dotted_lines, draw, open_pocket_watch, point_at, press_at, solved_count,
   stars, status, totals,
@@ -95,16 +95,6 @@ test "a kept game that can't be read, or that no player could have come to, is d
   tab = open_with_kept(address, texts[each(0..texts.size)])
   expect dial_name(tab).starts_with(name)
   expect tab.is_disabled("Mend all") and stars(tab) == 0
-}
-
-test "play goes on if the browser can't save" {
-  tab = open_blank_tab()
-  tab.set_storage_full(true)
-  tab.visit("/?dial=pocket-1")
-  draw(tab, 600, 2850)
-  tab.click("Hint")
-  expect totals(tab) == "32 62" and stars(tab) == 1
-  expect tab.stored(:session, "game") is none
 }
 
 const broken_link = "That link named no dial, so this is a new one."

@@ -132,20 +132,6 @@ test "a tab puts back a removal that another wrote over with an earlier entry" {
   expect mark(open_pocket_watch()) == ""
 }
 
-test "a removal that can't be saved says so, and the entry stays, even once saving works" {
-  tab = open_pocket_watch()
-  is_entry_saved = each(true, false)
-  tab.set_storage_full(not is_entry_saved)
-  tab.click("Hint")
-  tab.set_storage_full(true)
-  for button in ["Logbook", "Remove Pocket watch no. 1"] { tab.click(button) }
-  expect tab.is_visible("This browser couldn't save that removal, so the entry stays.")
-  expect entries_shown(tab) == ["Pocket watch no. 1 Unfinished"]
-  tab.set_storage_full(false)
-  for button in ["Close", "New dial", "Hint"] { tab.click(button) }
-  expect mark(open_pocket_watch()) == "Unfinished"
-}
-
 test "on a phone, Remove fits in its row, and a tap on the rest of the row opens the dial" {
   set_time_limit(120s)
   tab = open_blank_tab()
@@ -187,13 +173,9 @@ test "the focus goes to the next entry, or else the one before, or else the filt
   expect entries_shown(tab).is_empty() and tab.is_focused("Just the unfinished")
 }
 
-test "the focus goes to a finished neighbor's name, and stays put if the removal fails" {
+test "the focus goes to a finished neighbor's name" {
   tab = open_logbook_of([unfinished, answered, unfinished])
-  tab.set_storage_full(true)
   tab.press_in("Remove Pocket watch no. 1", "enter")
-  expect tab.is_focused("Remove Pocket watch no. 1")
-  tab.set_storage_full(false)
-  tab.press("enter")
   expect tab.is_focused(role(:button, "Pocket watch no. 2"))
 }
 

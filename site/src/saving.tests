@@ -1,8 +1,85 @@
-// What the page says when the browser can't save.
-import test_tabs { BrowserTab, css, wait }
-import ./playing { dial_name, mark, open_pocket_watch, status }
+// What the page does when the browser can't save. Here that fills the tab's own storage too, and
+// test/full_storage.py fills just the storage that tabs share.
+import test_tabs { BrowserTab, css, open_blank_tab, role, wait }
+import ./playing {
+  dial_name, draw, entries_shown, mark, open_pocket_watch, solve_pocket_watch, solved_count, stars,
+  status, totals,
+}
+import ./stored { open_logbook_of }
 
 with test_tabs
+
+test "play goes on if the browser can't save" {
+  tab = open_blank_tab()
+  tab.set_storage_full(true)
+  tab.visit("/?dial=pocket-1")
+  draw(tab, 600, 2850)
+  tab.click("Hint")
+  expect totals(tab) == "32 62" and stars(tab) == 1
+  expect tab.stored(:session, "game") is none
+}
+
+test "a win that can't be saved says so, counts for this visit, and is saved with a later move" {
+  tab = open_pocket_watch()
+  tab.set_storage_full(true)
+  solve_pocket_watch(tab)
+  expect mark(tab) == "Unaided" and tab.is_visible("This browser couldn't save that win.")
+  tab.set_storage_full(false)
+  for button in ["New dial", "Hint"] { tab.click(button) }
+  expect mark(open_pocket_watch()) == "Unaided"
+}
+
+test "an Answer is remembered for this visit, even if the browser can't save it" {
+  tab = open_pocket_watch()
+  tab.set_storage_full(true)
+  tab.click("Answer")
+  expect status(tab).starts_with("That's one way.")
+  tab.set_storage_full(false)
+  tab.click("Mend all")
+  solve_pocket_watch(tab)
+  expect solved_count(tab) == "0 solved at this level"
+}
+
+test "a move doesn't undo a mute that the browser couldn't save" {
+  tab = open_pocket_watch()
+  tab.set_storage_full(true)
+  for button in ["Mute", "Hint"] { tab.click(button) }
+  expect tab.attribute("Mute", "aria-pressed") == "true"
+}
+
+test "a tab that keeps its game once there's room also keeps an Answer from before that" {
+  tab = open_pocket_watch()
+  tab.set_storage_full(true)
+  for button in ["Answer", "New dial"] { tab.click(button) }
+  tab.set_storage_full(false)
+  tab.click("Undo")
+  tab.reload()
+  expect (mark(tab), status(tab)) == ("Answer seen", "That's one way. All 3 shards make 32.")
+}
+
+test "a removal that can't be saved says so, and the entry stays, even once saving works" {
+  tab = open_pocket_watch()
+  is_entry_saved = each(true, false)
+  tab.set_storage_full(not is_entry_saved)
+  tab.click("Hint")
+  tab.set_storage_full(true)
+  for button in ["Logbook", "Remove Pocket watch no. 1"] { tab.click(button) }
+  expect tab.is_visible("This browser couldn't save that removal, so the entry stays.")
+  expect entries_shown(tab) == ["Pocket watch no. 1 Unfinished"]
+  tab.set_storage_full(false)
+  for button in ["Close", "New dial", "Hint"] { tab.click(button) }
+  expect mark(open_pocket_watch()) == "Unfinished"
+}
+
+test "the focus stays put if a removal can't be saved, so the same key can try it again" {
+  tab = open_logbook_of([:unfinished(0), :answer_seen, :unfinished(0)])
+  tab.set_storage_full(true)
+  tab.press_in("Remove Pocket watch no. 1", "enter")
+  expect tab.is_focused("Remove Pocket watch no. 1")
+  tab.set_storage_full(false)
+  tab.press("enter")
+  expect tab.is_focused(role(:button, "Pocket watch no. 2"))
+}
 
 type Step = fill | free | crack | hint | answer | mend_all | undo | new_dial
 type Steps = List<Step> where it.size <= 8
@@ -63,14 +140,4 @@ test "a move that isn't saved warns once, and then only a win or Answer does unt
 
     if is_move { has_warned = is_full }
   }
-}
-
-test "a tab that keeps its game once there's room also keeps an Answer from before that" {
-  tab = open_pocket_watch()
-  tab.set_storage_full(true)
-  for button in ["Answer", "New dial"] { tab.click(button) }
-  tab.set_storage_full(false)
-  tab.click("Undo")
-  tab.reload()
-  expect (mark(tab), status(tab)) == ("Answer seen", "That's one way. All 3 shards make 32.")
 }
