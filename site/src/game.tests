@@ -1,4 +1,5 @@
 import test_tabs { BrowserTab, css }
+import ./player { Stride, begin_game, take_step }
 import ./playing { dial_name, dotted_lines, draw, open_pocket_watch, solved_count, stars, totals }
 
 with test_tabs
@@ -11,22 +12,8 @@ test "Undo brings back a dial that was left by mistake, with its cracks and hint
   expect totals(tab) == "32 62" and stars(tab) == 1
 }
 
-type Stride = Int where 1 <= it <= 9
-type Change = crack(Stride) | delete | mend_all | answer | new_dial | choose(Level)
-type Changes = List<Change> where it.size <= 6
-
-fn make(tab: BrowserTab, change: Change) {
-  match change {
-    :crack(stride) => for key in ["enter"] + List.filled(stride, "left") + ["enter", "escape"] {
-      tab.press_in(css(".clock"), key)
-    }
-    :delete => tab.press_in(css(".clock"), "delete")
-    :mend_all => if tab.is_enabled("Mend all") { tab.click("Mend all") }
-    :answer => if tab.is_enabled("Answer") { tab.click("Answer") }
-    :new_dial => tab.click("New dial")
-    :choose(level) => tab.click(level.title)
-  }
-}
+type Change = crack | delete | mend_all | answer | new_dial | choose_level
+type Changes = List<(Change, Stride)> where it.size <= 6
 
 // The dial's name, and the outline of each shard.
 fn position(tab: BrowserTab) -> Text {
@@ -41,11 +28,10 @@ test "whatever a player does, Undo goes back through all of it, and Redo returns
   changes: Changes,
 ) {
   set_time_limit(120s)
-  tab = open_pocket_watch()
-  tab.click("Mute")
+  tab = begin_game()
   var positions: List<Text> = [position(tab)]
-  for change in changes {
-    make(tab, change)
+  for (change, stride) in changes {
+    take_step(tab, change.name, stride)
     if position(tab) != positions.last() { positions.push(position(tab)) }
   }
 
@@ -61,8 +47,8 @@ test "whatever a player does, Undo goes back through all of it, and Redo returns
   }
 }
 
-type Step = change(Change) | hint | undo | redo
-type Steps = List<Step> where it.size <= 5
+type Step = crack | delete | mend_all | answer | new_dial | choose_level | hint_key | undo | redo
+type Steps = List<(Step, Stride)> where it.size <= 5
 
 // All that a reload has to leave as it was.
 fn standing(tab: BrowserTab) -> (Text, Int, Int, Bool, Text) {
@@ -71,16 +57,8 @@ fn standing(tab: BrowserTab) -> (Text, Int, Int, Bool, Text) {
 
 test "whatever a player does, a reload changes no dial, crack, hint or count" (steps: Steps) {
   set_time_limit(120s)
-  tab = open_pocket_watch()
-  tab.click("Mute")
-  for step in steps {
-    match step {
-      :change(change) => make(tab, change)
-      :hint => tab.press("h")
-      :undo => tab.press("ctrl+z")
-      :redo => tab.press("ctrl+shift+z")
-    }
-  }
+  tab = begin_game()
+  for (step, stride) in steps { take_step(tab, step.name, stride) }
 
   before = standing(tab)
   for _ in 0..2 {

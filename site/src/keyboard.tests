@@ -1,4 +1,5 @@
 import test_tabs { BrowserTab, css, open_tab }
+import ./player { Stride, begin_game, take_step }
 import ./playing {
   cracks_left, dial_name, dotted_lines, draw, open_pocket_watch, point_at, stars, status, tap_at,
   totals,
@@ -148,41 +149,19 @@ test "the help opens and closes, and shortcuts don't reach the dial behind it" {
   expect dial_name(tab) != "Pocket watch no. 1"
 }
 
-type Stride = Int where 1 <= it <= 9
-
-type Move =
-  | strike(Stride)
-  | crack(Stride)
-  | step(Stride)
+type Step =
+  | loose_crack
+  | strike
+  | walk
   | delete
   | escape
   | undo
   | redo
-  | hint
+  | hint_key
   | answer
-  | new_dial
+  | new_dial_key
 
-type Moves = List<Move> where it.size <= 14
-
-fn make(tab: BrowserTab, move: Move) {
-  keys: List<Text> = match move {
-    :strike(stride) => List.filled(stride, "right") + ["enter"]
-    :crack(stride) => ["enter"] + List.filled(stride, "left") + ["enter"]
-    :step(stride) => List.filled(stride, "right")
-    :delete => ["delete"]
-    :escape => ["escape"]
-    :undo => ["ctrl+z"]
-    :redo => ["ctrl+shift+z"]
-    :hint => ["h"]
-    :new_dial => ["n"]
-    :answer => {
-      if tab.is_enabled("Answer") { tab.click("Answer") }
-      []
-    }
-  }
-
-  for key in keys { tab.press_in(css(".clock"), key) }
-}
+type Steps = List<(Step, Stride)> where it.size <= 14
 
 // A reader of its own, for a line of the list such as "IX + V".
 fn added_up(line: Str) -> Int {
@@ -200,15 +179,14 @@ fn added_up(line: Str) -> Int {
 
 // The tested claims in aiming.stet are checked after each key, too.
 test "in any game, the list has every letter, adds up, and shows a win just when there is one" (
-  moves: Moves,
+  steps: Steps,
 ) {
   set_time_limit(120s)
-  tab = open_pocket_watch()
-  tab.click("Mute")
+  tab = begin_game()
   var letter_counts = Map<Text, Int>()
   letter_counts[dial_name(tab)] = 26
-  for move in moves {
-    make(tab, move)
+  for (step, stride) in steps {
+    take_step(tab, step.name, stride)
     lines = tab.texts(css(".ledger .numerals"))
     amounts = lines.map(line => "{added_up(line)}")
     expect tab.texts(css(".ledger .amount")) == amounts

@@ -1,6 +1,7 @@
 // What the page does when the browser can't save. Here that fills the tab's own storage too, and
 // test/full_storage.py fills just the storage that tabs share.
 import test_tabs { BrowserTab, css, open_blank_tab, role, wait }
+import ./player { begin_game, take_step }
 import ./playing {
   dial_name, draw, entries_shown, mark, open_pocket_watch, solve_pocket_watch, solved_count, stars,
   status, totals,
@@ -85,25 +86,16 @@ type Step = fill | free | crack | hint | answer | mend_all | undo | new_dial
 type Steps = List<Step> where it.size <= 8
 
 // Takes a step, and says whether it was a move.
-fn take_step(tab: BrowserTab, step: Step) -> Bool {
-  before = game_shown(tab)
-  match step {
-    :fill | :free => tab.set_storage_full(step == :fill)
-    :crack => for key in ["enter", "left", "left", "left", "enter", "escape"] {
-      tab.press_in(css(".clock"), key)
-    }
-    :hint => if tab.is_enabled("Hint") {
-      tab.click("Hint")
-      return true
-    }
-    :answer => if tab.is_enabled("Answer") { tab.click("Answer") }
-    :mend_all => if tab.is_enabled("Mend all") { tab.click("Mend all") }
-    :undo => tab.press("ctrl+z")
-    :new_dial => tab.click("New dial")
+fn try_move(tab: BrowserTab, step: Step) -> Bool {
+  (before, is_hint) = (game_shown(tab), step == :hint and tab.is_enabled("Hint"))
+  if step is :fill | :free {
+    tab.set_storage_full(step == :fill)
+  } else {
+    take_step(tab, step.name, 3)
   }
 
   now = game_shown(tab)
-  now.0 == before.0 and now.1 != before.1
+  is_hint or (now.0 == before.0 and now.1 != before.1)
 }
 
 fn game_shown(tab: BrowserTab) -> (Text, List<Text>) {
@@ -122,13 +114,12 @@ test "a move that isn't saved warns once, and then only a win or Answer does unt
   steps: Steps,
 ) {
   set_time_limit(120s)
-  tab = open_pocket_watch()
+  tab = begin_game()
   tab.set_frame_rate(1)
-  tab.click("Mute")
   var is_full = false, has_warned = false
   for step in [Step.fill] + steps {
     if step is :fill | :free { is_full = step == :fill }
-    is_move = take_step(tab, step)
+    is_move = try_move(tab, step)
     warnings = take_warnings(tab)
     if not is_move or not is_full {
       expect warnings == 0
