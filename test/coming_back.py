@@ -1,8 +1,7 @@
 #!/usr/bin/env -S python3 -B
 """Back shows a page from the browser's cache, which may be behind what the tab has played since."""
 from support.chromium import browser
-
-TOTALS = ".ledger .amount"
+from support.playing import TOTALS
 
 
 def go_back(tab):

@@ -3,9 +3,8 @@
 
 Every pocket watch and mantel clock has an entry, so it doesn't matter which one is dealt.
 """
-import json
-
 from support.chromium import browser
+from support.playing import store_entries
 
 CRACKED = {"ends": [[0, 1800]], "stamp": 5}
 ENTRIES = {
@@ -13,11 +12,6 @@ ENTRIES = {
     "removed": {"mark": {"unfinished": 1}, "stamp": 5, "is_removed": True},
     "won": {"mark": {"won": [1, 0]}, **CRACKED},
 }
-
-FILL = """
-    for (const level of ['pocket', 'mantel'])
-        for (let serial = 1; serial <= 9999; serial++)
-            localStorage[`logbook/${level}-${serial}`] = JSON.stringify(%s)"""
 
 SHARDS_AND_STAR = "[document.querySelectorAll('.shard').length, !!document.querySelector('.split')]"
 SAVED = """[...new Set(Object.keys(localStorage).filter(key => key.startsWith('logbook/'))
@@ -38,7 +32,8 @@ with browser() as open_tab:
     for kind, entry in ENTRIES.items():
         tab = open_tab()
         tab.visit("/?dial=tower-1")
-        tab.read(FILL % json.dumps(entry))
+        store_entries(tab, {f"{level}-{serial}": entry
+                            for level in ["pocket", "mantel"] for serial in range(1, 10000)})
         is_unfinished = kind == "unfinished"
         for address, buttons in BY_CHANCE_OR_LINK + (FROM_THE_LOGBOOK if is_unfinished else []):
             print(kind, address, buttons, flush=True)

@@ -3,11 +3,8 @@
 import itertools
 
 from support.chromium import browser
+from support.playing import TOTALS, fill_storage, free_storage, solve_pocket_watch
 
-FILL = """
-    for (let size = 1 << 22; size >= 1; size >>= 1)
-        try { localStorage[`filler ${size}`] = 'x'.repeat(size) } catch {}"""
-FREE = "for (let size = 1 << 22; size >= 1; size >>= 1) delete localStorage[`filler ${size}`]"
 REFUSE_EVERY_WRITE = """
     const setItem = Storage.prototype.setItem;
     Storage.prototype.setItem = function (key, value) {
@@ -15,13 +12,6 @@ REFUSE_EVERY_WRITE = """
         setItem.call(this, key, value);
     }"""
 WARNINGS = """document.body.textContent.split("couldn't").length - 1"""
-
-
-def solve(tab):
-    tab.draw(600, 2850)
-    tab.expect_text(".ledger .amount", "32 62")
-    tab.draw(1200, 2226)
-    tab.expect_text(".ledger .amount", "32 32 32")
 
 
 def expect_answer_seen(tab):
@@ -40,24 +30,24 @@ def expect_entries(tab, names):
 with browser() as open_tab:
     tab = open_tab()
     tab.visit("/?dial=pocket-1")
-    tab.read(FILL)
+    fill_storage(tab)
     tab.click("Hint")
     tab.expect(WARNINGS, 1)
     tab.expect(WARNINGS, 0)
     tab.draw(600, 2850)
-    tab.expect_text(".ledger .amount", "32 62")
+    tab.expect_text(TOTALS, "32 62")
     assert tab.read(WARNINGS) == 0
     tab.click("Answer")
     tab.expect(WARNINGS, 1)
     tab.reload()
     expect_answer_seen(tab)
-    tab.read(FREE)
+    free_storage(tab)
     tab.click("Mend all")
-    solve(tab)
+    solve_pocket_watch(tab)
     expect_answer_seen(tab)
     other = open_tab(beside=tab)
     other.visit("/?dial=pocket-1")
-    solve(other)
+    solve_pocket_watch(other)
     expect_answer_seen(other)
     for done in [tab, other]:
         done.close()
@@ -77,9 +67,9 @@ with browser() as open_tab:
         if earlier == "begun":
             tab.draw(0, 1800)
         elif earlier == "won":
-            solve(tab)
+            solve_pocket_watch(tab)
             tab.click("Mend all")
-        tab.read(FILL)
+        fill_storage(tab)
         tab.click("Answer")
         for step in journey:
             if step == "reload":
@@ -91,14 +81,14 @@ with browser() as open_tab:
         tab.click("Logbook")
         tab.expect_text("tr:has(#open-pocket-1) .mark", mark)
         tab.click("Close")
-        tab.read(FREE)
+        free_storage(tab)
         for label in ["Mantel clock", "Hint"]:
             tab.click(label)
         tab.expect_text("footer .mark", "Unfinished")
         other = open_tab(beside=tab)
         tab.close()
         other.visit("/?dial=pocket-1")
-        solve(other)
+        solve_pocket_watch(other)
         other.expect_text("footer .mark", mark)
         other.expect_text(".advice", "That's one way. All 3 shards make 32.")
         other.close()
@@ -106,8 +96,8 @@ with browser() as open_tab:
     # A win that wasn't saved loses its mark at a reload, though the tab keeps its cracks.
     tab = open_tab()
     tab.visit("/?dial=pocket-1")
-    tab.read(FILL)
-    solve(tab)
+    fill_storage(tab)
+    solve_pocket_watch(tab)
     tab.expect_text("footer .mark", "Unaided")
     tab.expect_words("This browser couldn't save that win.")
     tab.reload()
@@ -137,10 +127,10 @@ with browser() as open_tab:
         if is_begun:
             tab.visit("/?dial=pocket-1")
             tab.draw(600, 2850)
-            tab.expect_text(".ledger .amount", "32 62")
+            tab.expect_text(TOTALS, "32 62")
         tab.visit("/?dial=tower-1")
         tab.click("Hint")
-        tab.read(FILL)
+        fill_storage(tab)
         tab.visit("/?dial=pocket-1")
         if is_refusing:
             tab.read(REFUSE_EVERY_WRITE)

@@ -4,17 +4,17 @@ import os
 import time
 
 from support.chromium import browser, clicking
+from support.playing import LEVELS, store_entries
 
 EACH_LEVEL = int(os.environ.get("EACH_LEVEL", 1250))
 
-FILL = """
-    for (const level of ['pocket', 'mantel', 'station', 'tower'])
-        for (let serial = 1; serial <= %d; serial++)
-            localStorage[`logbook/${level}-${serial}`] = JSON.stringify({
-                mark: serial %% 5 ? {won: [serial %% 2, serial - 1]} : {unfinished: 0},
-                ends: [[0, 1800], [600, 2400], [1200, 3000]],
-                stamp: 1700000000000 + serial,
-            })""" % EACH_LEVEL
+ENTRIES = {
+    f"{level}-{serial}": {
+        "mark": {"won": [serial % 2, serial - 1]} if serial % 5 else {"unfinished": 0},
+        "ends": [[0, 1800], [600, 2400], [1200, 3000]],
+        "stamp": 1700000000000 + serial,
+    } for level in LEVELS for serial in range(1, EACH_LEVEL + 1)
+}
 
 
 def check_time(what, seconds, limit):
@@ -35,7 +35,7 @@ def time_script(tab, what, script):
 with browser() as open_tab:
     tab = open_tab()
     tab.visit("/?dial=tower-5")
-    tab.read(FILL)
+    store_entries(tab, ENTRIES)
     start = time.monotonic()
     tab.reload()
     solved = [serial for serial in range(1, EACH_LEVEL + 1) if serial % 5]

@@ -1,6 +1,9 @@
 #!/usr/bin/env -S python3 -B
 """Every label fits its control, from 320 wide and at font sizes from 16 to 24."""
+from datetime import date, datetime, timezone
+
 from support.chromium import browser
+from support.playing import store_entries
 
 # Gives the label of each control that isn't whole inside it, or is out of the window.
 MISFITS = """[...document.querySelectorAll('button, select, summary, label, .mark')]
@@ -47,18 +50,20 @@ CLOSE_IS_AT_TOP_RIGHT = """(() => {
 LABEL_SIZES = """[...document.querySelectorAll('.levels button, .tools button')]
     .map(button => parseFloat(getComputedStyle(button).fontSize))"""
 
-# Many pages of the longest names and marks, and a streak of about 1,000 days.
-FILL = """
-    const today = Math.floor(Date.now() / 86400000) - 20819;
-    for (let i = 0; i < 1000; i++) {
-        const day = today + 1 - i, serial = (day % 9999 + 9999) % 9999 + 1;
-        localStorage[`logbook/tower-${serial}`] = JSON.stringify({mark: {won: [0, day]}});
-        localStorage[`logbook/station-${9999 - i}`] =
-            JSON.stringify({mark: i % 2 ? 'answer_seen' : {unfinished: 0}, stamp: 1000 - i});
-    }"""
-
 WINDOWS = [(320, 568), (340, 640), (390, 844), (412, 915), (480, 800), (568, 320), (640, 360),
            (844, 390), (1280, 800)]
+
+
+def long_logbook():
+    """Many pages of the longest names and marks, and a streak of about 1,000 days."""
+    today = (datetime.now(timezone.utc).date() - date(2027, 1, 1)).days
+    entries = {}
+    for i in range(1000):
+        day = today + 1 - i
+        entries[f"tower-{day % 9999 + 1}"] = {"mark": {"won": [0, day]}}
+        entries[f"station-{9999 - i}"] = {
+            "mark": "answer_seen" if i % 2 else {"unfinished": 0}, "stamp": 1000 - i}
+    return entries
 
 
 def set_up(tab, width, height, font_size):
@@ -109,7 +114,7 @@ with browser() as open_tab:
         tab.click("Answer")
         check_sizes(tab, [(320, 640), (360, 640)], [16, 20, 24])
 
-        tab.read(FILL)
+        store_entries(tab, long_logbook())
         tab.visit("/?dial=station-9999")
         check_sizes(tab, WINDOWS, [16, 17, 19, 21, 24])
         tab.close()

@@ -3,9 +3,9 @@
 from pathlib import Path
 
 from support.chromium import browser
+from support.playing import TOTALS, solve_pocket_watch
 
 FAULTS = (Path(__file__).parent / "support/audio_faults.js").read_text()
-TOTALS = ".ledger .amount"
 WON = "A clean break! All 3 shards make 32."
 
 
@@ -13,18 +13,16 @@ def with_fault(use, after=0):
     return f"const failingUse = {use!r}, failingAfter = {after};\n{FAULTS}"
 
 
-def solve_pocket_watch(tab):
+def open_and_win(tab):
     tab.visit("/?dial=pocket-1")
-    tab.draw(600, 2850)
-    tab.expect_text(TOTALS, "32 62")
-    tab.draw(1200, 2226)
+    solve_pocket_watch(tab)
     tab.expect_text(".advice", WON)
     tab.expect_text(".solved-count", "1 solved at this level")
 
 
 def play(tab):
     """Takes each step that makes or stops a sound, and gives the uses of audio that it led to."""
-    solve_pocket_watch(tab)
+    open_and_win(tab)
     tab.click("Mend all")
     tab.expect_text(TOTALS, "94")
     tab.click("Answer")
@@ -52,7 +50,7 @@ with browser() as open_tab:
 
     # A solved dial doesn't ring again as it comes back.
     tab = open_tab(with_fault(""))
-    solve_pocket_watch(tab)
+    open_and_win(tab)
     tab.reload()
     tab.expect_text(".advice", WON)
     tab.expect("audioUses", [])

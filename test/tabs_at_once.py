@@ -3,6 +3,7 @@
 import time
 
 from support.chromium import browser, clicking
+from support.playing import TOTALS, store_entries
 
 
 def run_together(*jobs):
@@ -52,7 +53,7 @@ with browser() as open_tab:
         for tab in [drawing, hinting]:
             tab.visit("/?dial=pocket-1")
         drawing.draw(600, 2850)
-        drawing.expect_text(".ledger .amount", "32 62")
+        drawing.expect_text(TOTALS, "32 62")
         run_together((drawing, (step("Undo") + step("Redo")) * 10), (hinting, step("Hint") * 2))
         drawing.expect("JSON.parse(localStorage['logbook/pocket-1']).mark", {"unfinished": 2})
         drawing.draw(1200, 2226)
@@ -65,8 +66,8 @@ with browser() as open_tab:
     drawing = open_tab()
     drawing.visit("/?dial=pocket-1")
     drawing.draw(600, 2850)
-    drawing.read("""for (let serial = 1; serial <= 20; serial++)
-        localStorage[`logbook/tower-${serial}`] = `{"mark":{"unfinished":0},"stamp":${serial}}`""")
+    store_entries(drawing, {f"tower-{serial}": {"mark": {"unfinished": 0}, "stamp": serial}
+                            for serial in range(1, 21)})
     removing = [open_tab(beside=drawing), open_tab(beside=drawing)]
     for tab in removing:
         tab.visit("/")
