@@ -2,6 +2,9 @@
 import math { tau }
 import ../rules/face { ticks_in_hour, ticks_in_turn }
 
+// The drawing is a square with sides of this length.
+pub const drawing_size = 1240.0
+
 pub const face_radius = 500.0
 
 // The middles of a notch and of a pin's head, which are both in the case.

@@ -2,13 +2,10 @@
 import ../rules/shards { Shard }
 import ./geometry { Point, middle_radius }
 import ./outlines { Arc }
+import ./text_sizes { line_height, sum_width, total_height, total_width, underline_depth }
 
-pub const line_height = 32.0
-pub const total_height = 66.0
-const character_width = 12.5
-const total_digit_width = 38.0
-const underline_depth = 12.0
 const smallest_scale = 0.7
+const largest_scale = 1.15
 
 // A shard that's too thin to write on gets a tag, which is tied to its rim.
 pub type Label = written(at: Point, scale: F64, lines: List<Text>) | tag(tick: F64, text: Text)
@@ -20,7 +17,7 @@ pub fn place(shard: Shard, outline: [Point], arcs: [Arc]) -> Label {
     wrappings.min_by(lines => radius_needed(lines).ordered_bits()) else panic("there are three")
 
   // The circle leaves out the label's corners, so those may call for smaller writing.
-  var scale = min(1.15, room / radius_needed(lines))
+  var scale = min(largest_scale, room / radius_needed(lines))
   while scale >= smallest_scale {
     around = outline.map(point => point.minus(at).times(1.0 / scale))
     if rows(lines, shard.total()).all(row => row.is_within(around)) {
@@ -37,8 +34,6 @@ pub fn place(shard: Shard, outline: [Point], arcs: [Arc]) -> Label {
 
 pub fn terms(shard: Shard) -> List<Text> { shard.runs.map(run => "{run.value()}") }
 
-pub fn text_width(text: Str) -> F64 { F64(text.size) * character_width }
-
 pub fn height(lines: [Text]) -> F64 { F64(lines.size) * line_height + total_height }
 
 // A single term is its own total, so there's no sum to write.
@@ -54,7 +49,7 @@ fn wrapped_sum(shard: Shard, terms_in_line: Int) -> List<Text> {
 
 fn radius_needed(lines: [Text]) -> F64 {
   var width = total_height
-  for line in lines { width = max(width, text_width(line)) }
+  for line in lines { width = max(width, sum_width(line)) }
 
   0.47 * width.hypot(height(lines))
 }
@@ -66,10 +61,10 @@ fn rows(lines: [Text], total: Int) -> List<Row> {
   bottom = height(lines) / 2.0
   sums = List.filled_by(lines.size, i => {
     top = F64(i) * line_height - bottom
-    Row { half_width: text_width(lines[i]) / 2.0, top, bottom: top + line_height }
+    Row { half_width: sum_width(lines[i]) / 2.0, top, bottom: top + line_height }
   })
 
-  half_width = F64("{total}".size) * total_digit_width / 2.0
+  half_width = total_width(total) / 2.0
   sums + [Row { half_width, top: bottom - total_height, bottom: bottom + underline_depth }]
 }
 

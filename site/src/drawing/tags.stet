@@ -3,28 +3,26 @@
 import math { tau }
 import ../rules/face { ticks_in_turn }
 import ./geometry { Point }
-import ./labels
 import ./pieces { Piece }
-
-pub const height = 48.0
+import ./text_sizes { tag_height }
 
 // On its shard, a tag lies between the letters and the notches.
 const rim_radius = 479.0
 
-// A circle of this size just fits in the drawing.
-const outer_radius = 616.0
-
 // The room that a tag keeps on every side.
 const margin = 4.0
+
+// Tags that hang stay within this circle, which fits in the drawing.
+const outer_radius = geometry.drawing_size / 2.0 - margin
 
 // A tag belongs to the piece at `index`. Its middle is `at`, and it's turned by `degrees`. If it
 // hangs, `knot` is where it's tied. Both points are as they are once the piece has drifted.
 pub data Tag { index: Int, text: Text, at: Point, degrees: F64, knot: Point? = none }
 
-pub fn Tag.width(self) -> F64 { labels.text_width(@text) * 1.15 + 30.0 }
+pub fn Tag.width(self) -> F64 { text_sizes.tag_width(@text) }
 
 // Where a string meets the tag, which is the middle of its inner edge.
-pub fn Tag.eyelet(self) -> Point { @at.times(1.0 - height / 2.0 / @at.length()) }
+pub fn Tag.eyelet(self) -> Point { @at.times(1.0 - tag_height / 2.0 / @at.length()) }
 
 pub fn place(all: [Piece], spread: F64) -> List<Tag> {
   var tags = List<Tag>()
@@ -43,11 +41,11 @@ pub fn place(all: [Piece], spread: F64) -> List<Tag> {
 fn hung(tags: [Tag]) -> List<Tag> {
   halves = tags.map(tag => tag.width() / 2.0 + margin)
   longest = halves.max_by(half => half.ordered_bits()) else panic("two tags touched")
-  inner_radius = (outer_radius * outer_radius - longest * longest).sqrt() - height
+  inner_radius = (outer_radius * outer_radius - longest * longest).sqrt() - tag_height
   reaches = halves.map(half => (half + margin).atan2(inner_radius) / tau * F64(ticks_in_turn))
   ticks = spaced(tags.map(tag => tag.at.tick()), reaches)
   List.filled_by(tags.size, i => {
-    at = geometry.at(ticks[i], inner_radius + height / 2.0)
+    at = geometry.at(ticks[i], inner_radius + tag_height / 2.0)
     Tag { ..tags[i], at, degrees: upright(ticks[i]), knot: tags[i].at }
   })
 }
@@ -92,7 +90,7 @@ fn Tag.sides(self) -> (Point, Point) {
 // How far it and its margin go from its middle.
 fn Tag.reach(self, direction: Point) -> F64 {
   (along, across) = @sides()
-  (@width() * along.dot(direction).abs() + height * across.dot(direction).abs()) / 2.0 + margin
+  (@width() * along.dot(direction).abs() + tag_height * across.dot(direction).abs()) / 2.0 + margin
 }
 
 // A tag lies along the rim, but never upside down.

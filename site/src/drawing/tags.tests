@@ -4,6 +4,7 @@ import ../rules/dealer { Serial, Ticket }
 import ../rules/puzzle { Puzzle }
 import ../rules/samples { crack, drawn_cracks, random_face }
 import ./glyphs
+import ./labels
 
 // Allowed cracks whose ends are crowded at one or two places, so that they make thin shards.
 fn crowded_cracks(puzzle: Puzzle, seed: Int) -> List<Crack> {
@@ -44,12 +45,12 @@ fn points_in(middle: Point, width: F64, tall: F64, degrees: F64 = 0.0) -> List<P
   })
 }
 
-fn Tag.points(self) -> List<Point> { points_in(@at, @width(), height, degrees: @degrees) }
+fn Tag.points(self) -> List<Point> { points_in(@at, @width(), tag_height, degrees: @degrees) }
 
 fn Tag.covers(self, point: Point) -> Bool {
   along = Point { x: @degrees.to_radians().cos(), y: @degrees.to_radians().sin() }
   offset = point.minus(@at)
-  offset.dot(along).abs() <= @width() / 2.0 and offset.cross(along).abs() <= height / 2.0
+  offset.dot(along).abs() <= @width() / 2.0 and offset.cross(along).abs() <= tag_height / 2.0
 }
 
 // Points all over what's written on a shard, which is its letters' values and perhaps its sum.

@@ -1,6 +1,6 @@
 // The clock, as one drawing.
 import ../aiming
-import ../drawing/geometry { Point }
+import ../drawing/geometry { Point, drawing_size }
 import ../drift
 import ../game
 import ../keyboard
@@ -10,18 +10,18 @@ import ./hands { Hands }
 import ./marks { AimMarks, HintMarks, Notches }
 import ./shard_views { Labels, Shards }
 
-const drawing_size = 1240.0
-
 fn point_of(event: PointerEvent) -> Point {
   Point { x: event.x / event.width - 0.5, y: event.y / event.height - 0.5 }.times(drawing_size)
 }
 
 pub view ClockView() {
+  corner = -drawing_size / 2.0
+
   <svg
     class="clock"
     class.aiming={aiming.aim is not none}
     class.solved={game.is_solved}
-    viewBox="-620 -620 1240 1240"
+    viewBox="{corner} {corner} {drawing_size} {drawing_size}"
     role="application"
     tabindex="0"
     aria-label="Clock face. The arrow keys choose a gap, and Enter starts or ends a crack."

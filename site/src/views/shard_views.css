@@ -28,6 +28,8 @@ text {
 
 .label { pointer-events: none }
 .value { fill: #8c2f1e; font-size: 31px; font-weight: 600 }
+
+/* drawing/text_sizes.stet rests on the font sizes of a sum, a total and a tag. */
 .sum { fill: #4d3f30; font-size: 28px }
 .total { fill: #1f1812; font-size: 68px; font-weight: 700 }
 .on-target .total { fill: #11693a; text-decoration: underline double 2px }

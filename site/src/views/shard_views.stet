@@ -4,6 +4,7 @@ import ../drawing/glyphs
 import ../drawing/labels
 import ../drawing/pieces { Piece }
 import ../drawing/tags { Tag }
+import ../drawing/text_sizes { line_height, tag_height, total_height }
 import ../rules/shards { Run }
 
 const values_radius = 326.0
@@ -82,15 +83,15 @@ view Writing(at: Point, scale: F64, lines: List<Text>, total: Int) {
 
   <g transform="translate({at.x.round()} {at.y.round()}) scale({scale.to_fixed(2)})">
     for i, line in lines key i {
-      <text class="sum" y={top + (F64(i) + 0.5) * labels.line_height}>{line}</text>
+      <text class="sum" y={top + (F64(i) + 0.5) * line_height}>{line}</text>
     }
-    <text class="total" y={-top - labels.total_height / 2.0}>{total}</text>
+    <text class="total" y={-top - total_height / 2.0}>{total}</text>
   </g>
 }
 
 // This is drawn on its shard, which has already moved by `drift`.
 view TagView(tag: Tag, drift: Point) {
-  (at, width, half) = (tag.at.minus(drift), tag.width(), tags.height / 2.0)
+  (at, width, half) = (tag.at.minus(drift), tag.width(), tag_height / 2.0)
 
   if tag.knot is some(knot) {
     tied = knot.minus(drift)
@@ -102,7 +103,7 @@ view TagView(tag: Tag, drift: Point) {
     </g>
   }
   <g class="tag" transform="translate({at.x.round()} {at.y.round()}) rotate({tag.degrees.round()})">
-    <rect x={-width / 2.0} y={-half} width={width} height={tags.height} rx={half}/>
+    <rect x={-width / 2.0} y={-half} width={width} height={tag_height} rx={half}/>
     <text>{tag.text}</text>
   </g>
 }
