@@ -2,13 +2,15 @@
 import ../rules/shards { Shard }
 import ./geometry { Point, middle_radius }
 import ./outlines { Arc }
+import ./tags { Tag }
 import ./text_sizes { line_height, sum_width, total_height, total_width, underline_depth }
 
 const smallest_scale = 0.7
 const largest_scale = 1.15
 
-// A shard that's too thin to write on gets a tag, which is tied to its rim.
-pub type Label = written(at: Point, scale: F64, lines: List<Text>) | tag(tick: F64, text: Text)
+// A shard that's too thin to write on gets a tag. That lies on its rim, unless hanging.stet moves
+// it.
+pub type Label = written(at: Point, scale: F64, lines: List<Text>) | tag(Tag)
 
 pub fn place(shard: Shard, outline: [Point], arcs: [Arc]) -> Label {
   (at, room) = roomiest_spot(outline, arcs)
@@ -29,7 +31,7 @@ pub fn place(shard: Shard, outline: [Point], arcs: [Arc]) -> Label {
 
   widest = arcs.max_by(arc => arc.to - arc.from) else panic("every shard reaches the rim")
   sum = if shard.runs.size > 1 { "{terms(shard).join(" + ")} = " } else { "" }
-  :tag(widest.middle(), "{sum}{shard.total()}")
+  :tag(tags.on_rim(widest.middle(), "{sum}{shard.total()}"))
 }
 
 pub fn terms(shard: Shard) -> List<Text> { shard.runs.map(run => "{run.value()}") }

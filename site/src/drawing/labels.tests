@@ -16,9 +16,10 @@ test "a label is written on its own shard, and has every term" (seed: Int) {
         expect at.is_inside(outline)
         expect shard.runs.size == 1 or lines.join(" ") == sum
       }
-      :tag(tick, text) => {
-        expect geometry.at(tick, 490.0).is_inside(outline)
-        expect text == if shard.runs.size == 1 { sum } else { "{sum} = {shard.total()}" }
+      :tag(tag) => {
+        expect geometry.at(tag.at.tick(), 490.0).is_inside(outline)
+        expect tag.at.length().is_near(479.0, 0.000001) and tag.string is none
+        expect tag.text == if shard.runs.size == 1 { sum } else { "{sum} = {shard.total()}" }
       }
     }
   }
@@ -28,7 +29,7 @@ test "a thin shard gets a tag" {
   drawn = [crack(750, 1026)]
   thin = shards.break_up(ordinary_face().letters, drawn)[1]
   expect place(thin, outlines.outline(thin.sides, drawn), outlines.arcs(thin.sides, drawn))
-    == :tag(888.0, "1 + 1 = 2")
+    == :tag(Tag { text: "1 + 1 = 2", at: geometry.at(888.0, 479.0), degrees: 73.8 })
 }
 
 // These are a total's sizes as Chromium draws it: 34 for a digit, and 42 down to its underline.

@@ -1,6 +1,7 @@
 // The shards, with their letters and their arithmetic.
 import ../drawing/geometry { Point }
 import ../drawing/glyphs
+import ../drawing/hanging
 import ../drawing/labels
 import ../drawing/pieces { Piece }
 import ../drawing/tags { Tag }
@@ -29,17 +30,14 @@ pub view Shards(pieces: List<Piece>, spread: F64) {
 }
 
 pub view Labels(pieces: List<Piece>, spread: F64, target: Int) {
-  placed = tags.place(pieces, spread)
-
-  for i, piece in pieces key i {
+  for i, piece in hanging.hang_if_crowded(pieces, spread) key i {
     label = piece.label else continue
     total = piece.shard.total()
     <Drifting piece={piece} spread={spread}>
       <g class="label" class.on-target={total == target}>
-        if label is :written(at, scale, lines) {
-          <Writing at={at} scale={scale} lines={lines} total={total}/>
-        } else if placed.first_where(tag => tag.index == i) is some(tag) {
-          <TagView tag={tag} drift={piece.drift.times(spread)}/>
+        match label {
+          :written(at, scale, lines) => <Writing at={at} scale={scale} lines={lines} total={total}/>
+          :tag(tag) => <TagView tag={tag}/>
         }
       </g>
     </Drifting>
@@ -89,16 +87,14 @@ view Writing(at: Point, scale: F64, lines: List<Text>, total: Int) {
   </g>
 }
 
-// This is drawn on its shard, which has already moved by `drift`.
-view TagView(tag: Tag, drift: Point) {
-  (at, width, half) = (tag.at.minus(drift), tag.width(), tag_height / 2.0)
+view TagView(tag: Tag) {
+  (at, width, half) = (tag.at, tag.width(), tag_height / 2.0)
 
-  if tag.knot is some(knot) {
-    tied = knot.minus(drift)
-    line = geometry.line_path([tied, tag.eyelet().minus(drift)])
+  if tag.string is some(string) {
+    line = geometry.line_path([string.knot, string.eyelet])
     <g class="string">
       <path class="casing" d={line}/>
-      <circle cx={tied.x.round()} cy={tied.y.round()} r="11"/>
+      <circle cx={string.knot.x.round()} cy={string.knot.y.round()} r="11"/>
       <path d={line}/>
     </g>
   }

@@ -45,12 +45,31 @@ fn points_in(middle: Point, width: F64, tall: F64, degrees: F64 = 0.0) -> List<P
   })
 }
 
-fn Tag.points(self) -> List<Point> { points_in(@at, @width(), tag_height, degrees: @degrees) }
+// Each piece's tag, if it has one, where it's seen once the pieces have drifted.
+fn tags_seen(all: [Piece], spread: F64) -> List<Tag?> {
+  hang_if_crowded(all, spread).map(piece => {
+    some(:tag(tag)) = piece.label else return none
+    drift = piece.drift.times(spread)
+    string = tag.string.map(it => {
+      tags.TagString { knot: it.knot.plus(drift), eyelet: it.eyelet.plus(drift) }
+    })
 
-fn Tag.covers(self, point: Point) -> Bool {
-  along = Point { x: @degrees.to_radians().cos(), y: @degrees.to_radians().sin() }
-  offset = point.minus(@at)
-  offset.dot(along).abs() <= @width() / 2.0 and offset.cross(along).abs() <= tag_height / 2.0
+    Tag { ..tag, at: tag.at.plus(drift), string }
+  })
+}
+
+fn all_but(seen: [Tag?], index: Int) -> List<Tag> {
+  (seen[..index] + seen[index + 1..]).filter_map(tag => tag)
+}
+
+fn points_of(tag: Tag) -> List<Point> {
+  points_in(tag.at, tag.width(), tag_height, degrees: tag.degrees)
+}
+
+fn covers(tag: Tag, point: Point) -> Bool {
+  along = Point { x: tag.degrees.to_radians().cos(), y: tag.degrees.to_radians().sin() }
+  offset = point.minus(tag.at)
+  offset.dot(along).abs() <= tag.width() / 2.0 and offset.cross(along).abs() <= tag_height / 2.0
 }
 
 // Points all over what's written on a shard, which is its letters' values and perhaps its sum.
@@ -72,17 +91,14 @@ test "each thin shard's tag is in the drawing, and covers no other arithmetic" (
   set_time_limit(120s)
   all = broken_face(seed)
   for spread in spreads {
-    tags = place(all, spread)
-    for i, piece in all {
-      texts = tags.filter(tag => tag.index == i).map(tag => tag.text)
-      expect if piece.label is some(:tag(_, text)) { texts == [text] } else { texts.is_empty() }
-    }
-
+    seen = tags_seen(all, spread)
     written = all.flat_map(piece => writing(piece).map(at => at.plus(piece.drift.times(spread))))
-    for tag in tags {
-      others = tags.filter(other => other.index != tag.index).flat_map(other => other.points())
-      expect not (others + written).any(point => tag.covers(point))
-      expect tag.points().all(point => max(point.x.abs(), point.y.abs()) <= 620.0)
+    for i, piece in all {
+      expect seen[i]?.text == if piece.label is some(:tag(lying)) { some(lying.text) } else { none }
+      tag = seen[i] else continue
+      others = all_but(seen, i).flat_map(points_of)
+      expect not (others + written).any(point => covers(tag, point))
+      expect points_of(tag).all(point => max(point.x.abs(), point.y.abs()) <= 620.0)
     }
   }
 }
@@ -95,24 +111,25 @@ fn do_cross(one: (Point, Point), other: (Point, Point)) -> Bool {
 
 // Each tag is on its own shard, or else hangs by a string from it, clear of every letter.
 fn expect_plain_owners(all: [Piece], spread: F64) {
-  tags = place(all, spread)
+  seen = tags_seen(all, spread)
   letters = all.flat_map(piece => {
     corners = piece.shard.runs.flat_map(run => run.letters).flat_map(glyphs.polygons)
     corners.flat_map(polygon => polygon.map(point => point.plus(piece.drift.times(spread))))
   })
 
-  for tag in tags {
-    some(:tag(tick, _)) = all[tag.index].label else panic("it has a tag")
-    on_shard = geometry.at(tick, 479.0).plus(all[tag.index].drift.times(spread))
-    expect (tag.knot else tag.at) == on_shard
-    knot = tag.knot else continue
-    expect not letters.any(point => {
-      tag.covers(point) or point.distance_to_segment(knot, tag.eyelet()) < 5.0
-    })
-
-    for other in tags.filter(other => other.index != tag.index) {
-      expect not do_cross((knot, tag.eyelet()), (other.knot else other.at, other.eyelet()))
-      expect not other.covers(knot) and not other.covers(tag.eyelet())
+  for i, piece in all {
+    some(:tag(lying)) = piece.label else continue
+    tag = seen[i] else panic("its tag is seen")
+    expect (tag.string?.knot else tag.at) == lying.at.plus(piece.drift.times(spread))
+    string = tag.string else continue
+    (knot, eyelet) = (string.knot, string.eyelet)
+    expect not letters.any(
+      point => covers(tag, point) or point.distance_to_segment(knot, eyelet) < 5.0
+    )
+    for other in all_but(seen, i) {
+      its = other.string else panic("if one tag hangs, they all do")
+      expect not do_cross((knot, eyelet), (its.knot, its.eyelet))
+      expect not covers(other, knot) and not covers(other, eyelet)
     }
   }
 }
