@@ -25,8 +25,8 @@ pub fn advise(dial: Dial, aim: Aim?, remark: Remark?, has_seen_answer: Bool) -> 
   if remark is some(due) { return word(due) }
   if not dial.is_solved() { return Advice { text: next_step(dial) } }
   shards = dial.shards()
-  opening = if has_seen_answer { "That's one way." } else { "A clean break!" }
-  Advice { tone: :success, text: "{opening} All {shards.size} shards make {shards[0].total()}." }
+  praise = if has_seen_answer { "That's one way." } else { "A clean break!" }
+  Advice { tone: :success, text: "{praise} All {shards.size} shards make {shards[0].total()}." }
 }
 
 // What to say of a hint, where `taken` counts that one too.

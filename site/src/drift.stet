@@ -1,4 +1,4 @@
-// Where the shards are just now. Whatever marks a gap on the face has to move with them.
+// Where the shards are just now. A guide at a gap on the face has to move with them.
 import ./aiming
 import ./drawing/geometry { Point }
 import ./drawing/pieces
@@ -20,6 +20,6 @@ table spread_when(is_aiming: Bool, is_solved: Bool, cracks_left: Int) -> F64 {
 // How far the gap at `tick` has moved.
 pub fn at(tick: Tick) -> Point {
   gap = game.dial.puzzle.face.gaps.first_where(gap => gap.tick == tick)
-    else panic("only gaps are marked")
+    else panic("guides are only at gaps")
   pieces.drift_of(gap, @shown_pieces).times(@spread)
 }

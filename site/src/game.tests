@@ -51,7 +51,7 @@ type Step = crack | delete | mend_all | answer | new_dial | choose_level | hint_
 type Steps = List<(Step, Stride)> where it.size <= 5
 
 // All that a reload has to leave as it was.
-fn standing(tab: BrowserTab) -> (Text, Int, Int, Bool, Text) {
+fn game_shown(tab: BrowserTab) -> (Text, Int, Int, Bool, Text) {
   (position(tab), stars(tab), dotted_lines(tab), tab.is_enabled("Hint"), solved_count(tab))
 }
 
@@ -60,9 +60,9 @@ test "whatever a player does, a reload changes no dial, crack, hint or count" (s
   tab = begin_game()
   for (step, stride) in steps { take_step(tab, step.name, stride) }
 
-  before = standing(tab)
+  before = game_shown(tab)
   for _ in 0..2 {
     tab.reload()
-    expect standing(tab) == before
+    expect game_shown(tab) == before
   }
 }

@@ -107,7 +107,7 @@ test "an entry that's saved as removed isn't shown, and a later move is stamped 
 type Deed = crack | other_crack | solve | hint | answer | remove | open | follow_link | reload
 type Deeds = List<(Bool, Deed)> where it.size <= 6
 
-// The ticket's rules for one dial, with its cracks known by their shards' totals.
+// README.md's rules for one dial's entry, with its cracks known by their shards' totals.
 data Model { mark: Text = "", furthest_hint: Int = 0, kept: Text = "94" }
 
 fn Model.is_open(self) -> Bool { @mark is "" | "Unfinished" }

@@ -40,7 +40,7 @@ test "a removal outlasts an earlier entry, but not a later or a finished one" {
   }
 }
 
-test "an entry that's listed takes no more room than before there were removals" {
+test "an entry that isn't removed is saved without that flag, to take less room" {
   expect json.encode(Entry { mark: :unfinished(0), ends: [(0, 300)], stamp: 5 })
     == `{"mark":{"unfinished":0},"ends":[[0,300]],"stamp":5}`
 }

@@ -6,8 +6,8 @@ import ../game
 import ../keyboard
 import ../pointer
 import ./clock_case { Case }
+import ./guides { AimGuides, HintGuides, Notches }
 import ./hands { Hands }
-import ./marks { AimMarks, HintMarks, Notches }
 import ./shard_views { Labels, Shards }
 
 fn point_of(event: PointerEvent) -> Point {
@@ -42,10 +42,10 @@ pub view ClockView() {
     <Hands is_broken={aiming.aim is not none or not game.dial.cracks.is_empty()}/>
     if not game.is_solved {
       <Notches/>
-      <HintMarks/>
-      <AimMarks/>
+      <HintGuides/>
+      <AimGuides/>
     }
-    // These come last, so that no mark hides a total.
+    // These come last, so that no guide hides a total.
     <Labels pieces={drift.shown_pieces} spread={drift.spread} target={game.target}/>
   </svg>
 }

@@ -53,8 +53,8 @@ test "a tag is drawn over the notches, the pins and the hints" {
   draw(tab, 0, 300)
   tab.click("Hint")
   expect tab.texts(css(".tag text")) == ["2"]
-  mark = each(".notch", ".pin", ".split")
-  expect tab.count(css("{mark} ~ :has(.tag)")) == 1 and tab.count(css(":has(.tag) ~ {mark}")) == 0
+  guide = each(".notch", ".pin", ".split")
+  expect tab.count(css("{guide} ~ :has(.tag)")) == 1 and tab.count(css(":has(.tag) ~ {guide}")) == 0
 }
 
 test "while a crack is aimed, a tag leaves its shard's letters and notches in sight" {

@@ -17,12 +17,12 @@ pub view Ledger() {
       <span class="cracks-left">"{game.dial.cracks_left().with_noun("crack", "cracks")} left"</span>
     </header>
     <ol>
-      for i, shard in aiming.shown_shards key i { <Entry shard={shard} tint={i % 8}/> }
+      for i, shard in aiming.shown_shards key i { <ShardRow shard={shard} tint={i % 8}/> }
     </ol>
   </section>
 }
 
-view Entry(shard: Shard, tint: Int) {
+view ShardRow(shard: Shard, tint: Int) {
   excess = shard.total() - game.target
 
   <li>

@@ -1,4 +1,4 @@
-// These find the marks in the drawing, and compare them with where the letters have drifted to.
+// These find the guides in the drawing, and compare them with where the letters have drifted to.
 import test_tabs { BrowserTab, css }
 import ../drawing/geometry { Point }
 import ../playing { dotted_lines, open_cracked, point_at }
@@ -75,7 +75,7 @@ test "a hint passes between the I and the X of XIX, though their shard has drift
 }
 
 // Each case takes seconds in Chromium, so there are just three for each level.
-test "however the shards have drifted, each mark is between the two letters of its gap" {
+test "however the shards have drifted, each guide is between the two letters of its gap" {
   set_time_limit(120s)
   seed = each(1..=3)
   ticket = Ticket {

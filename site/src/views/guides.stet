@@ -1,4 +1,4 @@
-// The marks that help to aim a crack.
+// The guides that help to aim a crack: notches, hints, pins and the chisel.
 import ../aiming
 import ../drawing/crack_lines
 import ../drawing/geometry { face_radius, middle_radius, notch_radius, pin_radius }
@@ -17,7 +17,7 @@ pub view Notches() {
   }
 }
 
-pub view HintMarks() {
+pub view HintGuides() {
   for crack in hints.traced(game.dial, game.hints_taken) key (crack.from, crack.to) {
     line = crack_lines.whole_line(crack, [crack])
     moved = crack_lines.with_ends_moved(line, drift.at(crack.from), drift.at(crack.to))
@@ -30,7 +30,7 @@ pub view HintMarks() {
   }
 }
 
-pub view AimMarks() {
+pub view AimGuides() {
   for end in cracks.ends(aiming.shown_cracks) key end {
     <g class="pin" transform={turned_to(end)}>
       <path d="M0 -506V-540"/>
@@ -63,7 +63,7 @@ view Chisel(tick: Tick) {
   </AtGap>
 }
 
-// Turns a mark that's drawn at the top of the face to a gap, and keeps it there as the shards
+// Turns a guide that's drawn at the top of the face to a gap, and keeps it there as the shards
 // drift.
 view AtGap(tick: Tick, children: view(), ...g) {
   moved = drift.at(tick)
